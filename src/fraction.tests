@@ -1,0 +1,32 @@
+type Denominator = u16 where it > 0
+
+fn ratio(top: Int, bottom: Int) -> Fraction {
+  Fraction(Integer.from_int(top), Integer.from_int(bottom))
+}
+
+test "decimals are read exactly" {
+  expect Fraction.parse("37.50") == ratio(75, 2)
+  expect Fraction.parse("0.0") == Fraction.whole(0)
+  expect Fraction.parse(each("", ".", "1.", ".5", "-1", "+1", "1.2.3", "1e3", "1/2")) is none
+}
+
+test "only a rounded figure is marked" {
+  expect ratio(200, 1).decimal() == "200"
+  expect ratio(0, 1).decimal() == "0"
+  expect ratio(-1, 80).decimal() == "-0.0125"
+  expect ratio(5, 3).decimal() == "~1.6667"
+  expect ratio(1, 1_000_000).decimal() == "~0"
+  expect ratio(1, 8).decimal(2) == "~0.13"
+}
+
+test "arithmetic agrees with whole numbers" (
+  a: i16,
+  b: Denominator,
+  c: Denominator,
+  d: Denominator,
+) {
+  (left, right) = (ratio(a, b), ratio(c, d))
+  expect left.minus(right) == ratio(Int(a) * d - Int(c) * b, Int(b) * d)
+  expect left.times(right) == ratio(Int(a) * c, Int(b) * d)
+  expect left.times(right).over(right) == left
+}
