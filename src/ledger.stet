@@ -1,0 +1,151 @@
+// The books of one career. Python decides what happens to each grant, but every figure that's
+// reported comes from a Ledger, which refuses an entry that would break its rules.
+//
+// Amounts are numerators over one denominator, which the ledger doesn't need to know.
+import big { Integer }
+import time { Date }
+
+pub type Cause = deadline | carryover | cap
+
+// A grant is named by its position among those that were earned.
+pub type Movement =
+  | earn(amount: Integer, expires: Date?)
+  | spend(grant: Size, amount: Integer)
+  | forfeit(grant: Size, amount: Integer, cause: Cause)
+  | refuse(amount: Integer)  // This much leave was asked for and wasn't there.
+
+pub data Entry { date: Date, movement: Movement }
+
+pub table Breach          | message: Str {
+  not_positive            | "an amount isn't above zero"
+  unknown_grant           | "leave came from a grant that doesn't exist"
+  overdrawn               | "more came out of a grant than it held"
+  not_soonest             | "leave was spent ahead of leave that expires sooner"
+  wrong_expiry            | "leave didn't expire on its date"
+  refused_with_leave_left | "leave was refused while some remained"
+  out_of_order            | "the entries aren't in order of date"
+}
+
+// `expires` is the first day on which the leave can no longer be taken.
+pub data Grant {
+  date: Date,
+  expires: Date?,
+  earned: Integer,
+  taken: Integer,
+  expired: Integer,
+  remaining: Integer,
+}
+
+pub type Ledger {
+  pub readonly grants: List<Grant>,
+  pub readonly earned: Integer,
+  pub readonly taken: Integer,
+  pub readonly expired: Integer,
+  pub readonly remaining: Integer,
+}
+  // Leave earned equals leave taken, expired and remaining, in all and for each grant.
+  claim @earned.value() == @taken.value() + @expired.value() + @remaining.value()
+  claim every grant in @grants {
+    grant.earned.value() == grant.taken.value() + grant.expired.value() + grant.remaining.value()
+  }
+  // The balance is just what the grants still hold, and none of them is overdrawn.
+  claim @remaining.value() == @grants.sum(grant => grant.remaining.value())
+  claim every grant in @grants { grant.remaining.value() >= 0 }
+
+fn zero() -> Integer { Integer.from_int(0) }
+
+pub fn Ledger.new() -> Ledger {
+  Ledger { grants: [], earned: zero(), taken: zero(), expired: zero(), remaining: zero() }
+}
+
+pub fn Ledger.post(edit self, entry: Entry) {
+  // Nothing takes back what was earned.
+  claim @earned.value() >= (old @earned).value()
+
+  match entry.movement {
+    :earn(amount, expires) => @earn(entry.date, amount, expires)
+    :spend(grant, amount) => @spend(entry.date, grant, amount)
+    :forfeit(grant, amount, cause) => @forfeit(entry.date, grant, amount, cause)
+    :refuse(amount) => {
+      if amount.sign() <= 0 { fail Breach.not_positive }
+      if @remaining.sign() > 0 { fail Breach.refused_with_leave_left }
+    }
+  }
+}
+
+// Says whether leave is still on the books that should have expired by this date.
+pub fn Ledger.has_overdue_leave(self, date: Date) -> Bool {
+  @grants.any(grant => grant.remaining.sign() > 0 and not grant.is_valid_on(date))
+}
+
+fn Ledger.earn(edit self, date: Date, amount: Integer, expires: Date?) {
+  if amount.sign() <= 0 { fail Breach.not_positive }
+  @grants.push(Grant {
+    date,
+    expires,
+    earned: amount,
+    taken: zero(),
+    expired: zero(),
+    remaining: amount,
+  })
+
+  @earned = @earned.add(amount)
+  @remaining = @remaining.add(amount)
+}
+
+fn Ledger.spend(edit self, date: Date, index: Size, amount: Integer) {
+  // No leave is spent while other leave that expires sooner is left.
+  claim if succeeds {
+    every other in old @grants {
+      if other.remaining.value() > 0 and other.expires is some(theirs) {
+        (old @grants)[index].expires is some(ours) and ours <= theirs
+      }
+    }
+  }
+
+  // Nor is it spent once it has expired.
+  claim if succeeds and (old @grants)[index].expires is some(expiry) { date < expiry }
+
+  @check_holds(index, amount)
+  if not @grants[index].is_valid_on(date) { fail Breach.wrong_expiry }
+  expires = @grants[index].expires
+  if @grants.any(other => other.remaining.sign() > 0 and is_sooner(other.expires, expires)) {
+    fail Breach.not_soonest
+  }
+
+  edit grant = @grants[index]
+  grant.taken = grant.taken.add(amount)
+  grant.remaining = grant.remaining.sub(amount)
+  @taken = @taken.add(amount)
+  @remaining = @remaining.sub(amount)
+}
+
+fn Ledger.forfeit(edit self, date: Date, index: Size, amount: Integer, cause: Cause) {
+  // Nobody loses leave to a deadline on any day but the deadline's own.
+  claim if succeeds and cause is :deadline { (old @grants)[index].expires == date }
+
+  @check_holds(index, amount)
+  edit grant = @grants[index]
+  is_on_time = if cause is :deadline { grant.expires == date } else { grant.is_valid_on(date) }
+  if not is_on_time { fail Breach.wrong_expiry }
+
+  grant.expired = grant.expired.add(amount)
+  grant.remaining = grant.remaining.sub(amount)
+  @expired = @expired.add(amount)
+  @remaining = @remaining.sub(amount)
+}
+
+fn Ledger.check_holds(self, index: Size, amount: Integer) {
+  if amount.sign() <= 0 { fail Breach.not_positive }
+  grant = @grants.get(index) else fail Breach.unknown_grant
+  if amount.compare(grant.remaining) > 0 { fail Breach.overdrawn }
+}
+
+fn Grant.is_valid_on(self, date: Date) -> Bool { is_sooner(date, @expires) }
+
+// None stands for never.
+fn is_sooner(first: Date?, second: Date?) -> Bool {
+  date = first else return false
+  other = second else return true
+  date < other
+}
