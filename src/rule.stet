@@ -1,0 +1,153 @@
+// The rules that a handbook can state, and the ways in which a line can be read as one.
+import time { Date }
+import ./calendar { MonthDay, Months, Years }
+import ./fraction { Fraction }
+import ./wording { Amount, Mistake }
+
+pub type Rounding = half_up | half_even | down | up
+
+// The leave that goes when the balance is over the cap.
+pub type CapLoss = newest | soonest_expiring
+
+pub type Edge = start_of_day | end_of_day
+
+pub table Cycle | days: Int | per_year: Int {
+  weekly        | 7         | 52
+  fortnightly   | 14        | 26
+}
+
+// A cycle fits in 364 days, so now and then a year has an extra payday.
+pub type Schedule =
+  | yearly
+  | monthly
+  | twice_monthly
+  | cycle(cycle: Cycle, payday: Date, skips_extra_payday: Bool)
+
+pub type Rule =
+  | promise(yearly: Amount, after: Years)
+  | day_length(Fraction)
+  | full_time(Fraction)
+  | schedule(Schedule)
+  | rounding(mode: Rounding, step: Amount)
+  | year_start(MonthDay)
+  | cap(Amount, CapLoss)
+  | carryover(Amount)
+  | deadline(MonthDay, Edge)
+  | lifetime(Months)
+
+// One way to read a line. `wording` says it in a way that has no other reading.
+pub data Reading { line: Int, wording: Text, rule: Rule }
+
+// Returns every reading of a line, with the most usual first.
+pub fn readings(line: Int, text: Str) -> List<Reading> {
+  precise_wordings(wording.normalize(text)).map(precise => {
+    Reading { line, wording: precise, rule: parse(wording.normalize(precise)) }
+  })
+}
+
+fn precise_wordings(text: Str) -> List<Text> {
+  match text.words().list() {
+    ["payroll", "rounds", "to", size, unit] =>
+      ["half up", "half even", "down", "up"].map(mode => "payroll rounds {mode} to {size} {unit}")
+    ["cap", "the", "balance", "at", _, _] => [
+      "{text}, losing the newest leave",
+      "{text}, losing the leave that expires soonest",
+    ]
+    ["carried", "leave", "expires", "on", month, day] =>
+      ["end", "start"].map(edge => "carried leave expires at the {edge} of {month} {day}")
+    ["accrue", "weekly", "from", _] => ["{text}, on every payday", "{text}, 52 times a year"]
+    ["accrue", "fortnightly", "from", _] => ["{text}, on every payday", "{text}, 26 times a year"]
+    else => [text]
+  }
+}
+
+fn parse(text: Str) -> Rule {
+  words = text.words().list()
+  match words {
+    ["promise", size, unit, "a", "year"] => :promise(wording.amount(size, unit), 0)
+    ["promise", size, unit, "a", "year", "after", count, "year" | "years"] =>
+      :promise(wording.amount(size, unit), years(count))
+    ["a", "day", "is", hours, "hours"] => :day_length(wording.positive(hours))
+    ["full", "time", "is", hours, "hours", "a", "week"] => :full_time(wording.positive(hours))
+    ["accrue", ..] => :schedule(schedule(words[1..]) else fail unknown(text))
+    ["payroll", "rounds", "half", "up", "to", size, unit] => rounding(:half_up, size, unit)
+    ["payroll", "rounds", "half", "even", "to", size, unit] => rounding(:half_even, size, unit)
+    ["payroll", "rounds", "down", "to", size, unit] => rounding(:down, size, unit)
+    ["payroll", "rounds", "up", "to", size, unit] => rounding(:up, size, unit)
+    ["the", "leave", "year", "starts", "on", month, day] =>
+      :year_start(wording.month_day(month, day))
+    ["cap", "the", "balance", "at", size, unit, "losing", "the", "newest", "leave"] =>
+      :cap(wording.amount(size, unit), :newest)
+    [
+      "cap",
+      "the",
+      "balance",
+      "at",
+      size,
+      unit,
+      "losing",
+      "the",
+      "leave",
+      "that",
+      "expires",
+      "soonest",
+    ] => :cap(wording.amount(size, unit), :soonest_expiring)
+    ["carry", "over", "at", "most", size, unit] => :carryover(wording.amount(size, unit))
+    ["carried", "leave", "expires", "at", "the", "start", "of", month, day] =>
+      :deadline(wording.month_day(month, day), :start_of_day)
+    ["carried", "leave", "expires", "at", "the", "end", "of", month, day] =>
+      :deadline(wording.month_day(month, day), :end_of_day)
+    ["leave", "lasts", count, "month" | "months"] => :lifetime(months(count))
+    else => fail unknown(text)
+  }
+}
+
+fn schedule(words: [Str]) -> Schedule? {
+  match words {
+    ["yearly"] => :yearly
+    ["monthly"] => :monthly
+    ["twice", "a", "month"] => :twice_monthly
+    [name, "from", payday, "on", "every", "payday"] =>
+      :cycle(try Cycle.from_name(name), wording.date(payday), false)
+    [name, "from", payday, count, "times", "a", "year"] => {
+      cycle = try Cycle.from_name(name)
+      if count.to_int() != cycle.per_year { return none }
+      :cycle(cycle, wording.date(payday), true)
+    }
+    else => none
+  }
+}
+
+fn rounding(mode: Rounding, size: Str, unit: Str) -> Rule {
+  :rounding(mode, Amount { size: wording.positive(size), unit: wording.unit(unit) })
+}
+
+fn years(word: Str) -> Years {
+  if word.to_int() is some(number) and Years.of(number) is some(count) { return count }
+  fail Mistake { message: "'{word}' isn't a whole number of years up to 800" }
+}
+
+fn months(word: Str) -> Months {
+  if word.to_int() is some(number) and Months.of(number) is some(count) { return count }
+  fail Mistake { message: "'{word}' isn't a whole number of months from 1 to 9999" }
+}
+
+// One for each kind of rule. No two begin with the same word.
+const samples: List<Text> = [
+  "promise 25 days a year after 5 years",
+  "a day is 8 hours",
+  "full time is 40 hours a week",
+  "accrue fortnightly from 2027-01-08, 26 times a year",
+  "payroll rounds down to 0.01 hours",
+  "the leave year starts on April 1",
+  "cap the balance at 30 days, losing the newest leave",
+  "carry over at most 5 days",
+  "carried leave expires at the end of March 31",
+  "leave lasts 18 months",
+]
+
+fn unknown(text: Str) -> Mistake {
+  sample = samples.first_where(other => other.cut(' ').0 == text.cut(' ').0)
+    else return Mistake { message: "this isn't a rule, a career's heading or a dated event" }
+  Mistake { message: "expected a rule such as '{sample}'" }
+}
