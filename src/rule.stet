@@ -35,6 +35,34 @@ pub type Rule =
   | deadline(MonthDay, Edge)
   | lifetime(Months)
 
+// The matter that a rule settles. A handbook should settle each in one way at most.
+pub type Topic =
+  | promise(after: Years)
+  | day_length
+  | full_time
+  | schedule
+  | rounding
+  | year_start
+  | cap
+  | carryover
+  | deadline
+  | lifetime
+
+pub fn Rule.topic(self) -> Topic {
+  match self {
+    :promise(_, after) => :promise(after)
+    :day_length(_) => :day_length
+    :full_time(_) => :full_time
+    :schedule(_) => :schedule
+    :rounding(_, _) => :rounding
+    :year_start(_) => :year_start
+    :cap(_, _) => :cap
+    :carryover(_) => :carryover
+    :deadline(_, _) => :deadline
+    :lifetime(_) => :lifetime
+  }
+}
+
 // One way to read a line. `wording` says it in a way that has no other reading.
 pub data Reading { line: Int, wording: Text, rule: Rule }
 
