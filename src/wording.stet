@@ -6,6 +6,9 @@ import ./fraction { Fraction }
 // What's wrong with the officer's file, in words that say how to mend it.
 pub data Mistake { message: Text, line: Int? = none }
 
+// Gives the mistake this line, unless it already has a more exact one.
+pub fn Mistake.at(self, line: Int) -> Mistake { Mistake { ..self, line: @line else line } }
+
 pub type Unit = days | hours
 pub data Amount { size: Fraction, unit: Unit }
 

@@ -1,0 +1,52 @@
+import ./career { HoursChange }
+import ./helpers { day, number }
+
+const sample = """
+  accrue monthly  # Section 4.1
+
+  Career Ann Lee
+    2026-07-01 works 20 hours a week
+    2026-01-01 works 40 hours a week
+    2026-02-02 receives 2 days to use through 2026-05-01
+    2026-12-31 leaves
+    2026-12-31 takes 4 hours
+    2026-12-31 example: earned 0.830 days since 2026-12-01
+  """
+
+test "a career's lines are put in order of date" {
+  book = parse(
+    each(sample, "\u{feff}{sample}", sample.replace("\n", "\r\n"), sample.replace(" ", "\u{a0}"))
+  )
+  expect book.readings.map(reading => reading.wording) == ["accrue monthly"]
+  [ann] = book.careers else panic("there's one career")
+  expect ann.name == "Ann Lee"
+    and ann.start == day("2026-01-01")
+    and ann.leaving == day("2026-12-31")
+  expect ann.changes[1] == HoursChange { date: day("2026-07-01"), weekly: number("20") }
+  expect ann.awards[0].last_day == day("2026-05-01") and ann.absences.size == 1
+  expect ann.examples[0].line == 9 and ann.examples[0].places == 3
+}
+
+test "an impossible event is refused by its line" {
+  event = each(
+    "2025-12-31 takes 1 day",
+    "2027-01-01 takes 1 day",
+    "2026-07-01 works 30 hours a week",
+    "2026-02-30 takes 1 day",
+    "2026-03-01 takes -1 days",
+    "2026-03-01",
+    "2026-03-01 receives 1 day to use through 2026-02-28",
+    "2026-03-01 example: lost 1 day",
+    "2026-03-01 example: remaining 1 day since 2026-01-01",
+    "2026-03-01 example: earned 1 day since 2026-03-02",
+    "accrue yearly",
+    "career Ann Lee",
+    "career Bo",
+    "career",
+  )
+  expect parse("{sample}\n{event}") fails Mistake { line: some(10), .. }
+}
+
+test "an event needs a career" {
+  expect parse("2026-01-01 works 40 hours a week") fails Mistake { line: some(1), .. }
+}
