@@ -1,6 +1,8 @@
 // Short ways to write values in tests.
 import time { Date }
+import ./career { Career }
 import ./fraction { Fraction }
+import ./handbook
 import ./policy { Policy }
 import ./rule
 
@@ -21,3 +23,7 @@ pub fn policy_with(rules: Str) -> Policy {
   lines = rules.lines() + basic_rules.lines()
   Policy(lines.flat_map(line => rule.readings(1, line)).map(reading => reading.rule))
 }
+
+pub fn career_of(events: Str) -> Career { handbook.parse("career Ann\n{events}").careers[0] }
+
+pub const full_timer = "2026-01-01 works 40 hours a week"
