@@ -47,6 +47,11 @@ pub fn Account.on(self, date: Date) -> Totals {
   Totals { earned: zero, taken: zero, expired: zero, remaining: zero }
 }
 
+// Returns how much a total grew over these dates, counting both.
+pub fn Account.between(self, first: Date, last: Date, measure: Measure) -> Fraction {
+  @on(last).of_measure(measure).minus(@on(calendar.add_days(first, -1)).of_measure(measure))
+}
+
 // Returns the dates on which anything happened.
 pub fn Account.dates(self) -> List<Date> { @history.map(snapshot => snapshot.date) }
 

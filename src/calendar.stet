@@ -7,9 +7,11 @@ pub type Years = Int where 0 <= it <= 800
 // A day that comes round each year. February 29 stands for the last day of February.
 pub data MonthDay { month: time.Month, day: time.Day }
 
+pub fn is_supported(date: Date) -> Bool { 1000 <= date.year <= 9000 }
+
 pub fn parse_date(text: Str) -> Date? {
   date = try Date.parse(text)
-  if 1000 <= date.year <= 9000 { date } else { none }
+  if is_supported(date) { date } else { none }
 }
 
 pub fn MonthDay.parse(month_name: Str, day: Str) -> MonthDay? {

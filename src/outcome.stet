@@ -1,0 +1,31 @@
+// A career calculated twice under one policy: exactly, and as payroll rounds it.
+import time { Date }
+import ./account { Account }
+import ./career { Career }
+import ./policy { Policy }
+
+pub data Outcome {
+  policy: Policy,
+  career: Career,
+  last_day: Date,
+  exact: Account,
+  payroll: Account,
+}
+
+pub fn Outcome.new(policy: Policy, career: Career, last_day: Date) -> Outcome {
+  exact = Account(policy, career, last_day, :exact)
+  payroll = Account(policy, career, last_day, :payroll)
+  Outcome { policy, career, last_day, exact, payroll }
+}
+
+// Says how far to follow a career. That's never short of its last line, and by default it's just
+// past the end of the next leave year, so that what's lost at that year's end shows.
+pub fn horizon(policy: Policy, career: Career, requested: Date?) -> Date {
+  if career.leaving is some(last_day) { return last_day }
+  if requested is some(date) { return max(date, career.last_mentioned) }
+  policy.year_start.after(policy.year_start.after(career.last_mentioned))
+}
+
+pub fn Outcome.is_overdrawn(self) -> Bool {
+  not @exact.refusals.is_empty() or not @payroll.refusals.is_empty()
+}

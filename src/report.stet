@@ -1,0 +1,139 @@
+// Words a review for the personnel officer.
+import printf
+import time { Date }
+import unicode
+import ./account { Account }
+import ./calendar
+import ./career { Measure }
+import ./fraction { Fraction }
+import ./ledger { Cause }
+import ./outcome { Outcome }
+import ./review { Review }
+
+pub fn write(review: Review) -> Text {
+  var blocks = List<Text>()
+  for outcome in review.outcomes {
+    name = printf.replace_control_chars(outcome.career.name)
+    blocks.push(
+      "{name}, {outcome.career.start} to {outcome.last_day}, in {outcome.policy.unit.name}"
+    )
+    var parts: List<Text> = [shortfalls(outcome), totals(outcome), losses(outcome)]
+    if outcome.is_overdrawn() { parts.push(refusals(outcome)) }
+    blocks += parts.map(part => indent(part))
+  }
+
+  blocks.push(summary(review))
+  blocks.join("\n\n") + "\n"
+}
+
+fn summary(review: Review) -> Text {
+  "{review.overdrawn_careers().with_noun("overdrawn career", "overdrawn careers")}."
+}
+
+fn shortfalls(outcome: Outcome) -> Text {
+  var rows: List<List<Text>> = [
+    ["Leave year from", "By the rules", "By payroll", "Shortfall", "Accumulated"],
+  ]
+  year_start = outcome.policy.year_start
+  var first = year_start.on_or_before(outcome.career.start)
+  while first <= outcome.last_day {
+    next = year_start.after(first)
+    last = calendar.add_days(next, -1)
+    exact = outcome.exact.between(first, last, :earned)
+    payroll = outcome.payroll.between(first, last, :earned)
+    accumulated = outcome.exact.on(last).earned.minus(outcome.payroll.on(last).earned)
+    if first < outcome.last_day or exact.sign() > 0 {
+      rows.push(row(outcome, ["{first}"], [exact, payroll, exact.minus(payroll), accumulated]))
+    }
+
+    first = next
+  }
+
+  tabulate(rows, labels: 1)
+}
+
+fn totals(outcome: Outcome) -> Text {
+  tabulate(
+    [
+      ["On {outcome.last_day}", "Earned", "Taken", "Expired", "Remaining"],
+      totals_row(outcome, "By the rules", outcome.exact),
+      totals_row(outcome, "By payroll", outcome.payroll),
+    ],
+    labels: 1,
+  )
+}
+
+fn totals_row(outcome: Outcome, label: Str, account: Account) -> List<Text> {
+  closing = account.on(outcome.last_day)
+  row(outcome, [label], Measure.all.map(measure => closing.of_measure(measure)))
+}
+
+// The same figure from both calculations.
+data Pair { exact: Fraction = Fraction.whole(0), payroll: Fraction = Fraction.whole(0) }
+
+fn losses(outcome: Outcome) -> Text {
+  first = (outcome.exact.losses + outcome.payroll.losses).map(loss => loss.date).min()
+    else return "No leave is lost by {outcome.last_day}."
+
+  var pairs = Map<(Date, Cause), Pair>()
+  for loss in outcome.exact.losses {
+    pairs.get_or_insert((loss.last_day_to_take(), loss.cause), Pair {}).exact = loss.hours
+  }
+
+  for loss in outcome.payroll.losses {
+    pairs.get_or_insert((loss.last_day_to_take(), loss.cause), Pair {}).payroll = loss.hours
+  }
+
+  var rows: List<List<Text>> = [["Take by", "Or lose it to", "By the rules", "By payroll"]]
+  for entry in pairs.entry_list().sorted_by(each => each.key.0) {
+    (date, cause) = entry.key
+    rows.push(row(outcome, ["{date}", reason(cause)], [entry.value.exact, entry.value.payroll]))
+  }
+
+  "Starts losing leave on {first}.\n{tabulate(rows, labels: 2)}"
+}
+
+table reason(cause: Cause) -> Str {
+  :deadline  => "its expiry date"
+  :carryover => "the carryover limit"
+  :cap       => "the cap"
+}
+
+fn refusals(outcome: Outcome) -> Text {
+  var pairs = Map<Date, Pair>()
+  for refusal in outcome.exact.refusals {
+    pairs.get_or_insert(refusal.date, Pair {}).exact = refusal.hours
+  }
+
+  for refusal in outcome.payroll.refusals {
+    pairs.get_or_insert(refusal.date, Pair {}).payroll = refusal.hours
+  }
+
+  var rows: List<List<Text>> = [["Not covered on", "By the rules", "By payroll"]]
+  for entry in pairs.entry_list().sorted_by(each => each.key) {
+    rows.push(row(outcome, ["{entry.key}"], [entry.value.exact, entry.value.payroll]))
+  }
+
+  "OVERDRAWN: takes more leave than the balance holds.\n{tabulate(rows, labels: 1)}"
+}
+
+fn row(outcome: Outcome, take labels: List<Text>, amounts: [Fraction]) -> List<Text> {
+  labels + amounts.map(hours => figure(outcome, hours))
+}
+
+fn figure(outcome: Outcome, hours: Fraction) -> Text {
+  outcome.policy.in_unit(hours, outcome.policy.unit).decimal()
+}
+
+// The first columns are labels, and the rest are figures.
+fn tabulate(rows: [List<Text>], labels: Size) -> Text {
+  alignments = List.filled_by(rows[0].size, column => if column < labels {
+    unicode.Align.left
+  } else {
+    :right
+  })
+
+  unicode.format_table(rows, alignments).trim_end()
+}
+
+fn indent(block: Str) -> Text { block.lines().map(line => "  {line}").join("\n") }
