@@ -3,7 +3,7 @@ import big { Integer, Nat }
 
 pub data Fraction { numerator: Integer, denominator: Integer } where denominator.sign() > 0
 
-const shown_places = 4
+pub const shown_places = 4
 
 // The result is in lowest terms, so that `==` compares values.
 pub fn Fraction.new(numerator: Integer, denominator: Integer) -> Fraction {

@@ -27,7 +27,7 @@ test "a report gives the shortfalls, the totals and the last dates" with scenari
       2027-03-31  its expiry date                 5           5
       2027-12-31  the carryover limit            15      14.995
 
-    0 overdrawn careers.
+    0 incorrect examples, 0 overdrawn careers.
     """
   rules = "carry over at most 5 days\ncarried leave expires at the end of March 31"
   with_tool(() => {
@@ -58,6 +58,21 @@ test "taking the promised leave overdraws payroll's balance" with scenarios {
     ended = check("", "2026-12-31 takes 20 days")
     expect ended.exit_code == 1
       and ended.stdout.contains("2026-12-31                 0       0.005")
+  })
+}
+
+test "an example is a fault only if the rules don't give its figure" with scenarios {
+  (days, exit_code, status, detail) = each(
+    ("20", 0, "Correct", "But payroll gives 19.995."),
+    ("19.995", 1, "INCORRECT", "That's payroll's figure. The rules give 20."),
+    ("21", 1, "INCORRECT", "The rules give 20, and payroll gives 19.995."),
+  )
+  with_tool(() => {
+    ended = check("", "2026-12-31 example: earned {days} days")
+    expect ended.exit_code == exit_code
+    expect ended.stdout.contains(
+      "{status}: line 9, earned {days} days, as of 2026-12-31.\n    {detail}\n"
+    )
   })
 }
 

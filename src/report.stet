@@ -9,6 +9,7 @@ import ./fraction { Fraction }
 import ./ledger { Cause }
 import ./outcome { Outcome }
 import ./review { Review }
+import ./verdict { Verdict }
 
 pub fn write(review: Review) -> Text {
   var blocks = List<Text>()
@@ -19,6 +20,7 @@ pub fn write(review: Review) -> Text {
     )
     var parts: List<Text> = [shortfalls(outcome), totals(outcome), losses(outcome)]
     if outcome.is_overdrawn() { parts.push(refusals(outcome)) }
+    if not outcome.career.examples.is_empty() { parts.push(examples(outcome)) }
     blocks += parts.map(part => indent(part))
   }
 
@@ -27,7 +29,11 @@ pub fn write(review: Review) -> Text {
 }
 
 fn summary(review: Review) -> Text {
-  "{review.overdrawn_careers().with_noun("overdrawn career", "overdrawn careers")}."
+  counts = [
+    review.incorrect_examples().with_noun("incorrect example", "incorrect examples"),
+    review.overdrawn_careers().with_noun("overdrawn career", "overdrawn careers"),
+  ]
+  "{counts.join(", ")}."
 }
 
 fn shortfalls(outcome: Outcome) -> Text {
@@ -115,6 +121,25 @@ fn refusals(outcome: Outcome) -> Text {
   }
 
   "OVERDRAWN: takes more leave than the balance holds.\n{tabulate(rows, labels: 1)}"
+}
+
+fn examples(outcome: Outcome) -> Text { verdict.judge(outcome).map(example_lines).join("\n") }
+
+fn example_lines(judged: Verdict) -> Text {
+  example = judged.example
+  since = example.since.map(date => " since {date}") else ""
+  stated = "{example.measure.name} {example.stated.size.decimal(example.places)} {example.stated.unit.name}"
+  status = if judged.is_correct() { "Correct" } else { "INCORRECT" }
+  heading = "{status}: line {example.line}, {stated}{since}, as of {example.date}."
+
+  places = max(example.places, fraction.shown_places)
+  (exact, payroll) = (judged.exact.decimal(places), judged.payroll.decimal(places))
+  match (judged.is_correct(), judged.payroll_agrees()) {
+    (true, true) => heading
+    (true, false) => "{heading}\n  But payroll gives {payroll}."
+    (false, true) => "{heading}\n  That's payroll's figure. The rules give {exact}."
+    (false, false) => "{heading}\n  The rules give {exact}, and payroll gives {payroll}."
+  }
 }
 
 fn row(outcome: Outcome, take labels: List<Text>, amounts: [Fraction]) -> List<Text> {

@@ -3,6 +3,7 @@ import time { Date }
 import ./handbook { Handbook }
 import ./outcome { Outcome }
 import ./policy { Policy }
+import ./verdict
 
 pub data Review { outcomes: List<Outcome> }
 
@@ -14,7 +15,11 @@ pub fn Review.new(book: Handbook, through: Date?) -> Review {
   Review { outcomes }
 }
 
+pub fn Review.incorrect_examples(self) -> Int {
+  @outcomes.flat_map(verdict.judge).count(each => not each.is_correct())
+}
+
 pub fn Review.overdrawn_careers(self) -> Int { @outcomes.count(each => each.is_overdrawn()) }
 
 // Shortfalls and forfeits aren't faults, since a sound handbook can have both.
-pub fn Review.has_faults(self) -> Bool { @overdrawn_careers() > 0 }
+pub fn Review.has_faults(self) -> Bool { @incorrect_examples() > 0 or @overdrawn_careers() > 0 }
