@@ -27,7 +27,7 @@ test "a report gives the shortfalls, the totals and the last dates" with scenari
       2027-03-31  its expiry date                 5           5
       2027-12-31  the carryover limit            15      14.995
 
-    0 incorrect examples, 0 overdrawn careers.
+    0 ambiguous rules, 0 incorrect examples, 0 overdrawn careers.
     """
   rules = "carry over at most 5 days\ncarried leave expires at the end of March 31"
   with_tool(() => {
@@ -73,6 +73,38 @@ test "an example is a fault only if the rules don't give its figure" with scenar
     expect ended.stdout.contains(
       "{status}: line 9, earned {days} days, as of 2026-12-31.\n    {detail}\n"
     )
+  })
+}
+
+test "a vague deadline is reported with what turns on it" with scenarios {
+  expected = """
+    AMBIGUOUS: line 6. Write just one of these.
+      carried leave expires at the end of march 31
+        This report assumes this reading.
+      carried leave expires at the start of march 31
+        Ann first differs on 2027-03-31: expired 160 hours instead of 0.
+        The example on line 9 would be correct.
+    """
+  with_tool(() => {
+    ended = check("carried leave expires on March 31", "2027-03-31 example: expired 20 days")
+    expect ended.stdout.starts_with("{expected}\n\n")
+    expect ended.stdout.ends_with("1 ambiguous rule, 1 incorrect example, 0 overdrawn careers.\n")
+  })
+}
+
+test "conflicting lines are a fault, and both are named" with scenarios {
+  with_tool(() => {
+    ended = check("payroll rounds up to 0.01 hours", "")
+    expect ended.exit_code == 1 and ended.stdout.starts_with("AMBIGUOUS: line 5.")
+    expect ended.stdout.contains("payroll rounds up to 0.01 hours  # from line 6\n")
+    expect ended.stdout.contains("2026-01-31 by payroll: earned 13.34 hours instead of 13.33.")
+  })
+}
+
+test "a vague rule is a fault even if no career shows a difference" with scenarios {
+  with_tool(() => {
+    ended = run_command("-", input: "{basic_rules}\ncap the balance at 30 days")
+    expect ended.exit_code == 1 and ended.stdout.contains("No sample career's totals would change.")
   })
 }
 

@@ -2,6 +2,7 @@
 import time { Date }
 import ./account { Account }
 import ./career { Career }
+import ./engine { Arithmetic }
 import ./policy { Policy }
 
 pub data Outcome {
@@ -24,6 +25,13 @@ pub fn horizon(policy: Policy, career: Career, requested: Date?) -> Date {
   if career.leaving is some(last_day) { return last_day }
   if requested is some(date) { return max(date, career.last_mentioned) }
   policy.year_start.after(policy.year_start.after(career.last_mentioned))
+}
+
+pub fn Outcome.account(self, arithmetic: Arithmetic) -> read Account {
+  match arithmetic {
+    :exact => @exact
+    :payroll => @payroll
+  }
 }
 
 pub fn Outcome.is_overdrawn(self) -> Bool {

@@ -5,14 +5,15 @@ import unicode
 import ./account { Account }
 import ./calendar
 import ./career { Measure }
+import ./effect { Effect }
 import ./fraction { Fraction }
 import ./ledger { Cause }
 import ./outcome { Outcome }
-import ./review { Review }
+import ./review { AmbiguousRule, Review }
 import ./verdict { Verdict }
 
 pub fn write(review: Review) -> Text {
-  var blocks = List<Text>()
+  var blocks = review.ambiguous_rules.map(ambiguous_rule)
   for outcome in review.outcomes {
     name = printf.replace_control_chars(outcome.career.name)
     blocks.push(
@@ -30,10 +31,47 @@ pub fn write(review: Review) -> Text {
 
 fn summary(review: Review) -> Text {
   counts = [
+    review.ambiguous_rules.size.with_noun("ambiguous rule", "ambiguous rules"),
     review.incorrect_examples().with_noun("incorrect example", "incorrect examples"),
     review.overdrawn_careers().with_noun("overdrawn career", "overdrawn careers"),
   ]
   "{counts.join(", ")}."
+}
+
+fn ambiguous_rule(rule: AmbiguousRule) -> Text {
+  var lines: List<Text> = [
+    "AMBIGUOUS: line {rule.assumed.line}. Write just one of these.",
+    "  {rule.assumed.wording}",
+    "    This report assumes this reading.",
+  ]
+  for other in rule.alternatives {
+    source = if other.reading.line == rule.assumed.line {
+      ""
+    } else {
+      "  # from line {other.reading.line}"
+    }
+
+    lines.push("  {other.reading.wording}{source}")
+    lines += consequences(other.effect).map(line => "    {line}")
+  }
+
+  lines.join("\n")
+}
+
+fn consequences(effect: Effect) -> List<Text> {
+  var lines = effect.differences.map(difference => {
+    name = printf.replace_control_chars(difference.career)
+    source = if difference.arithmetic is :payroll { " by payroll" } else { "" }
+    change = "{difference.other.decimal()} hours instead of {difference.assumed.decimal()}"
+    "{name} first differs on {difference.date}{source}: {difference.measure.name} {change}."
+  })
+
+  for judged in effect.overturned {
+    status = if judged.is_correct() { "correct" } else { "incorrect" }
+    lines.push("The example on line {judged.example.line} would be {status}.")
+  }
+
+  if lines.is_empty() { ["No sample career's totals would change."] } else { lines }
 }
 
 fn shortfalls(outcome: Outcome) -> Text {

@@ -1,18 +1,38 @@
 // Everything that's found out about a handbook.
 import time { Date }
+import ./ambiguity { Ambiguity }
+import ./effect { Effect }
 import ./handbook { Handbook }
 import ./outcome { Outcome }
 import ./policy { Policy }
+import ./rule { Reading }
 import ./verdict
 
-pub data Review { outcomes: List<Outcome> }
+pub data Alternative { reading: Reading, effect: Effect }
+pub data AmbiguousRule { assumed: Reading, alternatives: List<Alternative> }
+pub data Review { outcomes: List<Outcome>, ambiguous_rules: List<AmbiguousRule> }
 
 pub fn Review.new(book: Handbook, through: Date?) -> Review {
   rules = book.readings.map(reading => reading.rule)
   assumed = Policy(rules)
   outcomes =
     book.careers.map(career => Outcome(assumed, career, outcome.horizon(assumed, career, through)))
-  Review { outcomes }
+
+  var by_topic = Map<rule.Topic, AmbiguousRule>()
+  for found in ambiguity.find(book.readings) {
+    edit ambiguous = by_topic.get_or_insert(found.other.rule.topic(), AmbiguousRule {
+      assumed: found.assumed,
+      alternatives: [],
+    })
+
+    other_policy = Policy([found.other.rule] + copy rules)
+    ambiguous.alternatives.push(Alternative {
+      reading: found.other,
+      effect: Effect(outcomes, other_policy),
+    })
+  }
+
+  Review { outcomes, ambiguous_rules: by_topic.values() }
 }
 
 pub fn Review.incorrect_examples(self) -> Int {
@@ -22,4 +42,6 @@ pub fn Review.incorrect_examples(self) -> Int {
 pub fn Review.overdrawn_careers(self) -> Int { @outcomes.count(each => each.is_overdrawn()) }
 
 // Shortfalls and forfeits aren't faults, since a sound handbook can have both.
-pub fn Review.has_faults(self) -> Bool { @incorrect_examples() > 0 or @overdrawn_careers() > 0 }
+pub fn Review.has_faults(self) -> Bool {
+  not @ambiguous_rules.is_empty() or @incorrect_examples() > 0 or @overdrawn_careers() > 0
+}
