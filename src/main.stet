@@ -16,6 +16,7 @@ type Horizon = Date where calendar.is_supported(it), "must be in the years 1000 
 data Options {
   file: cli.FileOrDash,  // the rules and sample careers, or - for standard input
   through: Horizon?,     // follow each career to this date
+  grants: Bool,          // list what became of each grant
 }
 
 Options is cli.Cli { file as "HANDBOOK", through as "--through DATE" }
@@ -24,7 +25,7 @@ fn run(options: Options) -> u8 {
   bytes = io.reader_or_stdin(options.file.path()).read_all()
   text = bytes.utf8() else fail Mistake { message: "the handbook has to be plain text, in UTF-8" }
   findings = Review(handbook.parse(text), options.through)
-  io.with_stdout(add => add(report.write(findings))) catch e {
+  io.with_stdout(add => add(report.write(findings, options.grants))) catch e {
     return complain(3, "the report is incomplete: {e.unquoted()}")
   }
 

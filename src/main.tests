@@ -108,6 +108,21 @@ test "a vague rule is a fault even if no career shows a difference" with scenari
   })
 }
 
+test "--grants shows what became of each grant" with scenarios {
+  expected = """
+    Each grant, by the rules:
+      Granted     Last day     Earned  Taken  Expired  Remaining
+      2026-01-31  2026-02-28  ~1.6667      1  ~0.6667          0
+      2026-02-28  2026-03-28  ~1.6667      0        0    ~1.6667
+
+      Each grant, by payroll:
+    """
+  with_tool(() => {
+    ended = check("leave lasts 1 month", "2026-02-28 takes 1 day", "--grants --through 2026-03-01")
+    expect ended.stdout.contains(expected)
+  })
+}
+
 test "input that can't be used ends with 2" with scenarios {
   with_tool(() => {
     expect check("leave lasts forever", "") == CommandResult {

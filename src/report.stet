@@ -12,7 +12,7 @@ import ./outcome { Outcome }
 import ./review { AmbiguousRule, Review }
 import ./verdict { Verdict }
 
-pub fn write(review: Review) -> Text {
+pub fn write(review: Review, lists_grants: Bool) -> Text {
   var blocks = review.ambiguous_rules.map(ambiguous_rule)
   for outcome in review.outcomes {
     name = printf.replace_control_chars(outcome.career.name)
@@ -22,6 +22,11 @@ pub fn write(review: Review) -> Text {
     var parts: List<Text> = [shortfalls(outcome), totals(outcome), losses(outcome)]
     if outcome.is_overdrawn() { parts.push(refusals(outcome)) }
     if not outcome.career.examples.is_empty() { parts.push(examples(outcome)) }
+    if lists_grants {
+      parts.push(grants(outcome, "Each grant, by the rules:", outcome.exact))
+      parts.push(grants(outcome, "Each grant, by payroll:", outcome.payroll))
+    }
+
     blocks += parts.map(part => indent(part))
   }
 
@@ -159,6 +164,19 @@ fn refusals(outcome: Outcome) -> Text {
   }
 
   "OVERDRAWN: takes more leave than the balance holds.\n{tabulate(rows, labels: 1)}"
+}
+
+fn grants(outcome: Outcome, title: Str, account: Account) -> Text {
+  var rows: List<List<Text>> = [["Granted", "Last day", "Earned", "Taken", "Expired", "Remaining"]]
+  for grant in account.ledger.grants {
+    last_day = grant.expires.map(date => "{calendar.add_days(date, -1)}") else "none"
+    amounts = [grant.earned, grant.taken, grant.expired, grant.remaining].map(
+      amount => account.hours(amount)
+    )
+    rows.push(row(outcome, ["{grant.date}", last_day], amounts))
+  }
+
+  "{title}\n{tabulate(rows, labels: 2)}"
 }
 
 fn examples(outcome: Outcome) -> Text { verdict.judge(outcome).map(example_lines).join("\n") }
