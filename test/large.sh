@@ -1,0 +1,45 @@
+#!/bin/sh
+# Runs the built program on the longest career, on many busy ones, and on the longest numbers.
+set -eu
+
+rules() {
+  echo "promise $1 days a year"
+  echo 'a day is 8 hours'
+  echo 'full time is 40 hours a week'
+  echo 'payroll rounds down to 0.01 hours'
+  echo "accrue $2"
+}
+
+{
+  rules 20 monthly
+  echo 'leave lasts 9999 months'
+  echo 'career Methuselah'
+  echo '1000-01-01 works 40 hours a week'
+  echo '9000-12-31 example: earned 160020 days'
+} > longest
+"$PROGRAM" longest > out
+grep -qF 'But payroll gives 159979.995.' out
+
+{
+  rules 20 'weekly from 2000-01-07, 52 times a year'
+  echo 'carry over at most 5 days'
+  for person in $(seq 20); do
+    echo "career Person $person"
+    for year in $(seq 2000 2044); do
+      echo "$year-01-01 works $((20 + (year + person) % 21)) hours a week"
+      for month in 03 06 09 12; do echo "$year-$month-10 takes 1.5 days"; done
+    done
+  done
+} > busy
+"$PROGRAM" busy > out
+test "$(grep -c 'Starts losing leave' out)" = 20
+
+days=$(printf '%05000d' 0 | tr 0 7)
+{
+  rules "$days" monthly
+  echo 'career Croesus'
+  echo '2026-01-01 works 40 hours a week'
+  echo "2026-12-31 example: earned $days days"
+} > digits
+"$PROGRAM" digits > out
+grep -qF 'Correct: line 8' out
