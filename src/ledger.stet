@@ -106,6 +106,16 @@ fn Ledger.spend(edit self, date: Date, index: Size, amount: Integer) {
   // Nor is it spent once it has expired.
   claim if succeeds and (old @grants)[index].expires is some(expiry) { date < expiry }
 
+  // The amount comes out of that grant and no other, and counts as taken.
+  claim if succeeds {
+    @taken.value() == (old @taken).value() + amount.value()
+      and @grants.size == (old @grants).size
+      and every at, before in old @grants {
+        @grants[at].remaining.value()
+          == before.remaining.value() - (if at == index { amount.value() } else { 0 })
+      }
+  }
+
   @check_holds(index, amount)
   if not @grants[index].is_valid_on(date) { fail Breach.wrong_expiry }
   expires = @grants[index].expires
