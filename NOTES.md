@@ -3,6 +3,8 @@
 ## Open questions
 - SPEC.md gives no input format. The officer writes one text file, with a rule or a dated event on each line.
 - SPEC.md doesn't say what makes a rule ambiguous. Here it's wording that has several readings, or two lines that settle one matter differently.
+- Should part-timers have a smaller day, cap and carryover limit? Here a day is always the handbook's standard day, and the limits are the same for everyone, so a change in hours can't touch a balance.
+- Should leave be granted in advance, or borrowed? Here it's granted at the end of each pay period, and a balance is never negative.
 
 ## Rules that must always hold
 1. The leave that I earned equals what I took, what expired and what remains, exactly.
@@ -11,3 +13,22 @@
 4. An ambiguous rule is reported, and never settled silently.
 5. If I take the leave that the report lists by the dates that it gives, I lose none.
 6. A worked example is called correct only if the rules give its figure.
+
+## Other rules
+- Paydays are the month's last day, the 15th as well for twice a month, and the leave year's last day for yearly. A leaver gets a last installment on their last day.
+- An installment is prorated by the calendar days of its period and by weekly hours, even above full time. Payroll rounds each installment once, and nothing else.
+- A higher promise starts on the anniversary of the career's start.
+- Under `26 times a year` or `52 times a year`, the leave year's 27th or 53rd payday earns nothing, even for a leaver who worked part of its period.
+- A day goes in this order: expiry, the carryover limit, the installment, awards, leave taken, the cap. An example is about the end of its date, so leave still counts on its last day.
+- Leave is charged whole on the date given. Weekends and holidays aren't known, so a "Take by" date may be one.
+- Leave over the cap counts as earned and then expired.
+- The carryover limit takes the leave that expires soonest. Among grants that expire together, the oldest goes first.
+- A carryover deadline falls in the leave year after the grant's. `leave lasts` runs through the same day of the month, or the month's last if it's shorter. With both, the earlier applies, and with neither, leave has no expiry date.
+- February 29, in a rule, means the last day of February.
+- An award counts as earned, and toward the cap and the carryover limit. Its own date replaces the handbook's expiry date.
+- Leave asked for beyond the balance is reported, and only the covered part counts as taken.
+- A leaver's balance is shown as remaining, and isn't followed further. `--through` never cuts a career short of its last line.
+- The report is in the unit of the basic promise. A negative shortfall means that payroll gives too much.
+- An example that the rules bear out is correct even if payroll differs, and payroll's figure is shown.
+- The report assumes an ambiguous rule's first reading. Other readings are tried one at a time, and not in combination.
+- Dates are in the years 1000 to 9000, service steps up to 800 years and lifetimes up to 9,999 months, so that every date stays on the calendar. A number has at most 5,000 digits.
