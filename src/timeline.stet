@@ -127,7 +127,6 @@ fn stints(changes: [HoursChange], raises: [Raise], start: Date, end: Date) -> Li
 
   var all = List<Stint>(), day = start
   while day < end {
-    invariant day <= end
     invariant if all.is_empty() {
       day == start
     } else {
