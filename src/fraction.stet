@@ -50,18 +50,18 @@ pub fn Fraction.rounded(self, places: Size) -> Fraction {
   Fraction(@scaled(places), power_of_ten(places))
 }
 
-// A figure that had to be rounded begins with ~, so that nobody takes it for exact.
-pub fn Fraction.decimal(self, places: Size = shown_places) -> Text {
+// Writes exactly this many places, as in 1.670.
+pub fn Fraction.fixed(self, places: Size) -> Text {
   digits = @scaled(places).abs().decimal().pad_start(places + 1, '0')
   point = digits.size - places
-  var after_point = digits[point..]
-  while after_point.strip_suffix("0") is some(shorter) { after_point = shorter }
+  sign = if @sign() < 0 { "-" } else { "" }
+  if places == 0 { "{sign}{digits}" } else { "{sign}{digits[..point]}.{digits[point..]}" }
+}
 
-  var text = if @rounded(places) == self { "" } else { "~" }
-  if @sign() < 0 { text += "-" }
-  text += digits[..point]
-  if not after_point.is_empty() { text += ".{after_point}" }
-  text
+// A figure that had to be rounded begins with ~, so that nobody takes it for exact.
+pub fn Fraction.decimal(self, places: Size = shown_places) -> Text {
+  mark = if @rounded(places) == self { "" } else { "~" }
+  mark + @fixed(places).without_trailing_zeros()
 }
 
 fn Fraction.scaled(self, places: Size) -> Integer {

@@ -1,4 +1,5 @@
 type Denominator = u16 where it > 0
+type Digit = Int where 0 <= it <= 9
 
 fn ratio(top: Int, bottom: Int) -> Fraction {
   Fraction(Integer.from_int(top), Integer.from_int(bottom))
@@ -12,11 +13,21 @@ test "decimals are read exactly" {
 
 test "only a rounded figure is marked" {
   expect ratio(200, 1).decimal() == "200"
+  expect ratio(200, 1).decimal(0) == "200"
   expect ratio(0, 1).decimal() == "0"
   expect ratio(-1, 80).decimal() == "-0.0125"
   expect ratio(5, 3).decimal() == "~1.6667"
   expect ratio(1, 1_000_000).decimal() == "~0"
   expect ratio(1, 8).decimal(2) == "~0.13"
+}
+
+test "a decimal is written back with the places that it had" (
+  whole: u16,
+  after_point: List<Digit>,
+) {
+  places = after_point.map(digit => "{digit}").join("")
+  text = if places.is_empty() { "{whole}" } else { "{whole}.{places}" }
+  expect Fraction.parse(text)?.fixed(places.size) == text
 }
 
 test "arithmetic agrees with whole numbers" (

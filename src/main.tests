@@ -76,6 +76,20 @@ test "an example is a fault only if the rules don't give its figure" with scenar
   })
 }
 
+test "an example is quoted with its trailing zeros" with scenarios {
+  (days, status) = each(
+    ("1.67", "Correct"),
+    ("1.670", "INCORRECT"),
+    ("1.70", "INCORRECT"),
+    ("2.0", "INCORRECT"),
+    ("10", "INCORRECT"),
+  )
+  with_tool(() => {
+    ended = check("", "2026-01-31 example: earned {days} days")
+    expect ended.stdout.contains("{status}: line 9, earned {days} days, as of 2026-01-31.\n")
+  })
+}
+
 test "a vague deadline is reported with what turns on it" with scenarios {
   expected = """
     AMBIGUOUS: line 6. Write just one of these.

@@ -184,7 +184,10 @@ fn examples(outcome: Outcome) -> Text { verdict.judge(outcome).map(example_lines
 fn example_lines(judged: Verdict) -> Text {
   example = judged.example
   since = example.since.map(date => " since {date}") else ""
-  stated = "{example.measure.name} {example.stated.size.decimal(example.places)} {example.stated.unit.name}"
+
+  // Trailing zeros are kept, since the verdict depends on them.
+  size = example.stated.size.fixed(example.places)
+  stated = "{example.measure.name} {size} {example.stated.unit.name}"
   status = if judged.is_correct() { "Correct" } else { "INCORRECT" }
   heading = "{status}: line {example.line}, {stated}{since}, as of {example.date}."
 
