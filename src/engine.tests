@@ -1,219 +1,115 @@
 // Tries the whole calculation, from a handbook's words to its figures, on generated careers.
-import time { Date }
-import ./account { Account }
-import ./career { Absence, Career }
+import ./account { Account, Loss, Refusal }
+import ./career { Absence }
 import ./fraction { Fraction }
-import ./helpers { career_of, day, policy_with }
+import ./handbook
+import ./model { modeled, ticks }
+import ./samples { Deadline, Grain, Mode, Offset, Pay, Quarters, Sample, Step, Terms, Week, busy }
 import ./wording { Amount }
 
-const span = 830
+fn in_hours(count: Int) -> Fraction { Fraction.whole(count).over(Fraction.whole(ticks)) }
 
-type Offset = Int where 0 <= it < span
-type Quarters = Int where 0 <= it <= 5
-type Lifetime = Int where 1 <= it <= 18
-
-table Pay       | words: Str                                     | per_year: Int {
-  yearly        | "yearly"                                       | 1
-  monthly       | "monthly"                                      | 12
-  twice_monthly | "twice a month"                                | 24
-  fortnightly   | "fortnightly from 2026-01-01, on every payday" | 26
-}
-
-data Terms {
-  pay: Pay,
-  cap: u8?,
-  cap_takes_newest: Bool,
-  carryover: u8?,
-  has_deadline: Bool,
-  lifetime: Lifetime?,
-}
-
-type Deed = works(Quarters) | takes(u8) | receives(u8, lasts: u8?)
-
-data Step { offset: Offset, deed: Deed }
-
-fn date_at(offset: Int) -> Date {
-  day("2026-01-20").plus_days(offset) else panic("it's a near date")
-}
-
-fn Terms.policy(self) -> Policy {
-  var lines: List<Text> = [
-    "accrue {@pay.words}",
-    "promise 25 days a year after 1 year",
-    "payroll rounds half up to 0.25 hours",
-  ]
-  which = if @cap_takes_newest { "newest leave" } else { "leave that expires soonest" }
-  if @cap is some(hours) {
-    lines.push("cap the balance at {hours} hours, losing the {which}")
-  }
-
-  if @carryover is some(hours) { lines.push("carry over at most {hours} hours") }
-  if @has_deadline { lines.push("carried leave expires at the end of March 31") }
-  if @lifetime is some(months) { lines.push("leave lasts {months} months") }
-  policy_with(lines.join("\n"))
-}
-
-// A career gives the hours once for each date, so here the last of a day's changes counts.
-fn hours_by_offset(steps: [Step]) -> Map<Int, Int> {
-  var hours = Map.of_pairs([(0, 40)])
-  for step in steps {
-    if step.deed is :works(quarters) { hours[step.offset] = 10 * quarters }
-  }
-
-  hours
-}
-
-fn career_from(steps: [Step]) -> Career {
-  var lines =
-    hours_by_offset(steps).map((offset, hours) => "{date_at(offset)} works {hours} hours a week")
-  for step in steps {
-    date = date_at(step.offset)
-    match step.deed {
-      :works(_) => {}
-      :takes(hours) => lines.push("{date} takes {hours} hours")
-      :receives(hours, none) => lines.push("{date} receives {hours} hours")
-      :receives(hours, some(lasts)) =>
-        lines.push("{date} receives {hours} hours to use through {date_at(step.offset + lasts)}")
-    }
-  }
-
-  career_of(lines.join("\n"))
-}
-
-// The model goes a day at a time, and counts in parts of an hour that every division leaves whole.
-const ticks = 512 * 9 * 5 * 7 * 13 * 29 * 31 * 61 * 73
-
-data Pot { last_day: Date, left: Int }
-data Model { pots: List<Pot> = [], earned: Int = 0, taken: Int = 0, expired: Int = 0 }
-
-fn Model.balance(self) -> Int { @pots.sum(pot => pot.left) }
-
-fn Model.give(edit self, amount: Int, last_day: Date) {
-  @pots.push(Pot { last_day, left: amount })
-  @earned += amount
-}
-
-fn Model.remove(edit self, wanted: Int, newest: Bool = false) -> Int {
-  var removed = 0
-  while removed < wanted and @pots.find_min_by(pot => pot.last_day) is some(soonest) {
-    at = if newest { @pots.size - 1 } else { soonest }
-    part = min(wanted - removed, @pots[at].left)
-    removed += part
-    @pots[at].left -= part
-    @pots.retain(pot => pot.left > 0)
-  }
-
-  removed
-}
-
-fn Model.limit(edit self, hours: Int, newest: Bool) {
-  lost = @remove(@balance() - hours * ticks, newest)
-  @expired += lost
-}
-
-fn Terms.last_day(self, granted: Date) -> Date {
-  var last = if @has_deadline { day("{granted.year + 1}-03-31") } else { day("9999-01-01") }
-  if @lifetime is some(months) {
-    last = min(last, granted.plus_months(months) else panic("it's a near date"))
-  }
-
-  last
-}
-
-// Returns the length of this date's pay period, and whether the date ends it.
-fn Pay.period(self, date: Date) -> (Int, Bool) {
-  month = time.days_in_month(date.year, date.month)
-  match self {
-    :yearly => (if date.year == 2028 { 366 } else { 365 }, date.month == 12 and date.day == 31)
-    :monthly => (month, date.day == month)
-    :twice_monthly =>
-      (if date.day <= 15 { 15 } else { month - 15 }, date.day == 15 or date.day == month)
-    :fortnightly => (14, time.days_between(day("2026-01-01"), date) % 14 == 0)
-  }
-}
-
-// Returns the ticks earned, taken, expired and remaining at the end of each day.
-fn modeled(terms: Terms, steps: [Step], arithmetic: Arithmetic) -> List<[Int; 4]> {
-  changes = hours_by_offset(steps)
-  var model = Model {}, weekly = 0, owed = 0, days = List<[Int; 4]>()
-  for offset in 0..=span {
-    date = date_at(offset)
-    model.expired += model.pots.filter(pot => pot.last_day < date).sum(pot => pot.left)
-    model.pots.retain(pot => pot.last_day >= date)
-    if date.month == 1 and date.day == 1 and terms.carryover is some(hours) {
-      model.limit(hours, false)
-    }
-
-    weekly = changes.get(offset) else weekly
-    yearly = if date < day("2027-01-20") { 160 } else { 200 }
-    (length, is_payday) = terms.pay.period(date)
-    owed += yearly * weekly * ticks / (40 * terms.pay.per_year * length)
-    if is_payday {
-      rounded = (owed + ticks / 8) / (ticks / 4) * (ticks / 4)
-      model.give(if arithmetic is :payroll { rounded } else { owed }, terms.last_day(date))
-      owed = 0
-    }
-
-    var wanted = 0
-    for step in steps.filter(each => each.offset == offset) {
-      match step.deed {
-        :receives(hours, lasts) => model.give(
-          Int(hours) * ticks,
-          lasts.map(count => date_at(offset + count)) else terms.last_day(date),
-        )
-        :takes(hours) => wanted += Int(hours) * ticks
-        :works(_) => {}
-      }
-    }
-
-    spent = model.remove(wanted)
-    model.taken += spent
-    if terms.cap is some(hours) { model.limit(hours, terms.cap_takes_newest) }
-    days.push([model.earned, model.taken, model.expired, model.balance()])
-  }
-
-  days
-}
-
-test "every day's figures match a plain model" (
-  terms: Terms,
-  steps: List<Step>,
-  arithmetic: Arithmetic,
-) {
-  set_time_limit(120s)
-  actual = Account(terms.policy(), career_from(steps), date_at(span), arithmetic)
-  for offset, expected in modeled(terms, steps, arithmetic) {
-    totals = actual.on(date_at(offset))
-    expect expected.map(count => Fraction.whole(count).over(Fraction.whole(ticks)))
+fn expect_to_match_model(sample: Sample, arithmetic: Arithmetic) {
+  actual = sample.account(arithmetic)
+  var losses = List<Loss>(), refusals = List<Refusal>()
+  for offset, expected in modeled(sample, arithmetic) {
+    date = sample.date_at(offset)
+    totals = actual.on(date)
+    expect expected.totals.map(in_hours)
       == [totals.earned, totals.taken, totals.expired, totals.remaining]
+    for (cause, count) in expected.lost {
+      losses.push(Loss { date, cause, hours: in_hours(count) })
+    }
+
+    if expected.refused > 0 {
+      refusals.push(Refusal { date, hours: in_hours(expected.refused) })
+    }
   }
+
+  expect actual.losses == losses
+  expect actual.refusals == refusals
+}
+
+test "every day's figures match a plain model" (sample: Sample, arithmetic: Arithmetic) {
+  set_time_limit(120s)
+  expect_to_match_model(sample, arithmetic)
+}
+
+test "each way of rounding matches the model" {
+  set_time_limit(120s)
+  (mode, grain, week) = (each(Mode.all), each(Grain.all), each(Week.all))
+  expect_to_match_model(busy(Terms { pay: :monthly, mode, grain, week }), :payroll)
+}
+
+// The leave year starts on January 1, February 29, April 6 or December 31.
+test "each schedule matches the model, wherever the leave year starts" {
+  set_time_limit(120s)
+  terms = Terms { pay: each(Pay.all), year_start: each(0, 59, 96, 365), carryover: 60 }
+  expect_to_match_model(busy(terms), :exact)
+}
+
+// The leave year starts on April 1, and the deadline is February 29, March 31 or April 1.
+test "a deadline on either side of the leave year's start matches the model" {
+  set_time_limit(120s)
+  deadline = Deadline { day: each(59, 90, 91), is_at_end: each(false, true) }
+  expect_to_match_model(busy(Terms { pay: :monthly, year_start: 91, deadline }), :exact)
+}
+
+// The year's extra payday is 2026-12-31, which is offset 345.
+test "a leaver matches the model before, on and after a payday" {
+  set_time_limit(120s)
+  sample = Sample { ..busy(Terms { pay: each(Pay.all) }), leaves: each(0, 340, 345, 346) }
+  expect_to_match_model(sample, :payroll)
+}
+
+test "a career that starts on February 29 matches the model" {
+  expect_to_match_model(Sample { ..busy(Terms { pay: :monthly }), start_shift: 770 }, :exact)
 }
 
 test "a change in hours alters no figure before it" (
-  terms: Terms,
-  steps: List<Step>,
+  sample: Sample,
   offset: Offset,
   quarters: Quarters,
   arithmetic: Arithmetic,
 ) {
   set_time_limit(120s)
-  changed = steps + [Step { offset, deed: :works(quarters) }]
-  before = Account(terms.policy(), career_from(steps), date_at(span), arithmetic)
-  after = Account(terms.policy(), career_from(changed), date_at(span), arithmetic)
-  for earlier in 0..offset {
-    expect after.on(date_at(earlier)) == before.on(date_at(earlier))
+  change = Step { offset: offset % (sample.last_offset() + 1), deed: :works(quarters) }
+  before = sample.account(arithmetic)
+  after = Sample { ..sample, steps: sample.steps + [change] }.account(arithmetic)
+  for earlier in -1..change.offset {
+    expect after.on(sample.date_at(earlier)) == before.on(sample.date_at(earlier))
   }
 }
 
-test "taking the listed leave on its last days leaves nothing to lose" (
-  terms: Terms,
-  steps: List<Step>,
+// Leave is granted in arrears, so the test above can't see the days since the last payday.
+test "stopping work partway through a period keeps what its earlier days earned" (
+  sample: Sample,
+  offset: Offset,
   arithmetic: Arithmetic,
 ) {
   set_time_limit(120s)
-  var advised = career_from(steps)
-  idle = Account(terms.policy(), advised, date_at(span), arithmetic)
-  for loss in idle.losses {
+  last = offset % 450  // This leaves time for the next payday, even if it's a year away.
+  steps = sample.steps.filter(step => step.offset <= last)
+  leaver = Sample { ..sample, leaves: last, steps }
+  stayer = Sample {
+    ..sample,
+    leaves: none,
+    steps: steps + [Step { offset: last + 1, deed: :works(0) }],
+  }
+
+  expect stayer.account(arithmetic).on(stayer.last_day()).earned
+    == leaver.account(arithmetic).on(leaver.last_day()).earned
+}
+
+test "taking the listed leave on its last days leaves nothing to lose" (
+  sample: Sample,
+  arithmetic: Arithmetic,
+) {
+  set_time_limit(120s)
+  book = handbook.parse(sample.text())
+  policy = Policy(book.readings.map(reading => reading.rule))
+  var advised = copy book.careers[0]
+  for loss in sample.account(arithmetic).losses {
     advised.absences.push(Absence {
       date: loss.last_day_to_take(),
       amount: Amount { size: loss.hours, unit: :hours },
@@ -221,5 +117,5 @@ test "taking the listed leave on its last days leaves nothing to lose" (
   }
 
   advised.absences.sort_by(absence => absence.date)
-  expect Account(terms.policy(), advised, date_at(span), arithmetic).losses.is_empty()
+  expect Account(policy, advised, sample.last_day(), arithmetic).losses.is_empty()
 }
