@@ -5,6 +5,7 @@
 - SPEC.md doesn't say what makes a rule ambiguous. Here it's wording that has several readings, or two lines that settle one matter differently.
 - Should part-timers have a smaller day, cap and carryover limit? Here a day is always the handbook's standard day, and the limits are the same for everyone, so a change in hours can't touch a balance.
 - Should leave be granted in advance, or borrowed? Here it's granted at the end of each pay period, and a balance is never negative.
+- Should a sliver beyond the balance count as overdrawn? Here it does. "Take by" figures are rounded up to four places so that none is lost, and so someone who takes them and empties their balance can be overdrawn, by less than 0.0001 for each row.
 
 ## Rules that must always hold
 1. The leave that I earned equals what I took, what expired and what remains, exactly.
@@ -21,6 +22,7 @@
 - Under `26 times a year` or `52 times a year`, the leave year's 27th or 53rd payday earns nothing, even for a leaver who worked part of its period.
 - A day goes in this order: expiry, the carryover limit, the installment, awards, leave taken, the cap. An example is about the end of its date, so leave still counts on its last day.
 - Leave is charged whole on the date given. Weekends and holidays aren't known, so a "Take by" date may be one.
+- Listed leave can be taken ahead of its "Take by" date, but only once it's granted. Any sooner would spend other leave.
 - Leave over the cap counts as earned and then expired.
 - The carryover limit takes the leave that expires soonest. Among grants that expire together, the oldest goes first.
 - A carryover deadline falls in the leave year after the grant's. `leave lasts` runs through the same day of the month, or the month's last if it's shorter. With both, the earlier applies, and with neither, leave has no expiry date.

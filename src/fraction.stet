@@ -45,27 +45,27 @@ pub fn Fraction.over(self, divisor: Fraction) -> Fraction {
   Fraction(@numerator.mul(divisor.denominator), @denominator.mul(divisor.numerator))
 }
 
-// Halves round away from zero.
-pub fn Fraction.rounded(self, places: Size) -> Fraction {
-  Fraction(@scaled(places), power_of_ten(places))
+pub fn Fraction.rounded(self, places: Size, rounding: Round = :half_up) -> Fraction {
+  Fraction(@scaled(places, rounding), power_of_ten(places))
 }
 
 // Writes exactly this many places, as in 1.670.
-pub fn Fraction.fixed(self, places: Size) -> Text {
-  digits = @scaled(places).abs().decimal().pad_start(places + 1, '0')
+pub fn Fraction.fixed(self, places: Size, rounding: Round = :half_up) -> Text {
+  digits = @scaled(places, rounding).abs().decimal().pad_start(places + 1, '0')
   point = digits.size - places
   sign = if @sign() < 0 { "-" } else { "" }
   if places == 0 { "{sign}{digits}" } else { "{sign}{digits[..point]}.{digits[point..]}" }
 }
 
 // A figure that had to be rounded begins with ~, so that nobody takes it for exact.
-pub fn Fraction.decimal(self, places: Size = shown_places) -> Text {
+pub fn Fraction.decimal(self, places: Size = shown_places, rounding: Round = :half_up) -> Text {
   mark = if @rounded(places) == self { "" } else { "~" }
-  mark + @fixed(places).without_trailing_zeros()
+  mark + @fixed(places, rounding).without_trailing_zeros()
 }
 
-fn Fraction.scaled(self, places: Size) -> Integer {
-  nearest(@numerator.mul(power_of_ten(places)), @denominator)
+fn Fraction.scaled(self, places: Size, rounding: Round) -> Integer {
+  @numerator.mul(power_of_ten(places)).div_rounded(@denominator, rounding)
+    else panic("no denominator is zero")
 }
 
 fn power_of_ten(exponent: Size) -> Integer { Integer.from_int(10).pow(exponent) }

@@ -21,6 +21,12 @@ test "only a rounded figure is marked" {
   expect ratio(1, 8).decimal(2) == "~0.13"
 }
 
+test "rounding up changes only a figure that isn't exact" {
+  expect ratio(4, 3).decimal(rounding: :ceiling) == "~1.3334"
+  expect ratio(1, 1_000_000).decimal(rounding: :ceiling) == "~0.0001"
+  expect ratio(1, 80).decimal(rounding: :ceiling) == "0.0125"
+}
+
 test "a decimal is written back with the places that it had" (
   whole: u16,
   after_point: List<Digit>,

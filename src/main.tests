@@ -46,6 +46,18 @@ test "a career is followed as far as asked, but to its last line at least" with 
   })
 }
 
+test "leave to take is rounded up, so that no sliver of it is lost" with scenarios {
+  cap = "cap the balance at 22 days, losing the newest leave"
+  through = "--through 2027-03-01"
+  with_tool(() => {
+    expect check(cap, "", through).stdout
+      .contains("2027-02-28  the cap             ~1.3334      1.3275\n")
+    expect check(cap, "2027-02-28 takes 1.3334 days", through).stdout.contains("No leave is lost")
+    expect check(cap, "2027-02-28 takes 1.3333 days", through).stdout
+      .contains("2027-02-28  the cap             ~0.0001           0\n")
+  })
+}
+
 test "a leaver keeps the balance of their last day" with scenarios {
   with_tool(() => {
     output = check("carry over at most 0 days", "2026-12-31 leaves", "--through 2030-01-01").stdout

@@ -136,7 +136,10 @@ fn losses(outcome: Outcome) -> Text {
   var rows: List<List<Text>> = [["Take by", "Or lose it to", "By the rules", "By payroll"]]
   for entry in pairs.entry_list().sorted_by(each => each.key.0) {
     (date, cause) = entry.key
-    rows.push(row(outcome, ["{date}", reason(cause)], [entry.value.exact, entry.value.payroll]))
+
+    // These are rounded up, since whoever took any less would lose the rest.
+    amounts = [entry.value.exact, entry.value.payroll]
+    rows.push(row(outcome, ["{date}", reason(cause)], amounts, :ceiling))
   }
 
   "Starts losing leave on {first}.\n{tabulate(rows, labels: 2)}"
@@ -201,12 +204,14 @@ fn example_lines(judged: Verdict) -> Text {
   }
 }
 
-fn row(outcome: Outcome, take labels: List<Text>, amounts: [Fraction]) -> List<Text> {
-  labels + amounts.map(hours => figure(outcome, hours))
-}
-
-fn figure(outcome: Outcome, hours: Fraction) -> Text {
-  outcome.policy.in_unit(hours, outcome.policy.unit).decimal()
+fn row(
+  outcome: Outcome,
+  take labels: List<Text>,
+  amounts: [Fraction],
+  rounding: Round = :half_up,
+) -> List<Text> {
+  policy = outcome.policy
+  labels + amounts.map(hours => policy.in_unit(hours, policy.unit).decimal(rounding: rounding))
 }
 
 // The first columns are labels, and the rest are figures.
