@@ -5,12 +5,22 @@ pub data Fraction { numerator: Integer, denominator: Integer } where denominator
 
 pub const shown_places = 4
 
+pub spec fn Fraction.top(self) -> Int { @numerator.value() }
+
+pub spec fn Fraction.bottom(self) -> Int { @denominator.value() }
+
+// Says that its value is `top` over `bottom`.
+pub spec fn Fraction.is_ratio(self, top: Int, bottom: Int) -> Bool {
+  @top() * bottom == top * @bottom()
+}
+
 // The result is in lowest terms, so that `==` compares values.
 pub fn Fraction.new(numerator: Integer, denominator: Integer) -> Fraction {
   require denominator.sign() > 0
+  claim result.is_ratio(numerator.value(), denominator.value())
 
   common = numerator.magnitude.gcd(denominator.magnitude).to_integer()
-  Fraction { numerator: nearest(numerator, common), denominator: nearest(denominator, common) }
+  Fraction { numerator: divided(numerator, common), denominator: divided(denominator, common) }
 }
 
 pub fn Fraction.whole(number: Int) -> Fraction {
@@ -28,7 +38,19 @@ pub fn Fraction.parse(text: Str) -> Fraction? {
 
 pub fn Fraction.sign(self) -> Int { @numerator.sign() }
 
+// Lowest terms aren't proved, so code that has a claim to keep compares with this and not `==`.
+pub fn Fraction.equals(self, other: Fraction) -> Bool {
+  claim result == @is_ratio(other.top(), other.bottom())
+
+  @numerator.mul(other.denominator).compare(other.numerator.mul(@denominator)) == 0
+}
+
 pub fn Fraction.minus(self, other: Fraction) -> Fraction {
+  claim result.is_ratio(
+    @top() * other.bottom() - other.top() * @bottom(),
+    @bottom() * other.bottom(),
+  )
+
   Fraction(
     @numerator.mul(other.denominator).sub(other.numerator.mul(@denominator)),
     @denominator.mul(other.denominator),
@@ -36,11 +58,14 @@ pub fn Fraction.minus(self, other: Fraction) -> Fraction {
 }
 
 pub fn Fraction.times(self, other: Fraction) -> Fraction {
+  claim result.is_ratio(@top() * other.top(), @bottom() * other.bottom())
+
   Fraction(@numerator.mul(other.numerator), @denominator.mul(other.denominator))
 }
 
 pub fn Fraction.over(self, divisor: Fraction) -> Fraction {
   require divisor.sign() > 0
+  claim result.is_ratio(@top() * divisor.bottom(), @bottom() * divisor.top())
 
   Fraction(@numerator.mul(divisor.denominator), @denominator.mul(divisor.numerator))
 }
@@ -63,13 +88,24 @@ pub fn Fraction.decimal(self, places: Size = shown_places, rounding: Round = :ha
   mark + @fixed(places, rounding).without_trailing_zeros()
 }
 
+// Returns how many of the last place's units it comes to, such as 167 for 5/3 at two places.
 fn Fraction.scaled(self, places: Size, rounding: Round) -> Integer {
+  // Rounding up never gives too little, and adds less than one unit.
+  claim if rounding is :ceiling {
+    0 <= result.value() * @bottom() - @top() * big.power(10, places) < @bottom()
+  }
+
   @numerator.mul(power_of_ten(places)).div_rounded(@denominator, rounding)
     else panic("no denominator is zero")
 }
 
 fn power_of_ten(exponent: Size) -> Integer { Integer.from_int(10).pow(exponent) }
 
-fn nearest(dividend: Integer, divisor: Integer) -> Integer {
-  dividend.div_rounded(divisor, :half_up) else panic("no denominator is zero")
+// The library doesn't prove its gcd, so this checks that nothing is left over.
+fn divided(dividend: Integer, factor: Integer) -> Integer {
+  claim result.value() * factor.value() == dividend.value() and factor.value() != 0
+
+  division = dividend.div_rem_floor(factor) else panic("no denominator is zero")
+  if not division.remainder.is_zero() { panic("a common factor leaves no remainder") }
+  division.quotient
 }
