@@ -1,33 +1,37 @@
 // Finds the matters that a handbook settles in more than one way.
+import ./agreement { Basis }
 import ./rule { Reading, Rule }
 
 // The report's figures follow `assumed`, which is the first reading on its topic.
 pub data Ambiguity { assumed: Reading, other: Reading }
 
 pub fn find(readings: [Reading]) -> List<Ambiguity> {
-  // Whenever two readings of one matter differ, one of them is reported as the other way.
-  claim every one in readings {
-    every another in readings {
-      if one.rule.topic() == another.rule.topic() and one.rule != another.rule {
-        any found in result {
-          found.other.rule == one.rule or found.other.rule == another.rule
-        }
-      }
-    }
+  // Each reading agrees with the one that's assumed, or else with one that's reported.
+  claim every reading in readings {
+    Basis(readings).agree(first_on_topic(readings, reading.rule).rule, reading.rule)
+      or any found in result { Basis(readings).agree(found.other.rule, reading.rule) }
   }
 
   // There are no false alarms.
   claim every found in result {
-    found.assumed.rule.topic() == found.other.rule.topic()
-      and found.assumed.rule != found.other.rule
+    readings.has(found.other)
+      and found.assumed == first_on_topic(readings, found.other.rule)
+      and not Basis(readings).agree(found.assumed.rule, found.other.rule)
   }
 
+  basis = Basis(readings)
   var ambiguities = List<Ambiguity>()
-  for other in readings {
+  for at, other in readings {
+    invariant every reading in readings[..at] {
+      basis.agree(first_on_topic(readings, reading.rule).rule, reading.rule)
+        or any found in ambiguities { basis.agree(found.other.rule, reading.rule) }
+    }
+
     assumed = first_on_topic(readings, other.rule)
-    is_known = ambiguities.any(found => found.other.rule == other.rule)
-    if other.rule != assumed.rule and not is_known {
+    is_known = ambiguities.any(found => basis.agree(found.other.rule, other.rule))
+    if not basis.agree(assumed.rule, other.rule) and not is_known {
       ambiguities.push(Ambiguity { assumed, other })
+      prove basis.agree(ambiguities[ambiguities.size - 1].other.rule, other.rule)
     }
   }
 
@@ -35,6 +39,8 @@ pub fn find(readings: [Reading]) -> List<Ambiguity> {
 }
 
 fn first_on_topic(readings: [Reading], rule: Rule) -> Reading {
+  claim readings.has(result) and result.rule.topic() == rule.topic()
+
   readings.first_where(reading => reading.rule.topic() == rule.topic())
     else panic("the rule comes from one of the readings")
 }

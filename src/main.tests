@@ -127,6 +127,33 @@ test "conflicting lines are a fault, and both are named" with scenarios {
   })
 }
 
+test "lines that agree aren't a fault" with scenarios {
+  with_tool(() => {
+    expect check("carry over at most 5 days\ncarry over at most 40 hours", "")
+      == check("carry over at most 5 days", "")
+  })
+}
+
+test "every reading of every ambiguous rule is listed" with scenarios {
+  rules = "payroll rounds to 0.01 hours\ncap the balance at 30 days\naccrue yearly"
+  with_tool(() => {
+    lines = check(rules, "").stdout.cut_text("\n\nAnn, ").0.lines().map(line => "{line}")
+    expect lines.filter(line => not line.is_empty() and not line.starts_with("    ")) == [
+      "AMBIGUOUS: line 5. Write just one of these.",
+      "  payroll rounds down to 0.01 hours",
+      "  payroll rounds half up to 0.01 hours  # from line 6",
+      "  payroll rounds half even to 0.01 hours  # from line 6",
+      "  payroll rounds up to 0.01 hours  # from line 6",
+      "AMBIGUOUS: line 7. Write just one of these.",
+      "  cap the balance at 30 days, losing the newest leave",
+      "  cap the balance at 30 days, losing the leave that expires soonest",
+      "AMBIGUOUS: line 4. Write just one of these.",
+      "  accrue monthly",
+      "  accrue yearly  # from line 8",
+    ]
+  })
+}
+
 test "a vague rule is a fault even if no career shows a difference" with scenarios {
   with_tool(() => {
     ended = run_command("-", input: "{basic_rules}\ncap the balance at 30 days")

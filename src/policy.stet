@@ -24,6 +24,8 @@ pub data Policy {
   lifetime: Months?,
 }
 
+pub const usual_year_start = MonthDay { month: 1, day: 1 }
+
 // Follows the first rule on each topic.
 pub fn Policy.new(rules: [Rule]) -> Policy {
   var stated = Map<rule.Topic, Rule>()
@@ -44,7 +46,7 @@ pub fn Policy.new(rules: [Rule]) -> Policy {
     tiers: [],
     schedule,
     payroll: Payroll { rounding, step: in_hours(step, day_length) },
-    year_start: MonthDay { month: 1, day: 1 },
+    year_start: usual_year_start,
     cap: none,
     carryover: none,
     deadline: none,
@@ -81,12 +83,15 @@ pub fn Policy.expiry(self, granted: Date) -> Date? {
     ends.push(calendar.add_days(calendar.add_months(granted, months), 1))
   }
 
-  if @deadline is some((day, edge)) {
-    date = day.on_or_after(@year_start.after(granted))
-    ends.push(if edge is :end_of_day { calendar.add_days(date, 1) } else { date })
-  }
-
+  if @deadline is some(deadline) { ends.push(carried_expiry(deadline, @year_start, granted)) }
   ends.min()
+}
+
+// The same, under a carryover deadline alone.
+pub fn carried_expiry(deadline: (MonthDay, Edge), year_start: MonthDay, granted: Date) -> Date {
+  (day, edge) = deadline
+  date = day.on_or_after(year_start.after(granted))
+  if edge is :end_of_day { calendar.add_days(date, 1) } else { date }
 }
 
 fn in_hours(amount: Amount, day_length: Fraction) -> Fraction {

@@ -13,6 +13,11 @@ pub data AmbiguousRule { assumed: Reading, alternatives: List<Alternative> }
 pub data Review { outcomes: List<Outcome>, ambiguous_rules: List<AmbiguousRule> }
 
 pub fn Review.new(book: Handbook, through: Date?) -> Review {
+  // An ambiguity is always a finding, even if no career shows a difference.
+  claim if succeeds {
+    result.ambiguous_rules.is_empty() == ambiguity.find(book.readings).is_empty()
+  }
+
   rules = book.readings.map(reading => reading.rule)
   assumed = Policy(rules)
   outcomes =
@@ -43,5 +48,7 @@ pub fn Review.overdrawn_careers(self) -> Int { @outcomes.count(each => each.is_o
 
 // Shortfalls and forfeits aren't faults, since a sound handbook can have both.
 pub fn Review.has_faults(self) -> Bool {
+  claim if @ambiguous_rules.size > 0 { result }
+
   not @ambiguous_rules.is_empty() or @incorrect_examples() > 0 or @overdrawn_careers() > 0
 }
