@@ -16,6 +16,26 @@ pub type Movement =
 
 pub data Entry { date: Date, movement: Movement }
 
+// How much it adds to each total.
+pub spec fn Entry.earns(self) -> Int {
+  if @movement is :earn(amount, _) { amount.value() } else { 0 }
+}
+
+pub spec fn Entry.spends(self) -> Int {
+  if @movement is :spend(_, amount) { amount.value() } else { 0 }
+}
+
+pub spec fn Entry.forfeits(self) -> Int {
+  if @movement is :forfeit(_, amount, _) { amount.value() } else { 0 }
+}
+
+spec fn Entry.draws_on(self, index: Int) -> Bool {
+  match @movement {
+    :spend(grant, _) | :forfeit(grant, _, _) => grant == index
+    :earn(_, _) | :refuse(_) => false
+  }
+}
+
 pub table Breach          | message: Str {
   not_positive            | "an amount isn't above zero"
   unknown_grant           | "leave came from a grant that doesn't exist"
@@ -48,19 +68,61 @@ pub type Ledger {
   claim every grant in @grants {
     grant.earned.value() == grant.taken.value() + grant.expired.value() + grant.remaining.value()
   }
-  // The balance is just what the grants still hold, and none of them is overdrawn.
+  // Each total is just what the grants add up to, and none of them is overdrawn.
+  claim @earned.value() == @grants.sum(grant => grant.earned.value())
+  claim @taken.value() == @grants.sum(grant => grant.taken.value())
+  claim @expired.value() == @grants.sum(grant => grant.expired.value())
   claim @remaining.value() == @grants.sum(grant => grant.remaining.value())
   claim every grant in @grants { grant.remaining.value() >= 0 }
 
 fn zero() -> Integer { Integer.from_int(0) }
 
 pub fn Ledger.new() -> Ledger {
+  claim result.grants.is_empty()
+
   Ledger { grants: [], earned: zero(), taken: zero(), expired: zero(), remaining: zero() }
 }
 
 pub fn Ledger.post(edit self, entry: Entry) {
   // Nothing takes back what was earned.
   claim @earned.value() >= (old @earned).value()
+
+  // It accepts just the entries that keep the rules, and the others change nothing.
+  claim succeeds == (old self).allows(entry)
+  claim if fails { self == old self }
+
+  // Spent leave counts as taken, and forfeited leave as expired.
+  claim if succeeds {
+    @earned.value() == (old @earned).value() + entry.earns()
+      and @taken.value() == (old @taken).value() + entry.spends()
+      and @expired.value() == (old @expired).value() + entry.forfeits()
+  }
+
+  // Both come out of the grant that the entry names, and no other.
+  claim if succeeds {
+    @grants.size >= (old @grants).size and every at, before in old @grants {
+      after = @grants[at]
+      if entry.draws_on(at) {
+        after.taken.value() == before.taken.value() + entry.spends()
+          and after.expired.value() == before.expired.value() + entry.forfeits()
+          and (after.date, after.expires, after.earned)
+            == (before.date, before.expires, before.earned)
+      } else {
+        after == before
+      }
+    }
+  }
+
+  // Earned leave becomes one new grant, with the entry's dates.
+  claim if succeeds {
+    if entry.movement is :earn(amount, expires) {
+      @grants.size == (old @grants).size + 1
+        and @grants.last() is some(grant)
+        and (grant.date, grant.expires, grant.remaining) == (entry.date, expires, amount)
+    } else {
+      @grants.size == (old @grants).size
+    }
+  }
 
   match entry.movement {
     :earn(amount, expires) => @earn(entry.date, amount, expires)
@@ -73,8 +135,37 @@ pub fn Ledger.post(edit self, entry: Entry) {
   }
 }
 
+spec fn Ledger.allows(self, entry: Entry) -> Bool {
+  match entry.movement {
+    :earn(amount, _) => amount.value() > 0
+    :spend(index, amount) => @holds(index, amount)
+      and not @grants[index].has_expired_by(entry.date)
+      and every other in @grants {
+        if other.remaining.value() > 0 and other.expires is some(theirs) {
+          @grants[index].has_expired_by(theirs)
+        }
+      }
+    :forfeit(index, amount, :deadline) =>
+      @holds(index, amount) and @grants[index].expires == entry.date
+    :forfeit(index, amount, _) =>
+      @holds(index, amount) and not @grants[index].has_expired_by(entry.date)
+    :refuse(amount) => amount.value() > 0 and @remaining.value() == 0
+  }
+}
+
+spec fn Ledger.holds(self, index: Size, amount: Integer) -> Bool {
+  index < @grants.size and 0 < amount.value() <= @grants[index].remaining.value()
+}
+
+pub spec fn Grant.has_expired_by(self, date: Date) -> Bool {
+  @expires is some(expiry) and expiry <= date
+}
+
 // Says whether leave is still on the books that should have expired by this date.
 pub fn Ledger.has_overdue_leave(self, date: Date) -> Bool {
+  claim result
+    == any grant in @grants { grant.remaining.value() > 0 and grant.has_expired_by(date) }
+
   @grants.any(grant => grant.remaining.sign() > 0 and not grant.is_valid_on(date))
 }
 
