@@ -3,9 +3,10 @@ import big { Integer }
 import time { Date }
 import ./calendar
 import ./career { Career, Measure }
-import ./engine { Arithmetic, Engine }
+import ./engine { Arithmetic, Engine, Journal }
 import ./fraction { Fraction }
-import ./ledger { Breach, Cause, Entry, Ledger }
+import ./history { History }
+import ./ledger { Breach, Cause }
 import ./policy { Policy }
 import ./timeline
 
@@ -16,15 +17,12 @@ pub data Loss { date: Date, cause: Cause, hours: Fraction }
 // Leave that was asked for and wasn't there.
 pub data Refusal { date: Date, hours: Fraction }
 
-data Snapshot { date: Date, totals: Totals }
-
 pub type Account {
-  pub readonly ledger: Ledger,
+  pub readonly history: History,
   pub readonly losses: List<Loss> = [],
   pub readonly refusals: List<Refusal> = [],
-  denominator: Integer,
-  history: List<Snapshot> = [],
-}
+  pub readonly denominator: Integer,
+} where denominator.sign() > 0
 
 pub fn Account.new(
   policy: Policy,
@@ -32,19 +30,59 @@ pub fn Account.new(
   last_day: Date,
   arithmetic: Arithmetic,
 ) -> Account {
-  journal = Engine.follow(policy, timeline.events(policy, career, last_day), arithmetic)
-  var account = Account { ledger: Ledger(), denominator: journal.denominator }
-  for entries in journal.entries.chunks_by(entry => entry.date) { account.post_day(entries) }
-  if account.ledger.has_overdue_leave(last_day) { fail Breach.wrong_expiry }
-  account
+  checked(Engine.follow(policy, timeline.events(policy, career, last_day), arithmetic), last_day)
+}
+
+fn checked(journal: Journal, last_day: Date) -> Account {
+  // The account has all of Python's entries, and no others.
+  claim if succeeds {
+    result.history.entries == journal.entries and result.denominator == journal.denominator
+  }
+
+  // No expired leave is left in the closing balance.
+  claim if succeeds {
+    every grant in result.history.ledger.grants {
+      if grant.has_expired_by(last_day) { grant.remaining.value() == 0 }
+    }
+  }
+
+  posted = History.of(journal.entries)
+  if posted.ledger.has_overdue_leave(last_day) { fail Breach.wrong_expiry }
+  Account {
+    history: posted,
+    losses: losses_in(journal),
+    refusals: refusals_in(journal),
+    denominator: journal.denominator,
+  }
 }
 
 // Returns the hours at the end of this date.
 pub fn Account.on(self, date: Date) -> Totals {
-  count = @history.partition_point(snapshot => snapshot.date <= date)
-  if count > 0 { return @history[count - 1].totals }
-  zero = Fraction.whole(0)
-  Totals { earned: zero, taken: zero, expired: zero, remaining: zero }
+  // Each figure is exactly what the entries up to that date come to.
+  claim result.earned.is_ratio(@history.total(:earned, date), @denominator.value())
+  claim result.taken.is_ratio(@history.total(:taken, date), @denominator.value())
+  claim result.expired.is_ratio(@history.total(:expired, date), @denominator.value())
+  claim result.remaining.is_ratio(@history.total(:remaining, date), @denominator.value())
+
+  // Leave earned equals leave taken, expired and remaining.
+  claim is_sum(result.earned, result.taken, result.expired, result.remaining)
+
+  figures = @history.on(date)
+  totals = Totals {
+    earned: @hours(figures.earned),
+    taken: @hours(figures.taken),
+    expired: @hours(figures.expired),
+    remaining: @hours(figures.remaining),
+  }
+
+  proof parts_add_up(
+    totals,
+    figures.taken.value(),
+    figures.expired.value(),
+    figures.remaining.value(),
+    @denominator.value(),
+  )
+  totals
 }
 
 // Returns how much a total grew over these dates, counting both.
@@ -53,10 +91,14 @@ pub fn Account.between(self, first: Date, last: Date, measure: Measure) -> Fract
 }
 
 // Returns the dates on which anything happened.
-pub fn Account.dates(self) -> List<Date> { @history.map(snapshot => snapshot.date) }
+pub fn Account.dates(self) -> List<Date> { @history.dates() }
 
 // Converts one of the ledger's amounts.
-pub fn Account.hours(self, amount: Integer) -> Fraction { Fraction(amount, @denominator) }
+pub fn Account.hours(self, amount: Integer) -> Fraction {
+  claim result.is_ratio(amount.value(), @denominator.value())
+
+  Fraction(amount, @denominator)
+}
 
 pub fn Totals.of_measure(self, measure: Measure) -> Fraction {
   match measure {
@@ -72,31 +114,45 @@ pub fn Loss.last_day_to_take(self) -> Date {
   if @cause is :cap { @date } else { calendar.add_days(@date, -1) }
 }
 
-fn Account.post_day(edit self, entries: [Entry]) {
-  date = entries[0].date
-  if @history.last() is some(previous) and previous.date >= date { fail Breach.out_of_order }
-
-  var lost = Map<Cause, Integer>(), refused = Integer.from_int(0)
-  for entry in entries {
-    @ledger.post(entry)
-    match entry.movement {
-      :forfeit(_, amount, cause) => {
-        edit total = lost.get_or_insert(cause, Integer.from_int(0))
-        total = total.add(amount)
-      }
-      :refuse(amount) => refused = refused.add(amount)
-      :earn(_, _) | :spend(_, _) => {}
-    }
+// Adds up each day's forfeits by their cause.
+fn losses_in(journal: Journal) -> List<Loss> {
+  var lost = Map<(Date, Cause), Integer>()
+  for entry in journal.entries {
+    :forfeit(_, amount, cause) = entry.movement else continue
+    edit total = lost.get_or_insert((entry.date, cause), Integer.from_int(0))
+    total = total.add(amount)
   }
 
-  for cause, amount in lost { @losses.push(Loss { date, cause, hours: @hours(amount) }) }
-  if not refused.is_zero() { @refusals.push(Refusal { date, hours: @hours(refused) }) }
-  totals = Totals {
-    earned: @hours(@ledger.earned),
-    taken: @hours(@ledger.taken),
-    expired: @hours(@ledger.expired),
-    remaining: @hours(@ledger.remaining),
+  lost.map(((date, cause), total) => Loss {
+    date,
+    cause,
+    hours: Fraction(total, journal.denominator),
+  })
+}
+
+fn refusals_in(journal: Journal) -> List<Refusal> {
+  var refused = Map<Date, Integer>()
+  for entry in journal.entries {
+    :refuse(amount) = entry.movement else continue
+    edit total = refused.get_or_insert(entry.date, Integer.from_int(0))
+    total = total.add(amount)
   }
 
-  @history.push(Snapshot { date, totals })
+  refused.map((date, total) => Refusal { date, hours: Fraction(total, journal.denominator) })
+}
+
+spec fn is_sum(whole: Fraction, a: Fraction, b: Fraction, c: Fraction) -> Bool {
+  whole.is_ratio(
+    a.top() * b.bottom() * c.bottom()
+      + b.top() * a.bottom() * c.bottom()
+      + c.top() * a.bottom() * b.bottom(),
+    a.bottom() * b.bottom() * c.bottom(),
+  )
+}
+
+proof fn parts_add_up(totals: Totals, taken: Int, expired: Int, remaining: Int, bottom: Int) {
+  require bottom > 0, totals.earned.is_ratio(taken + expired + remaining, bottom)
+  require totals.taken.is_ratio(taken, bottom), totals.expired.is_ratio(expired, bottom)
+  require totals.remaining.is_ratio(remaining, bottom)
+  claim is_sum(totals.earned, totals.taken, totals.expired, totals.remaining)
 }

@@ -1,6 +1,5 @@
-import ./engine { Journal }
 import ./helpers { career_of, day, full_timer, number, policy_with }
-import ./ledger { Movement }
+import ./ledger { Entry, Movement }
 
 fn follow(rules: Str, events: Str, arithmetic: Arithmetic = :exact) -> Account {
   Account(policy_with(rules), career_of("{full_timer}\n{events}"), day("2027-06-01"), arithmetic)
@@ -45,7 +44,7 @@ test "the cap takes the leave that the rule names" {
   (which, first_grant) = each(("newest leave", "0"), ("leave that expires soonest", "~13.3333"))
   account = follow("cap the balance at 26 days, losing the {which}", "")
   expect account.described_losses() == ["2027-04-30 cap ~5.3333", "2027-05-31 cap ~13.3333"]
-  expect account.hours(account.ledger.grants[0].expired).decimal() == first_grant
+  expect account.hours(account.history.ledger.grants[0].expired).decimal() == first_grant
 }
 
 test "leave beyond the balance is refused, and the rest is taken" {

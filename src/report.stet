@@ -171,7 +171,7 @@ fn refusals(outcome: Outcome) -> Text {
 
 fn grants(outcome: Outcome, title: Str, account: Account) -> Text {
   var rows: List<List<Text>> = [["Granted", "Last day", "Earned", "Taken", "Expired", "Remaining"]]
-  for grant in account.ledger.grants {
+  for grant in account.history.ledger.grants {
     last_day = grant.expires.map(date => "{calendar.add_days(date, -1)}") else "none"
     amounts = [grant.earned, grant.taken, grant.expired, grant.remaining].map(
       amount => account.hours(amount)

@@ -21,7 +21,7 @@ type Column = rules | payroll | larger
 fn following_advice(sample: Sample, column: Column, early: Int) -> Review {
   idle = reviewed(sample)
   granted = Arithmetic.all.flat_map(
-    arithmetic => idle.outcomes[0].account(arithmetic).ledger.grants.map(each => each.date)
+    arithmetic => idle.outcomes[0].account(arithmetic).history.ledger.grants.map(each => each.date)
   )
   absences = table_rows(write(idle, false), "Take by").map(words => {
     [exact, payroll] = words.last_items(2).map(word => "{word.trim_prefix("~")}")

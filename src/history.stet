@@ -1,0 +1,135 @@
+// A ledger that remembers its totals at the end of each day.
+import big { Integer }
+import time { Date }
+import ./career { Measure }
+import ./ledger { Breach, Entry, Ledger }
+
+pub data Figures { earned: Integer, taken: Integer, expired: Integer, remaining: Integer }
+
+data Snapshot { date: Date, figures: Figures }
+
+pub type History {
+  pub readonly ledger: Ledger,
+  pub readonly entries: ProofOnly<List<Entry>>,  // All that the ledger has accepted.
+  snapshots: List<Snapshot>,
+}
+  claim @ledger.earned.value() == @entries.sum(entry => entry.earns())
+  claim @ledger.taken.value() == @entries.sum(entry => entry.spends())
+  claim @ledger.expired.value() == @entries.sum(entry => entry.forfeits())
+  claim every entry in @entries {
+    @snapshots.size > 0 and @snapshots[0].date <= entry.date <= @snapshots[@snapshots.size - 1].date
+  }
+  claim every snapshot in @snapshots {
+    @snapshots[0].date <= snapshot.date <= @snapshots[@snapshots.size - 1].date
+  }
+  // A snapshot is right for each date up to the next one.
+  claim every at, snapshot in @snapshots {
+    every date: Date {
+      if snapshot.date <= date and (at == @snapshots.size - 1 or date < @snapshots[at + 1].date) {
+        snapshot.figures.add_up(@entries, date)
+      }
+    }
+  }
+
+// What the entries up to the end of this date come to.
+pub spec fn History.total(self, measure: Measure, date: Date) -> Int {
+  total_of(@entries, measure, date)
+}
+
+spec fn total_of(entries: [Entry], measure: Measure, date: Date) -> Int {
+  earned = entries.sum(entry => if entry.date <= date { entry.earns() } else { 0 })
+  taken = entries.sum(entry => if entry.date <= date { entry.spends() } else { 0 })
+  expired = entries.sum(entry => if entry.date <= date { entry.forfeits() } else { 0 })
+  match measure {
+    :earned => earned
+    :taken => taken
+    :expired => expired
+    :remaining => earned - taken - expired
+  }
+}
+
+pub spec fn Figures.add_up(self, entries: [Entry], date: Date) -> Bool {
+  opaque
+  @earned.value() == total_of(entries, :earned, date)
+    and @taken.value() == total_of(entries, :taken, date)
+    and @expired.value() == total_of(entries, :expired, date)
+    and @remaining.value() == total_of(entries, :remaining, date)
+}
+
+pub fn History.of(entries: [Entry]) -> History {
+  claim if succeeds { result.entries == entries }
+
+  var history = History { ledger: Ledger(), entries: proof_only([]), snapshots: [] }
+  for at, entry in entries {
+    invariant history.entries == entries[..at]
+
+    history.post(entry)
+  }
+
+  history
+}
+
+// Returns the totals at the end of this date.
+pub fn History.on(self, date: Date) -> Figures {
+  claim result.add_up(@entries, date)
+
+  count = @snapshots.partition_point(snapshot => snapshot.date <= date)
+  if count > 0 { @snapshots[count - 1].figures } else { figures_of(Ledger()) }
+}
+
+// Returns the dates on which anything happened.
+pub fn History.dates(self) -> List<Date> { @snapshots.map(snapshot => snapshot.date) }
+
+fn History.post(edit self, entry: Entry) {
+  claim if succeeds { @entries == old @entries + [entry] }
+
+  latest = @snapshots.last()?.date
+  if latest is some(date) and date > entry.date { fail Breach.out_of_order }
+  @ledger.post(entry)
+  prove every date: Date {
+    if entry.date <= date { figures_of(@ledger).add_up(@entries + [entry], date) }
+  } by {
+    all_counted(@entries + [entry], date)
+  }
+
+  proof later_entry_is_ignored(@entries, entry)
+  @entries = proof_only(@entries + [entry])
+  if latest == entry.date { _ = @snapshots.pop() }
+  prove every at, snapshot in @snapshots {
+    every date: Date {
+      if snapshot.date <= date < entry.date
+          and (at == @snapshots.size - 1 or date < @snapshots[at + 1].date) {
+        snapshot.figures.add_up(@entries, date)
+      }
+    }
+  }
+
+  prove every snapshot in @snapshots { snapshot.date <= entry.date }
+  @snapshots.push(Snapshot { date: entry.date, figures: figures_of(@ledger) })
+}
+
+fn figures_of(books: Ledger) -> Figures {
+  Figures {
+    earned: books.earned,
+    taken: books.taken,
+    expired: books.expired,
+    remaining: books.remaining,
+  }
+}
+
+proof fn all_counted(entries: [Entry], date: Date) {
+  require every entry in entries { entry.date <= date }
+  claim total_of(entries, :earned, date) == entries.sum(entry => entry.earns())
+  claim total_of(entries, :taken, date) == entries.sum(entry => entry.spends())
+  claim total_of(entries, :expired, date) == entries.sum(entry => entry.forfeits())
+}
+
+proof fn later_entry_is_ignored(entries: [Entry], later: Entry) {
+  claim every date: Date {
+    every figures: Figures {
+      if date < later.date and figures.add_up(entries, date) {
+        figures.add_up(entries + [later], date)
+      }
+    }
+  }
+}
