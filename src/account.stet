@@ -87,7 +87,23 @@ pub fn Account.on(self, date: Date) -> Totals {
 
 // Returns how much a total grew over these dates, counting both.
 pub fn Account.between(self, first: Date, last: Date, measure: Measure) -> Fraction {
-  @on(last).of_measure(measure).minus(@on(calendar.add_days(first, -1)).of_measure(measure))
+  claim result.is_ratio(
+    @history.total(measure, last) - @history.total(measure, calendar.add_days(first, -1)),
+    @denominator.value(),
+  )
+
+  eve = calendar.add_days(first, -1)
+  (after, before) = (@on(last).of_measure(measure), @on(eve).of_measure(measure))
+  growth = after.minus(before)
+  proof fraction.difference_of_ratios(
+    after,
+    before,
+    growth,
+    @history.total(measure, last),
+    @history.total(measure, eve),
+    @denominator.value(),
+  )
+  growth
 }
 
 // Returns the dates on which anything happened.

@@ -38,6 +38,8 @@ fn MonthDay.in_year(self, year: Int) -> Date {
 }
 
 pub fn add_days(date: Date, days: Int) -> Date {
+  claim time.days_between(date, result) == days
+
   date.plus_days(days) else panic("dates are far from the calendar's ends")
 }
 

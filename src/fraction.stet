@@ -1,4 +1,6 @@
 // Exact numbers of any size, for the figures that go to Python and come back from it.
+part proofs/fraction
+
 import big { Integer, Nat }
 
 pub data Fraction { numerator: Integer, denominator: Integer } where denominator.sign() > 0
@@ -70,8 +72,25 @@ pub fn Fraction.over(self, divisor: Fraction) -> Fraction {
   Fraction(@numerator.mul(divisor.denominator), @denominator.mul(divisor.numerator))
 }
 
-pub fn Fraction.rounded(self, places: Size, rounding: Round = :half_up) -> Fraction {
-  Fraction(@scaled(places, rounding), power_of_ten(places))
+// Says that the figure is within half a unit of its last place, where a half goes away from 0.
+pub spec fn Fraction.rounds_to(self, figure: Fraction, places: Size) -> Bool {
+  error = (figure.top() * @bottom() - @top() * figure.bottom()) * big.power(10, places)
+  outward_error = if @top() < 0 { -error } else { error }
+  -@bottom() * figure.bottom() < 2 * outward_error <= @bottom() * figure.bottom()
+}
+
+// Says whether this is the figure to print at that many places.
+pub fn Fraction.prints_as(self, figure: Fraction, places: Size) -> Bool {
+  claim result == (figure.fits_in(places) and @rounds_to(figure, places))
+
+  units = @scaled(places, :half_up)
+  proof one_nearest(self, figure, units, places)
+  figure.numerator.mul(power_of_ten(places)).compare(units.mul(figure.denominator)) == 0
+}
+
+// Says that it needs no more decimal places than these.
+pub spec fn Fraction.fits_in(self, places: Size) -> Bool {
+  @top() * big.power(10, places) % @bottom() == 0
 }
 
 // Writes exactly this many places, as in 1.670.
@@ -84,7 +103,7 @@ pub fn Fraction.fixed(self, places: Size, rounding: Round = :half_up) -> Text {
 
 // A figure that had to be rounded begins with ~, so that nobody takes it for exact.
 pub fn Fraction.decimal(self, places: Size = shown_places, rounding: Round = :half_up) -> Text {
-  mark = if @rounded(places) == self { "" } else { "~" }
+  mark = if @prints_as(self, places) { "" } else { "~" }
   mark + @fixed(places, rounding).without_trailing_zeros()
 }
 
@@ -94,6 +113,8 @@ fn Fraction.scaled(self, places: Size, rounding: Round) -> Integer {
   claim if rounding is :ceiling {
     0 <= result.value() * @bottom() - @top() * big.power(10, places) < @bottom()
   }
+
+  claim if rounding is :half_up { is_nearest(result.value(), self, big.power(10, places)) }
 
   @numerator.mul(power_of_ten(places)).div_rounded(@denominator, rounding)
     else panic("no denominator is zero")
@@ -108,4 +129,10 @@ fn divided(dividend: Integer, factor: Integer) -> Integer {
   division = dividend.div_rem_floor(factor) else panic("no denominator is zero")
   if not division.remainder.is_zero() { panic("a common factor leaves no remainder") }
   division.quotient
+}
+
+spec fn is_nearest(units: Int, exact: Fraction, scale: Int) -> Bool {
+  error = units * exact.bottom() - exact.top() * scale
+  outward_error = if exact.top() < 0 { -error } else { error }
+  -exact.bottom() < 2 * outward_error <= exact.bottom()
 }

@@ -73,7 +73,10 @@ pub fn Policy.new(rules: [Rule]) -> Policy {
 pub fn Policy.hours(self, amount: Amount) -> Fraction { in_hours(amount, @day_length) }
 
 pub fn Policy.in_unit(self, hours: Fraction, unit: Unit) -> Fraction {
-  hours.over(@hours(Amount { size: Fraction.whole(1), unit }))
+  match unit {
+    :hours => hours
+    :days => hours.over(@day_length)
+  }
 }
 
 // Returns the first day on which leave that was granted on this date can't be taken.
