@@ -43,7 +43,7 @@ fn Model.limit(edit self, hours: Int, newest: Bool) -> Int {
 }
 
 // February 29 falls on the 28th in other years.
-fn falls_on(index: YearDay, date: Date) -> Bool {
+pub fn falls_on(index: YearDay, date: Date) -> Bool {
   named = in_leap_year(index)
   date.month == named.month
     and date.day == min(named.day, time.days_in_month(date.year, date.month))

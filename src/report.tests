@@ -2,7 +2,9 @@
 import ./engine { Arithmetic }
 import ./handbook
 import ./helpers { day, number }
-import ./samples { Deadline, Pay, Sample, Terms, Week, busy, shifted }
+import ./model { Day, modeled, ticks, ticks_a_day }
+import ./samples { Deadline, Offset, Pay, Sample, Terms, Week, busy, shifted }
+import ./wording { Unit }
 
 fn reviewed(sample: Sample, added: [Text] = []) -> Review {
   Review(handbook.parse("{sample.text()}\n{added.join("\n")}"), sample.last_day())
@@ -71,4 +73,131 @@ test "so does taking them on their last days, under a cap, a carryover limit and
 
   expect write(reviewed(busy(terms)), false).contains("Starts losing leave")
   expect_to_lose_none(busy(terms), each(Column.all))
+}
+
+// These write the model's ticks in a unit of `size` ticks, with none of the program's arithmetic.
+fn last_place_units(count: Int, size: Int, places: Int) -> Int {
+  count.mul_div(10.pow(places), size, :half_up) else panic("a sample's figures are small")
+}
+
+fn is_exact(count: Int, size: Int, places: Int) -> Bool { i128(count) * 10.pow(places) % size == 0 }
+
+fn written(units: Int, places: Int) -> Text {
+  scale = 10.pow(places)
+  if places == 0 { "{units}" } else { "{units / scale}.{(units % scale).zero_pad(places)}" }
+}
+
+fn shown(count: Int, size: Int, places: Int = 4) -> Text {
+  mark = if is_exact(count, size, places) { "" } else { "~" }
+  sign = if count < 0 { "-" } else { "" }
+  digits = written(last_place_units(count.abs(), size, places), places)
+  "{mark}{sign}{digits.without_trailing_zeros()}"
+}
+
+// Offsets before the career have nothing, and those after it have its closing totals.
+fn total_at(days: [Day], offset: Int, measure: Measure) -> Int {
+  if offset < 0 { 0 } else { days[min(offset, days.size - 1)].totals[Int(measure)] }
+}
+
+test "the printed totals are the model's" (sample: Sample) {
+  set_time_limit(120s)
+  rows = table_rows(write(reviewed(sample), false), "On {sample.last_day()}")
+  expect rows.size == 2
+  for index, arithmetic in [Arithmetic.exact, :payroll] {
+    closing = modeled(sample, arithmetic)[sample.last_offset()].totals
+    expect rows[index].last_items(4)
+      == closing.map(count => shown(count, ticks_a_day(sample.terms)))
+  }
+}
+
+test "so is each leave year's shortfall" (sample: Sample) {
+  set_time_limit(120s)
+  (exact, payroll) = (modeled(sample, :exact), modeled(sample, :payroll))
+  starts = sample.date_at(-366)
+    .through(sample.date_at(samples.span + 366))
+    .filter(date => model.falls_on(sample.terms.year_start, date))
+    .map(date => time.days_between(sample.date_at(0), date))
+
+  var expected = List<List<Text>>()
+  for index in 1..starts.size {
+    (first, last) = (starts[index - 1], starts[index] - 1)
+    owed = total_at(exact, last, :earned) - total_at(exact, first - 1, :earned)
+    paid = total_at(payroll, last, :earned) - total_at(payroll, first - 1, :earned)
+    accumulated = total_at(exact, last, :earned) - total_at(payroll, last, :earned)
+    if last >= 0 and (first < sample.last_offset() or owed > 0) {
+      figures =
+        [owed, paid, owed - paid, accumulated].map(count => shown(count, ticks_a_day(sample.terms)))
+      expected.push(["{sample.date_at(first)}"] + figures)
+    }
+  }
+
+  expect table_rows(write(reviewed(sample), false), "Leave year from") == expected
+}
+
+type Places = Int where 0 <= it <= 6
+type Slip = Int where -1 <= it <= 1
+
+// An example that prints the rules' figure or payroll's, and is off by `slip` in its last place.
+data Printed {
+  offset: Offset,
+  days_back: Offset?,
+  measure: Measure,
+  unit: Unit,
+  places: Places,
+  source: Arithmetic,
+  slip: Slip,
+}
+
+// An example's line, and what the report should say about it.
+data Case { line: Text, verdict: Text, is_correct: Bool }
+
+fn Printed.worked_out(self, sample: Sample, line: Int, exact: [Day], payroll: [Day]) -> Case {
+  last = @offset % (sample.last_offset() + 1)
+  first = if @measure is :remaining { none } else { @days_back.map(back => last - back) }
+  eve = (first else 0) - 1
+  owed = total_at(exact, last, @measure) - total_at(exact, eve, @measure)
+  paid = total_at(payroll, last, @measure) - total_at(payroll, eve, @measure)
+  size = if @unit is :days { ticks_a_day(sample.terms) } else { ticks }
+  stated =
+    (last_place_units(if @source is :exact { owed } else { paid }, size, @places) + @slip).abs()
+  [by_rules, by_payroll] = [owed, paid].map(count => {
+    last_place_units(count, size, @places) == stated and (@places > 0 or is_exact(count, size, 0))
+  }) else panic("there are two figures")
+
+  since = first.map(offset => " since {sample.date_at(offset)}") else ""
+  words = "{@measure.name} {written(stated, @places)} {@unit.name}{since}"
+  (rules_give, payroll_gives) =
+    (shown(owed, size, max(@places, 4)), shown(paid, size, max(@places, 4)))
+  detail = match (by_rules, by_payroll) {
+    (true, true) => ""
+    (true, false) => "    But payroll gives {payroll_gives}.\n"
+    (false, true) => "    That's payroll's figure. The rules give {rules_give}.\n"
+    (false, false) => "    The rules give {rules_give}, and payroll gives {payroll_gives}.\n"
+  }
+
+  status = if by_rules { "Correct" } else { "INCORRECT" }
+  date = sample.date_at(last)
+  Case {
+    line: "{date} example: {words}",
+    verdict: "  {status}: line {line}, {words}, as of {date}.\n{detail}",
+    is_correct: by_rules,
+  }
+}
+
+test "each example is quoted as it's written, and is correct just if the model gives it" (
+  sample: Sample,
+  printed: List<Printed>,
+) {
+  set_time_limit(120s)
+  (exact, payroll) = (modeled(sample, :exact), modeled(sample, :payroll))
+  first_line = sample.text().lines().size + 1
+  cases = List.filled_by(
+    printed.size,
+    at => printed[at].worked_out(sample, first_line + at, exact, payroll),
+  )
+  report = write(reviewed(sample, cases.map(each => each.line)), false)
+  for each in cases { expect report.contains(each.verdict) }
+  expect report.count("But payroll gives")
+    == cases.count(each => each.verdict.contains("But payroll"))
+  expect report.contains(", {cases.count(each => not each.is_correct)} incorrect example")
 }
