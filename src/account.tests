@@ -21,6 +21,11 @@ test "each kind of rounding settles a tie in its own way" {
   expect account.on(day("2026-01-31")).earned == number(hours)
 }
 
+test "half even also rounds a tie up, if that's where the even step is" {
+  account = follow("promise 153 hours a year\npayroll rounds half even to 0.5 hours", "", :payroll)
+  expect account.on(day("2026-01-31")).earned == number("13")
+}
+
 test "a figure just under a tie isn't rounded twice" {
   rules = "promise 146.{"9".repeat(60)} hours a year\npayroll rounds half up to 0.5 hours"
   expect follow(rules, "", :payroll).on(day("2026-01-31")).earned == number("12")

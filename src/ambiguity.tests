@@ -42,6 +42,8 @@ test "but they are if another rule, or its other reading, sets them apart" {
   april = "carried leave expires at the start of april 1"
   march = "carried leave expires at the end of march 31"
   expect others(["the leave year starts on April 1", march, april]) == [april]
+  years = ["the leave year starts on may 1", "the leave year starts on april 1"]
+  expect others(years + [march, april]) == [years[1], april]
 }
 
 test "another reading is reported once, however it's worded" {

@@ -65,11 +65,30 @@ test "a leaver keeps the balance of their last day" with scenarios {
   })
 }
 
+test "a leaver's last installment is dated by their last day, even in a new leave year"
+    with scenarios {
+  with_tool(() => {
+    output = check("leave lasts 1 month", "2027-01-01 leaves", "--grants").stdout
+    expect output.contains("2027-01-01            ~0.0538     ~0.0538")
+    expect output.contains("2027-01-01  2027-02-01")
+  })
+}
+
 test "taking the promised leave overdraws payroll's balance" with scenarios {
   with_tool(() => {
     ended = check("", "2026-12-31 takes 20 days")
     expect ended.exit_code == 1
       and ended.stdout.contains("2026-12-31                 0       0.005")
+  })
+}
+
+test "leave that only payroll's rounding covers is overdrawn too" with scenarios {
+  rules = basic_rules.replace("rounds down", "rounds up")
+  with_tool(() => {
+    ended =
+      run_command("-", input: "{rules}\ncareer Ann\n{full_timer}\n2026-12-31 takes 20.01 days")
+    expect ended.exit_code == 1
+      and ended.stdout.contains("2026-12-31              0.01           0\n")
   })
 }
 
