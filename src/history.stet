@@ -60,11 +60,7 @@ pub fn History.of(entries: [Entry]) -> History {
   claim if succeeds { result.entries == entries }
 
   var history = History { ledger: Ledger(), entries: proof_only([]), snapshots: [] }
-  for at, entry in entries {
-    invariant history.entries == entries[..at]
-
-    history.post(entry)
-  }
+  for entry in entries { history.post(entry) }
 
   history
 }

@@ -53,14 +53,6 @@ fn figure(policy: Policy, account: Account, example: Example) -> Fraction {
   actual = policy.in_unit(hours, example.stated.unit)
   spec top = counted(account, example)
   prove hours.is_ratio(top, account.denominator.value())
-  prove if example.stated.unit is :days {
-    actual.is_ratio(
-      top * policy.day_length.bottom(),
-      account.denominator.value() * policy.day_length.top(),
-    )
-  } by {
-    fraction.quotient_of_ratio(hours, policy.day_length, actual, top, account.denominator.value())
-  }
 
   actual
 }

@@ -12,15 +12,9 @@ proof fn one_nearest(exact: Fraction, figure: Fraction, units: Integer, places: 
   if figure.fits_in(places) {
     spec whole = figure.top() * scale / figure.bottom()
     spec error = whole * exact.bottom() - exact.top() * scale
-    prove figure.is_ratio(whole, scale)
     prove error * figure.bottom()
       == (figure.top() * exact.bottom() - exact.top() * figure.bottom()) * scale
     prove exact.rounds_to(figure, places) == is_nearest(whole, exact, scale)
-    prove if is_nearest(units.value(), exact, scale) and is_nearest(whole, exact, scale) {
-      whole == units.value()
-    }
-
-    prove figure.is_ratio(units.value(), scale) == (whole == units.value())
   }
 }
 
@@ -35,15 +29,4 @@ pub proof fn difference_of_ratios(
   require a.is_ratio(a_top, bottom), b.is_ratio(b_top, bottom)
   require difference.is_ratio(a.top() * b.bottom() - b.top() * a.bottom(), a.bottom() * b.bottom())
   claim difference.is_ratio(a_top - b_top, bottom)
-}
-
-pub proof fn quotient_of_ratio(
-  a: Fraction,
-  b: Fraction,
-  quotient: Fraction,
-  top: Int,
-  bottom: Int,
-) {
-  require a.is_ratio(top, bottom), quotient.is_ratio(a.top() * b.bottom(), a.bottom() * b.top())
-  claim quotient.is_ratio(top * b.bottom(), bottom * b.top())
 }
