@@ -58,12 +58,20 @@ An example's whole number has to be exact. A figure such as 1.67 has to be right
 Nothing is proved about the Python. It proposes entries, and the report's figures come from a ledger in Stet that they're posted to.
 
 **Proved:**
-- In that ledger, leave earned equals leave taken, expired and remaining, exactly, in all and for each grant. No grant is overdrawn, and no entry lowers what was earned.
+- In that ledger, leave earned equals leave taken, expired and remaining, exactly, in all and for each grant. No grant is overdrawn, and no entry lowers what was earned. Spent leave counts as taken and forfeited leave as expired, and each comes out of the grant that its entry names.
+- The totals for any date are exactly what Python's entries up to that date come to, and they balance in the same way. Putting them in the report's tables is only tested, and so are the lists of losses and refusals.
+- Each worked example is judged by those totals, for its own dates and in its own unit. It's correct if and only if a whole number is exact, or a decimal is right to its places. Reading the example and printing the verdict are only tested.
 - When a pay period is split up for Python, each day is counted once, at the working hours in force on it, and never at hours that began later. Turning those days into leave is only tested.
-- If two readings of one matter differ, that's found to be ambiguous. Recognizing vague wording and printing the finding are only tested.
+- Each reading of a rule agrees with the one that's assumed, or else with one that's found to be ambiguous, and none is found that agrees with the assumed one. Any such finding counts as a fault. Amounts agree if and only if they're worth the same hours, under each length of day that's given. Whether two pay cycles or two deadlines agree is only tested, as are recognizing vague wording, calculating by the assumed reading and printing the finding.
+
+These proofs cover the calls that return, and not one that panics.
 
 **Checked on every run,** with no report if a check fails:
-- The leave that expires soonest is spent first, expired leave isn't spent, and a deadline takes leave only on its own date. The ledger is proved to accept no entry that breaks these.
-- No expired leave is left in the closing balance, and no leave is refused while some remains.
+- The leave that expires soonest is spent first, expired leave isn't spent, a deadline takes leave only on its own date, and no leave is refused while some remains. The ledger is proved to accept just the entries that keep its rules.
+- No expired leave is left in the closing balance.
+- Reducing a fraction doesn't change its value.
 
-**Only tested:** reading the file, the calendar, the sizes of installments, rounding, caps, carryover, the verdicts on examples and the report. Generated careers are compared with a day-by-day model. They also test that a change in hours alters no earlier figure, and that taking the listed leave on its dates leaves nothing to lose.
+**Only tested:** reading the file, the calendar, the sizes of installments, payroll's rounding, caps, carryover and the report. Generated careers have every schedule and rounding mode, any leave year and deadline, and leavers. They last up to 830 days, and test that:
+- Each day's totals, losses and refusals match a day-by-day model, and so do the printed totals, shortfalls and verdicts.
+- A change in hours alters no earlier figure, nor what the earlier days of its pay period earned.
+- Taking the printed "Take by" figures leaves nothing to lose, whether on their dates or sooner, once the leave has been granted.
