@@ -64,7 +64,7 @@ pub fn Basis.agree(self, one: Rule, another: Rule) -> Bool {
 fn Basis.same_amount(self, ours: Amount, theirs: Amount) -> Bool {
   claim result == @are_worth_the_same(ours, theirs)
 
-  if ours.unit == theirs.unit { return ours.size.equals(theirs.size) }
+  if ours.unit == theirs.unit { return ours.size.has_same_value(theirs.size) }
   (days, hours) = if ours.unit is :days {
     (ours.size, theirs.size)
   } else {
@@ -77,7 +77,7 @@ fn Basis.same_amount(self, ours: Amount, theirs: Amount) -> Bool {
 fn is_product(hours: Fraction, days: Fraction, length: Fraction) -> Bool {
   claim result == hours.is_ratio(days.top() * length.top(), days.bottom() * length.bottom())
 
-  days.times(length).equals(hours)
+  days.times(length).has_same_value(hours)
 }
 
 // The end of March 31 is the start of April 1, unless a leave year begins between them. Four years

@@ -41,7 +41,7 @@ pub fn Fraction.parse(text: Str) -> Fraction? {
 pub fn Fraction.sign(self) -> Int { @numerator.sign() }
 
 // Lowest terms aren't proved, so code that has a claim to keep compares with this and not `==`.
-pub fn Fraction.equals(self, other: Fraction) -> Bool {
+pub fn Fraction.has_same_value(self, other: Fraction) -> Bool {
   claim result == @is_ratio(other.top(), other.bottom())
 
   @numerator.mul(other.denominator).compare(other.numerator.mul(@denominator)) == 0

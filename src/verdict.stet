@@ -60,7 +60,11 @@ fn figure(policy: Policy, account: Account, example: Example) -> Fraction {
 // A reader takes 1.67 days for a rounded figure, but 20 days for a promise that 19.99 doesn't keep.
 fn agrees(example: Example, actual: Fraction) -> Bool {
   stated = example.stated.size
-  if example.places == 0 { actual.equals(stated) } else { actual.prints_as(stated, example.places) }
+  if example.places == 0 {
+    actual.has_same_value(stated)
+  } else {
+    actual.prints_as(stated, example.places)
+  }
 }
 
 spec fn is_figure_for(
