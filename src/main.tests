@@ -58,6 +58,28 @@ test "leave to take is rounded up, so that no sliver of it is lost" with scenari
   })
 }
 
+// The 10 days that the cap's rows ask for come out of 2026's 24, so only 14 are left to expire.
+test "a row leaves out the leave that the rows above it spend" with scenarios {
+  rules = """
+    {basic_rules.replace("20 days", "24 days")}
+    cap the balance at 20 days, losing the newest leave
+    carried leave expires at the end of March 31
+    """
+  expected = """
+    Take by     Or lose it to    By the rules  By payroll
+      2026-11-30  the cap                     2           2
+      2026-12-31  the cap                     2           2
+      2027-01-31  the cap                     2           2
+      2027-02-28  the cap                     2           2
+      2027-03-31  the cap                     2           2
+      2027-03-31  its expiry date            14          14
+    """
+  with_tool(() => {
+    ended = run_command("- --through 2027-04-01", input: "{rules}\ncareer Ann\n{full_timer}")
+    expect ended.stdout.contains("{expected}\n\n")
+  })
+}
+
 test "a leaver keeps the balance of their last day" with scenarios {
   with_tool(() => {
     output = check("carry over at most 0 days", "2026-12-31 leaves", "--through 2030-01-01").stdout
