@@ -3,6 +3,7 @@ import ./engine { Arithmetic }
 import ./handbook
 import ./helpers { day, number }
 import ./model { Day, modeled, ticks, ticks_a_day }
+import ./policy { Policy }
 import ./samples { Deadline, Offset, Pay, Sample, Terms, Week, busy, shifted }
 import ./wording { Unit }
 
@@ -73,6 +74,62 @@ test "so does taking them on their last days, under a cap, a carryover limit and
 
   expect write(reviewed(busy(terms)), false).contains("Starts losing leave")
   expect_to_lose_none(busy(terms), each(Column.all))
+}
+
+// A "Take by" row, with its figure in units of the fourth decimal place.
+data Advised { date: Date, units: Int }
+
+fn advice_in(report: Str, arithmetic: Arithmetic) -> List<Advised> {
+  table_rows(report, "Take by").map(words => {
+    figure = number(words.last_items(2)[Int(arithmetic)].trim_prefix("~"))
+    units = figure.fixed(4).replace(".", "").to_int() else panic("a sample's figures are small")
+    Advised { date: day(words[0]), units }
+  })
+}
+
+// Says whether someone who takes this leave should have taken more by the date.
+fn falls_short(sample: Sample, arithmetic: Arithmetic, taken: [Advised], date: Date) -> Bool {
+  absences = taken.map(each => "{each.date} takes {written(each.units, 4)} days")
+  book = handbook.parse("{sample.text()}\n{absences.join("\n")}")
+  policy = Policy(book.readings.map(reading => reading.rule))
+  Account(policy, book.careers[0], sample.last_day(), arithmetic).losses
+    .any(loss => loss.last_day_to_take() <= date)
+}
+
+fn expect_just_enough(sample: Sample, arithmetic: Arithmetic, rows: [Advised], date: Date) {
+  earlier = rows.filter(each => each.date < date)
+  listed = rows.filter(each => each.date == date).sum(each => each.units)
+  expect not falls_short(sample, arithmetic, earlier + [Advised { date, units: listed }], date)
+
+  // Each row so far was rounded up by less than a unit.
+  less = listed - rows.count(each => each.date <= date)
+  if less >= 0 {
+    expect falls_short(sample, arithmetic, earlier + [Advised { date, units: less }], date)
+  }
+}
+
+test "after the earlier rows, a date's figures are enough, and any less is too little" (
+  sample: Sample,
+  arithmetic: Arithmetic,
+  pick: u8,
+) {
+  set_time_limit(120s)
+  rows = advice_in(write(reviewed(sample), false), arithmetic)
+  if rows.is_empty() { return }
+  expect_just_enough(sample, arithmetic, rows, rows[Int(pick) % rows.size].date)
+}
+
+test "that holds on each date, under either kind of cap with either kind of expiry" {
+  set_time_limit(120s)
+  expiring = each(
+    Terms { pay: :monthly, lifetime: 9 },
+    Terms { pay: :monthly, carryover: 60, deadline: Deadline { day: 90, is_at_end: true } },
+  )
+  sample = busy(Terms { ..expiring, cap: 70, cap_takes_newest: each(false, true) })
+  arithmetic = each(Arithmetic.all)
+  rows = advice_in(write(reviewed(sample), false), arithmetic)
+  expect not rows.is_empty()
+  for listed in rows { expect_just_enough(sample, arithmetic, rows, listed.date) }
 }
 
 // These write the model's ticks in a unit of `size` ticks, with none of the program's arithmetic.
