@@ -20,7 +20,7 @@ A career is followed to the day after the end of the leave year that follows its
     2026-12-31  the carryover limit             5        4.98
     2027-03-31  its expiry date                 3           3
 
-Each "Take by" row is on top of those above it. A figure that begins with `~` was rounded for display, and the rest are exact. Leave to take is rounded up, so that taking it leaves none to lose. To lose none in either calculation, take the larger figure in each row.
+Each "Take by" row is on top of those above it, and assumes that they were taken. So under a cap that loses the newest leave, the rows can come to less than expires if none is taken. A figure that begins with `~` was rounded for display, and the rest are exact. Leave to take is rounded up, so that taking it leaves none to lose. To lose none in either calculation, take the larger figure in each row.
 
 The exit code is 1 for an ambiguous rule, an incorrect example or a career that takes more leave than it has. It's 2 if the input can't be used, 3 if the calculation failed its check or the report couldn't be written, and otherwise 0.
 

@@ -3,6 +3,7 @@ import printf
 import time { Date }
 import unicode
 import ./account { Account }
+import ./advice { Advice }
 import ./calendar
 import ./career { Measure }
 import ./effect { Effect }
@@ -14,12 +15,16 @@ import ./verdict { Verdict }
 
 pub fn write(review: Review, lists_grants: Bool) -> Text {
   var blocks = review.ambiguous_rules.map(ambiguous_rule)
-  for outcome in review.outcomes {
+  for index, outcome in review.outcomes {
     name = printf.replace_control_chars(outcome.career.name)
     blocks.push(
       "{name}, {outcome.career.start} to {outcome.last_day}, in {outcome.policy.unit.name}"
     )
-    var parts: List<Text> = [shortfalls(outcome), totals(outcome), losses(outcome)]
+    var parts: List<Text> = [
+      shortfalls(outcome),
+      totals(outcome),
+      losses(outcome, review.advice[index]),
+    ]
     if outcome.is_overdrawn() { parts.push(refusals(outcome)) }
     if not outcome.career.examples.is_empty() { parts.push(examples(outcome)) }
     if lists_grants {
@@ -120,16 +125,16 @@ fn totals_row(outcome: Outcome, label: Str, account: Account) -> List<Text> {
 // The same figure from both calculations.
 data Pair { exact: Fraction = Fraction.whole(0), payroll: Fraction = Fraction.whole(0) }
 
-fn losses(outcome: Outcome) -> Text {
-  first = (outcome.exact.losses + outcome.payroll.losses).map(loss => loss.date).min()
+fn losses(outcome: Outcome, advice: Advice) -> Text {
+  first = (advice.exact + advice.payroll).map(loss => loss.date).min()
     else return "No leave is lost by {outcome.last_day}."
 
   var pairs = Map<(Date, Cause), Pair>()
-  for loss in outcome.exact.losses {
+  for loss in advice.exact {
     pairs.get_or_insert((loss.last_day_to_take(), loss.cause), Pair {}).exact = loss.hours
   }
 
-  for loss in outcome.payroll.losses {
+  for loss in advice.payroll {
     pairs.get_or_insert((loss.last_day_to_take(), loss.cause), Pair {}).payroll = loss.hours
   }
 

@@ -1,5 +1,6 @@
 // Everything that's found out about a handbook.
 import time { Date }
+import ./advice { Advice }
 import ./ambiguity { Ambiguity }
 import ./effect { Effect }
 import ./handbook { Handbook }
@@ -10,7 +11,12 @@ import ./verdict
 
 pub data Alternative { reading: Reading, effect: Effect }
 pub data AmbiguousRule { assumed: Reading, alternatives: List<Alternative> }
-pub data Review { outcomes: List<Outcome>, ambiguous_rules: List<AmbiguousRule> }
+
+pub data Review {
+  outcomes: List<Outcome>,
+  advice: List<Advice>,  // One for each outcome.
+  ambiguous_rules: List<AmbiguousRule>,
+}
 
 pub fn Review.new(book: Handbook, through: Date?) -> Review {
   // An ambiguity is always a finding, even if no career shows a difference.
@@ -37,7 +43,8 @@ pub fn Review.new(book: Handbook, through: Date?) -> Review {
     })
   }
 
-  Review { outcomes, ambiguous_rules: by_topic.values() }
+  advised = outcomes.map(each => Advice(each))
+  Review { outcomes, advice: advised, ambiguous_rules: by_topic.values() }
 }
 
 pub fn Review.incorrect_examples(self) -> Int {

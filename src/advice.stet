@@ -1,0 +1,19 @@
+// The leave that someone has to take, and the last dates to take it, in order to lose none.
+import ./account { Account, Loss }
+import ./engine { Arithmetic }
+import ./outcome { Outcome }
+import ./policy { Cap, Policy }
+
+// Each loss is what would go if the earlier ones had been taken as leave.
+pub data Advice { exact: List<Loss>, payroll: List<Loss> }
+
+pub fn Advice.new(outcome: Outcome) -> Advice {
+  Advice { exact: to_take(outcome, :exact), payroll: to_take(outcome, :payroll) }
+}
+
+fn to_take(outcome: Outcome, arithmetic: Arithmetic) -> List<Loss> {
+  // Taking leave spends what expires soonest, whichever leave the cap would have taken. Expiry
+  // and the carryover limit go in that order already.
+  cap = outcome.policy.cap.map(stated => Cap { ..stated, loses: :soonest_expiring })
+  Account(Policy { ..outcome.policy, cap }, outcome.career, outcome.last_day, arithmetic).losses
+}
