@@ -46,6 +46,15 @@ test "a career is followed as far as asked, but to its last line at least" with 
   })
 }
 
+test "leave that has to be taken by the --through date is listed" with scenarios {
+  with_tool(() => {
+    output = check("carry over at most 5 days", "", "--through 2026-12-31").stdout
+    expect output.contains("2026-12-31  the carryover limit            15      14.995\n")
+    expect output.contains("Starts losing leave on 2027-01-01.")
+    expect output.contains("By the rules       20      0        0         20\n")
+  })
+}
+
 test "leave to take is rounded up, so that no sliver of it is lost" with scenarios {
   cap = "cap the balance at 22 days, losing the newest leave"
   through = "--through 2027-03-01"
