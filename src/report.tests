@@ -132,6 +132,24 @@ test "that holds on each date, under either kind of cap with either kind of expi
   for listed in rows { expect_just_enough(sample, arithmetic, rows, listed.date) }
 }
 
+test "a report that ends on a date has all the rows up to it that a longer one has" (
+  sample: Sample,
+  pick: u8,
+  is_eve: Bool,
+) {
+  set_time_limit(120s)
+  stayer = Sample { ..sample, leaves: none }
+  rows = table_rows(write(reviewed(stayer), false), "Take by")
+  if rows.is_empty() { return }
+
+  listed = day(rows[Int(pick) % rows.size][0])
+  last_day = if is_eve { max(shifted(listed, -1), stayer.date_at(0)) } else { listed }
+  steps = stayer.steps.filter(step => stayer.date_at(step.offset) <= last_day)
+  shorter = Review(handbook.parse(Sample { ..stayer, steps }.text()), last_day)
+  expect table_rows(write(shorter, false), "Take by")
+    == rows.filter(words => day(words[0]) <= last_day)
+}
+
 // These write the model's ticks in a unit of `size` ticks, with none of the program's arithmetic.
 fn last_place_units(count: Int, size: Int, places: Int) -> Int {
   count.mul_div(10.pow(places), size, :half_up) else panic("a sample's figures are small")
