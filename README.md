@@ -9,7 +9,7 @@ Building needs Python 3.11 or later and a C compiler. Keep the folder main.forei
     tmp/main examples/handbook.txt
     tmp/main examples/handbook.txt --through 2032-01-01 --grants
 
-A career is followed to the day after the end of the leave year that follows its last line, or to the `--through` date. `--grants` lists what became of each grant. This is part of the first report:
+A career is followed to the day after the end of the leave year that follows its last line, or to the `--through` date. Leave that has to be taken by that day is listed, even if it would be lost on the next. `--grants` lists what became of each grant. This is part of the first report:
 
     Leave year from  By the rules  By payroll  Shortfall  Accumulated
     2026-01-01                 20       19.98       0.02         0.02

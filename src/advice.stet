@@ -1,5 +1,6 @@
 // The leave that someone has to take, and the last dates to take it, in order to lose none.
 import ./account { Account, Loss }
+import ./calendar
 import ./engine { Arithmetic }
 import ./outcome { Outcome }
 import ./policy { Cap, Policy }
@@ -15,5 +16,9 @@ fn to_take(outcome: Outcome, arithmetic: Arithmetic) -> List<Loss> {
   // Taking leave spends what expires soonest, whichever leave the cap would have taken. Expiry
   // and the carryover limit go in that order already.
   cap = outcome.policy.cap.map(stated => Cap { ..stated, loses: :soonest_expiring })
-  Account(Policy { ..outcome.policy, cap }, outcome.career, outcome.last_day, arithmetic).losses
+
+  // Leave that's due on the last day may be lost the next morning, unless the career has ended.
+  through = outcome.career.leaving else calendar.add_days(outcome.last_day, 1)
+  Account(Policy { ..outcome.policy, cap }, outcome.career, through, arithmetic).losses
+    .filter(loss => loss.last_day_to_take() <= outcome.last_day)
 }

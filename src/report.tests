@@ -92,7 +92,8 @@ fn falls_short(sample: Sample, arithmetic: Arithmetic, taken: [Advised], date: D
   absences = taken.map(each => "{each.date} takes {written(each.units, 4)} days")
   book = handbook.parse("{sample.text()}\n{absences.join("\n")}")
   policy = Policy(book.readings.map(reading => reading.rule))
-  Account(policy, book.careers[0], sample.last_day(), arithmetic).losses
+  through = book.careers[0].leaving else shifted(sample.last_day(), 7)
+  Account(policy, book.careers[0], through, arithmetic).losses
     .any(loss => loss.last_day_to_take() <= date)
 }
 
