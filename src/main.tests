@@ -226,6 +226,17 @@ test "--grants shows what became of each grant" with scenarios {
   })
 }
 
+test "a comment doesn't hide the line after a pasted line break" with scenarios {
+  with_tool(() => {
+    ended = check(
+      "# Section 7\rcarry over at most 5 days",
+      "2026-08-03 takes 1 day  # In summer\u{2028}2026-12-31 example: earned 99 days",
+    )
+    expect ended.stdout.contains("Starts losing leave on 2027-01-01.")
+    expect ended.exit_code == 1 and ended.stdout.contains("INCORRECT: line 11,")
+  })
+}
+
 test "input that can't be used ends with 2" with scenarios {
   with_tool(() => {
     expect check("leave lasts forever", "") == CommandResult {
