@@ -27,6 +27,28 @@ test "a career's lines are put in order of date" {
   expect ann.examples[0].line == 9 and ann.examples[0].places == 3
 }
 
+table Break           | text: Str {
+  line_feed           | "\n"
+  windows             | "\r\n"
+  carriage_return     | "\r"
+  vertical_tab        | "\u{b}"
+  next_line           | "\u{85}"
+  line_separator      | "\u{2028}"
+  paragraph_separator | "\u{2029}"
+}
+
+data Ending { has_comment: Bool, mark: Break }
+
+test "a handbook reads the same, however each of its lines ends" (endings: [Ending; 9]) {
+  var text = ""
+  for index, line in sample.lines() {
+    ending = endings[index]
+    text.add("{line} {if ending.has_comment { "# See page 4" } else { "" }}{ending.mark.text}")
+  }
+
+  expect parse(text) == parse(sample)
+}
+
 test "an impossible event is refused by its line" {
   event = each(
     "2025-12-31 takes 1 day",
