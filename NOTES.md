@@ -34,4 +34,5 @@
 - An example that the rules bear out is correct even if payroll differs, and payroll's figure is shown.
 - Two lines agree if they come to the same thing, as 5 days and 40 hours do, or two paydays of one cycle, or the end of March 31 and the start of April 1. They have to do so under every length of day and start of the leave year that the handbook gives.
 - The report assumes an ambiguous rule's first reading. Other readings are tried one at a time, and not in combination.
+- A line also ends at a lone carriage return, a vertical tab, or one of Unicode's line or paragraph breaks, and each counts in line numbers.
 - Dates are in the years 1000 to 9000, service steps up to 800 years and lifetimes up to 9,999 months, so that every date stays on the calendar. A number has at most 5,000 digits.

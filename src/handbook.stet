@@ -47,5 +47,13 @@ pub fn parse(text: Str) -> Handbook {
   Handbook { readings, careers }
 }
 
-// Word processors add a byte-order mark and no-break spaces, which their users can't see.
-fn without_pasted_marks(text: Str) -> Text { text.trim_prefix("\u{feff}").replace("\u{a0}", " ") }
+// CR LF comes first, so that it counts as one.
+const line_breaks: List<Text> = ["\r\n", "\r", "\u{b}", "\u{85}", "\u{2028}", "\u{2029}"]
+
+// Word processors add a byte-order mark, no-break spaces and line breaks of their own, which their
+// users can't tell from plain text.
+fn without_pasted_marks(text: Str) -> Text {
+  var plain = text.trim_prefix("\u{feff}").replace("\u{a0}", " ")
+  for mark in line_breaks { plain = plain.replace(mark, "\n") }
+  plain
+}
