@@ -62,7 +62,8 @@ Nothing is proved about the Python. It proposes entries, and the report's figure
 - The totals for any date are exactly what Python's entries up to that date come to, and they balance in the same way. Putting them in the report's tables is only tested, and so are the lists of losses and refusals.
 - Each worked example is judged by those totals, for its own dates and in its own unit. It's correct if and only if a whole number is exact, or a decimal is right to its places. Reading the example and printing the verdict are only tested.
 - When a pay period is split up for Python, each day is counted once, at the working hours in force on it, and never at hours that began later. Turning those days into leave is only tested.
-- Each reading of a rule agrees with the one that's assumed, or else with one that's found to be ambiguous, and none is found that agrees with the assumed one. Any such finding counts as a fault. Amounts agree if and only if they're worth the same hours, under each length of day that's given. Whether two pay cycles or two deadlines agree is only tested, as are recognizing vague wording, calculating by the assumed reading and printing the finding.
+- Each reading of a rule agrees with the one that's assumed, or else with one that's found to be ambiguous, and none is found that agrees with the assumed one. Every such finding is handed to the report. Amounts agree if and only if they're worth the same hours, under each length of day that's given. Whether two pay cycles or two deadlines agree is only tested, as are recognizing vague wording, calculating by the assumed reading and printing the finding.
+- A handbook counts as faulty if and only if it has an ambiguous rule, an incorrect example, or a listed refusal of leave in either calculation. Turning that into the exit code is only tested.
 
 These proofs cover the calls that return, and not one that panics.
 

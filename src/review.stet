@@ -6,7 +6,7 @@ import ./effect { Effect }
 import ./handbook { Handbook }
 import ./outcome { Outcome }
 import ./policy { Policy }
-import ./rule { Reading }
+import ./rule { Reading, Rule }
 import ./verdict
 
 pub data Alternative { reading: Reading, effect: Effect }
@@ -24,13 +24,36 @@ pub fn Review.new(book: Handbook, through: Date?) -> Review {
     result.ambiguous_rules.is_empty() == ambiguity.find(book.readings).is_empty()
   }
 
+  // None is dropped, even if its rule has others.
+  claim if succeeds {
+    every found in ambiguity.find(book.readings) {
+      any listed in result.ambiguous_rules { listed.offers(found.other) }
+    }
+  }
+
   rules = book.readings.map(reading => reading.rule)
   assumed = Policy(rules)
   outcomes =
     book.careers.map(career => Outcome(assumed, career, outcome.horizon(assumed, career, through)))
 
+  ambiguous_rules = by_rule(ambiguity.find(book.readings), rules, outcomes)
+  Review { advice: outcomes.map(each => Advice(each)), outcomes, ambiguous_rules }
+}
+
+fn by_rule(ambiguities: [Ambiguity], rules: [Rule], outcomes: [Outcome]) -> List<AmbiguousRule> {
+  claim if succeeds { result.is_empty() == ambiguities.is_empty() }
+  claim if succeeds {
+    every found in ambiguities {
+      any listed in result { listed.offers(found.other) }
+    }
+  }
+
   var by_topic = Map<rule.Topic, AmbiguousRule>()
-  for found in ambiguity.find(book.readings) {
+  for at, found in ambiguities {
+    invariant every earlier in ambiguities[..at] {
+      by_topic.get(earlier.other.rule.topic()) is some(listed) and listed.offers(earlier.other)
+    }
+
     edit ambiguous = by_topic.get_or_insert(found.other.rule.topic(), AmbiguousRule {
       assumed: found.assumed,
       alternatives: [],
@@ -41,10 +64,15 @@ pub fn Review.new(book: Handbook, through: Date?) -> Review {
       reading: found.other,
       effect: Effect(outcomes, other_policy),
     })
+
+    prove ambiguous.alternatives[ambiguous.alternatives.size - 1].reading == found.other
   }
 
-  advised = outcomes.map(each => Advice(each))
-  Review { outcomes, advice: advised, ambiguous_rules: by_topic.values() }
+  by_topic.values()
+}
+
+spec fn AmbiguousRule.offers(self, reading: Reading) -> Bool {
+  any other in @alternatives { other.reading == reading }
 }
 
 pub fn Review.incorrect_examples(self) -> Int {
@@ -56,6 +84,15 @@ pub fn Review.overdrawn_careers(self) -> Int { @outcomes.count(each => each.is_o
 // Shortfalls and forfeits aren't faults, since a sound handbook can have both.
 pub fn Review.has_faults(self) -> Bool {
   claim if @ambiguous_rules.size > 0 { result }
+
+  // Otherwise, a handbook passes just if its examples are correct and no leave is refused.
+  claim if @ambiguous_rules.is_empty() {
+    result == any each in @outcomes {
+      each.exact.refusals.size > 0
+        or each.payroll.refusals.size > 0
+        or any judged in verdict.judge(each) { not judged.is_correct() }
+    }
+  }
 
   not @ambiguous_rules.is_empty() or @incorrect_examples() > 0 or @overdrawn_careers() > 0
 }
