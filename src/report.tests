@@ -4,7 +4,9 @@ import ./handbook
 import ./helpers { day, number }
 import ./model { Day, modeled, ticks, ticks_a_day }
 import ./policy { Policy }
-import ./samples { Deadline, Offset, Pay, Sample, Terms, Week, busy, shifted }
+import ./samples {
+  Deadline, Grain, Lifetime, Mode, Offset, Pay, Sample, Terms, Week, YearDay, busy, shifted,
+}
 import ./wording { Unit }
 
 fn reviewed(sample: Sample, added: [Text] = []) -> Review {
@@ -276,4 +278,84 @@ test "each example is quoted as it's written, and is correct just if the model g
   expect report.count("But payroll gives")
     == cases.count(each => each.verdict.contains("But payroll"))
   expect report.contains(", {cases.count(each => not each.is_correct)} incorrect example")
+}
+
+test "the printed refusals are the model's" (sample: Sample) {
+  set_time_limit(120s)
+  (exact, payroll) = (modeled(sample, :exact), modeled(sample, :payroll))
+  var expected = List<List<Text>>()
+  for offset in 0..exact.size {
+    refused = [exact[offset].refused, payroll[offset].refused]
+    if refused.any(count => count > 0) {
+      figures = refused.map(count => shown(count, ticks_a_day(sample.terms)))
+      expected.push(["{sample.date_at(offset)}"] + figures)
+    }
+  }
+
+  expect table_rows(write(reviewed(sample), false), "Not covered on") == expected
+}
+
+// One matter, settled in two ways.
+type Conflict =
+  | pay([Pay; 2])
+  | rounding([(Mode, Grain); 2])
+  | year_start([YearDay; 2])
+  | cap([(u8, Bool); 2])
+  | carryover([u8; 2])
+  | deadline([Deadline; 2])
+  | lifetime([Lifetime; 2])
+
+fn Conflict.settled(self, terms: Terms, way: Int) -> Terms {
+  match self {
+    :pay(ways) => Terms { ..terms, pay: ways[way] }
+    :rounding(ways) => Terms { ..terms, mode: ways[way].0, grain: ways[way].1 }
+    // A sample's weekly paydays would move with its leave year, and be a second conflict.
+    :year_start(ways) => Terms { ..terms, pay: :monthly, year_start: ways[way] }
+    :cap(ways) => Terms { ..terms, cap: ways[way].0, cap_takes_newest: ways[way].1 }
+    :carryover(ways) => Terms { ..terms, carryover: ways[way] }
+    :deadline(ways) => Terms { ..terms, deadline: ways[way] }
+    :lifetime(ways) => Terms { ..terms, lifetime: ways[way] }
+  }
+}
+
+fn modeled_consequence(assumed: Sample, other: Sample) -> Text {
+  runs = Arithmetic.all.map(each => (each, modeled(assumed, each), modeled(other, each)))
+  for offset in 0..=assumed.last_offset() {
+    for (arithmetic, ours, theirs) in runs {
+      for measure in Measure.all {
+        (before, after) = (total_at(ours, offset, measure), total_at(theirs, offset, measure))
+        if before == after { continue }
+        source = if arithmetic is :payroll { " by payroll" } else { "" }
+        change = "{measure.name} {shown(after, ticks)} hours instead of {shown(before, ticks)}"
+        return "Ann first differs on {assumed.date_at(offset)}{source}: {change}."
+      }
+    }
+  }
+
+  "No sample career's totals would change."
+}
+
+test "a conflicting line is reported with its first effect, and changes nothing else" (
+  sample: Sample,
+  conflict: Conflict,
+) {
+  set_time_limit(120s)
+  assumed = Sample { ..sample, terms: conflict.settled(sample.terms, 0) }
+  other = Sample { ..sample, terms: conflict.settled(sample.terms, 1) }
+  (text, other_text) = (assumed.text(), other.text())
+  lines = text.lines()
+  added = other_text.lines().filter(line => not lines.has(line)).join("\n")
+  if added.is_empty() { return }
+
+  book = handbook.parse(text.replace("career Ann", "{added}\ncareer Ann"))
+  report = write(Review(book, assumed.last_day()), true)
+  consequence = modeled_consequence(assumed, other)
+  if report.starts_with("AMBIGUOUS") {
+    expect report.lines()[4] == "    {consequence}"
+  } else {
+    // Two deadlines can agree, as the end of one day and the start of the next.
+    expect conflict is :deadline(_) and consequence.starts_with("No sample career")
+  }
+
+  expect report.contains(write(reviewed(assumed), true).cut_text("0 ambiguous rules").0)
 }

@@ -11,7 +11,7 @@ pub const span = 830
 
 pub type Offset = Int where 0 <= it < span
 pub type Quarters = Int where 0 <= it <= 5
-type Lifetime = Int where 1 <= it <= 18
+pub type Lifetime = Int where 1 <= it <= 18
 
 // A day of a leap year, counted from 0.
 pub type YearDay = Int where 0 <= it <= 365
