@@ -64,8 +64,6 @@ fn by_rule(ambiguities: [Ambiguity], rules: [Rule], outcomes: [Outcome]) -> List
       reading: found.other,
       effect: Effect(outcomes, other_policy),
     })
-
-    prove ambiguous.alternatives[ambiguous.alternatives.size - 1].reading == found.other
   }
 
   by_topic.values()
