@@ -27,7 +27,7 @@ data Raise { date: Date, yearly: Fraction }
 data Period { first: Date, payday: Date, per_year: Int, earns: Bool = true }
 
 pub fn events(policy: Policy, career: Career, last_day: Date) -> List<Event> {
-  require last_day >= career.last_mentioned
+  require career.last_mentioned <= last_day <= (career.leaving else last_day)
 
   var all = List<Event>(), new_year = policy.year_start.after(career.start)
   while new_year <= last_day {
