@@ -68,11 +68,12 @@ Nothing is proved about the Python. It proposes entries, and the report's figure
 These proofs cover the calls that return, and not one that panics.
 
 **Checked on every run,** with no report if a check fails:
-- The leave that expires soonest is spent first, expired leave isn't spent, a deadline takes leave only on its own date, and no leave is refused while some remains. The ledger is proved to accept just the entries that keep its rules.
+- The leave that expires soonest is spent first, expired leave isn't spent, a deadline takes leave only on its own date, and no leave is refused while some remains. The ledger is proved to accept just the entries that keep its rules. It takes Python's word for each grant's size and expiry date, for how much leave was asked for, and for what a cap or a carryover limit takes, so those are only tested.
 - No expired leave is left in the closing balance.
 - Reducing a fraction doesn't change its value.
 
 **Only tested:** reading the file, the calendar, the sizes of installments, payroll's rounding, caps, carryover and the report. Generated careers have every schedule and rounding mode, any leave year and deadline, and leavers. They last up to 830 days, and test that:
-- Each day's totals, losses and refusals match a day-by-day model, and so do the printed totals, shortfalls and verdicts.
+- Each day's totals, losses and refusals match a day-by-day model, and so do the printed totals, shortfalls, refusals and verdicts.
+- A conflicting line is reported with the first difference that the model finds, and the rest of the report follows the assumed reading.
 - A change in hours alters no earlier figure, nor what the earlier days of its pay period earned.
-- Taking the printed "Take by" figures leaves nothing to lose, whether on their dates or sooner, once the leave has been granted.
+- Taking the printed "Take by" figures leaves nothing to lose, whether on their dates or as early as the last grant on or before each. Taking any less, beyond their rounding, loses some. A report that ends sooner has the same rows up to its last day.
