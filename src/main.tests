@@ -89,6 +89,18 @@ test "a row leaves out the leave that the rows above it spend" with scenarios {
   })
 }
 
+test "each career is reported as it would be alone" with scenarios {
+  rules = "{basic_rules}\ncarry over at most 5 days"
+  (ann, bo) = ("career Ann\n{full_timer}", "career Bo\n2027-03-01 works 30 hours a week")
+  with_tool(() => {
+    both = run_command("-", input: "{rules}\n{ann}\n{bo}").stdout
+    first = run_command("-", input: "{rules}\n{ann}").stdout
+    second = run_command("-", input: "{rules}\n{bo}").stdout
+    expect second.contains("Starts losing leave on 2028-01-01.")
+    expect both == "{first.cut_text("0 ambiguous rules").0}{second}"
+  })
+}
+
 test "a leaver keeps the balance of their last day" with scenarios {
   with_tool(() => {
     output = check("carry over at most 0 days", "2026-12-31 leaves", "--through 2030-01-01").stdout
