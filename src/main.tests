@@ -46,6 +46,183 @@ test "a career is followed as far as asked, but to its last line at least" with 
   })
 }
 
+test "a career that has no row yet is followed to its first loss" with scenarios {
+  expected = """
+    Ann, 2026-01-01 to 2030-01-01, in days
+
+      Leave year from  By the rules  By payroll  Shortfall  Accumulated
+      2026-01-01                 20      19.995      0.005        0.005
+      2027-01-01                 20      19.995      0.005         0.01
+      2028-01-01                 20      19.995      0.005        0.015
+      2029-01-01                 20      19.995      0.005         0.02
+
+      On 2030-01-01  Earned  Taken  Expired  Remaining
+      By the rules       80      0       20         60
+      By payroll      79.98      0   19.995     59.985
+
+      Starts losing leave on 2029-02-01.
+      Take by     Or lose it to    By the rules  By payroll
+      2029-01-31  its expiry date       ~1.6667     ~1.6663
+      2029-02-28  its expiry date       ~1.6667     ~1.6663
+      2029-03-31  its expiry date       ~1.6667     ~1.6663
+      2029-04-30  its expiry date       ~1.6667     ~1.6663
+      2029-05-31  its expiry date       ~1.6667     ~1.6663
+      2029-06-30  its expiry date       ~1.6667     ~1.6663
+      2029-07-31  its expiry date       ~1.6667     ~1.6663
+      2029-08-31  its expiry date       ~1.6667     ~1.6663
+      2029-09-30  its expiry date       ~1.6667     ~1.6663
+      2029-10-31  its expiry date       ~1.6667     ~1.6663
+      2029-11-30  its expiry date       ~1.6667     ~1.6663
+      2029-12-31  its expiry date       ~1.6667     ~1.6663
+
+    0 ambiguous rules, 0 incorrect examples, 0 overdrawn careers.
+    """
+  with_tool(() => {
+    expect check("leave lasts 36 months", "") == CommandResult { stdout: "{expected}\n" }
+  })
+}
+
+test "with --through, it isn't" with scenarios {
+  expected = """
+    Ann, 2026-01-01 to 2027-06-30, in days
+
+      Leave year from  By the rules  By payroll  Shortfall  Accumulated
+      2026-01-01                 20      19.995      0.005        0.005
+      2027-01-01                 10      9.9975     0.0025       0.0075
+
+      On 2027-06-30   Earned  Taken  Expired  Remaining
+      By the rules        30      0        0         30
+      By payroll     29.9925      0        0    29.9925
+
+      No leave is lost by 2027-06-30.
+
+    0 ambiguous rules, 0 incorrect examples, 0 overdrawn careers.
+    """
+  with_tool(() => {
+    expect check("leave lasts 36 months", "", "--through 2027-06-30")
+      == CommandResult { stdout: "{expected}\n" }
+  })
+}
+
+test "each career's end is settled separately" with scenarios {
+  expected = """
+    Ann, 2026-01-01 to 2029-01-01, in days
+
+      Leave year from  By the rules  By payroll  Shortfall  Accumulated
+      2026-01-01                 20      19.995      0.005        0.005
+      2027-01-01                 20      19.995      0.005         0.01
+      2028-01-01                 20      19.995      0.005        0.015
+
+      On 2029-01-01  Earned  Taken  Expired  Remaining
+      By the rules       60      0        2         58
+      By payroll     59.985      0    1.985         58
+
+      Starts losing leave on 2028-11-30.
+      Take by     Or lose it to  By the rules  By payroll
+      2028-11-30  the cap             ~0.3334     ~0.3188
+      2028-12-31  the cap             ~1.6667     ~1.6663
+
+    Bo, 2026-01-01 to 2028-01-01, in days
+
+      Leave year from  By the rules  By payroll  Shortfall  Accumulated
+      2026-01-01                  0           0          0            0
+      2027-01-01                  0           0          0            0
+
+      On 2028-01-01  Earned  Taken  Expired  Remaining
+      By the rules        0      0        0          0
+      By payroll          0      0        0          0
+
+      No leave is lost by 2028-01-01.
+
+    Cy, 2026-01-01 to 2026-06-30, in days
+
+      Leave year from  By the rules  By payroll  Shortfall  Accumulated
+      2026-01-01                 10      9.9975     0.0025       0.0025
+
+      On 2026-06-30  Earned  Taken  Expired  Remaining
+      By the rules       10      0        0         10
+      By payroll     9.9975      0        0     9.9975
+
+      No leave is lost by 2026-06-30.
+
+    Di, 2026-01-01 to 2028-01-01, in days
+
+      Leave year from  By the rules  By payroll  Shortfall  Accumulated
+      2026-01-01                 43      42.995      0.005        0.005
+      2027-01-01                 20      19.995      0.005         0.01
+
+      On 2028-01-01  Earned  Taken  Expired  Remaining
+      By the rules       63      0        5         58
+      By payroll      62.99      0     4.99         58
+
+      Starts losing leave on 2027-10-31.
+      Take by     Or lose it to  By the rules  By payroll
+      2027-10-31  the cap             ~1.6667      1.6575
+      2027-11-30  the cap             ~1.6667     ~1.6663
+      2027-12-31  the cap             ~1.6667     ~1.6663
+
+    0 ambiguous rules, 0 incorrect examples, 0 overdrawn careers.
+    """
+  others = """
+    career Bo
+    2026-01-01 works 0 hours a week
+    career Cy
+    {full_timer}
+    2026-06-30 leaves
+    career Di
+    {full_timer}
+    2026-01-01 receives 23 days
+    """
+  with_tool(() => {
+    expect check("cap the balance at 58 days, losing the newest leave", others)
+      == CommandResult { stdout: "{expected}\n" }
+  })
+}
+
+test "an award is followed to its own date, unless that's over 50 leave years on" with scenarios {
+  expected = """
+    Ann, 2026-01-01 to 2031-01-01, in days
+
+      Leave year from  By the rules  By payroll  Shortfall  Accumulated
+      2026-01-01                 22      21.995      0.005        0.005
+      2027-01-01                 20      19.995      0.005         0.01
+      2028-01-01                 20      19.995      0.005        0.015
+      2029-01-01                 20      19.995      0.005         0.02
+      2030-01-01                 20      19.995      0.005        0.025
+
+      On 2031-01-01   Earned  Taken  Expired  Remaining
+      By the rules       102      0        2        100
+      By payroll     101.975      0        2     99.975
+
+      Starts losing leave on 2031-01-01.
+      Take by     Or lose it to    By the rules  By payroll
+      2030-12-31  its expiry date             2           2
+
+    Bo, 2026-01-01 to 2028-01-01, in days
+
+      Leave year from  By the rules  By payroll  Shortfall  Accumulated
+      2026-01-01                 22      21.995      0.005        0.005
+      2027-01-01                 20      19.995      0.005         0.01
+
+      On 2028-01-01  Earned  Taken  Expired  Remaining
+      By the rules       42      0        0         42
+      By payroll      41.99      0        0      41.99
+
+      No leave is lost by 2028-01-01.
+
+    0 ambiguous rules, 0 incorrect examples, 0 overdrawn careers.
+    """
+  events = """
+    2026-09-14 receives 2 days to use through 2030-12-31
+    career Bo
+    {full_timer}
+    2026-09-14 receives 2 days to use through 2078-01-01
+    """
+  with_tool(() => {
+    expect check("", events) == CommandResult { stdout: "{expected}\n" }
+  })
+}
+
 test "leave that has to be taken by the --through date is listed" with scenarios {
   with_tool(() => {
     output = check("carry over at most 5 days", "", "--through 2026-12-31").stdout
