@@ -4,7 +4,6 @@
 - SPEC.md gives no input format. The officer writes one text file, with a rule or a dated event on each line.
 - SPEC.md doesn't say what makes a rule ambiguous. Here it's wording that has several readings, or two lines that settle one matter differently.
 - Should more wording count as ambiguous? A cap has to say which leave it loses, but a carryover limit takes what expires soonest without asking. Nor is it reported that `after 5 years` could mean the anniversary or the next leave year, that `leave lasts` could leave out its last day, or that an award's own date could override the carryover limit. Reporting these would fault most handbooks until they're reworded.
-- How far should a career be followed? Here it's to the end of the leave year after its last line, unless `--through` is given. So under `leave lasts 36 months`, a high cap or an award with a distant date, a new starter's report says "No leave is lost by" that date, and gives no later one. It could instead go on to the first loss.
 - Should a whole leave year's work always earn the promise? Here, under `26 times a year`, the days before a 27th payday earn nothing. Someone who works just 2026, with a payday on January 1, earns about 19.29 of 20 days, and that isn't counted as payroll's shortfall. The promise could instead be spread over the year's days.
 - Should part-timers have a smaller day, cap and carryover limit? Here a day is always the handbook's standard day, and the limits are the same for everyone, so a change in hours can't touch a balance.
 - Should leave be granted in advance, or borrowed? Here it's granted at the end of each pay period, and a balance is never negative. So under `accrue yearly` a first summer's leave is overdrawn, and with a carryover limit of 5, the report lists 15 of 20 days to take by the day that they're granted.
@@ -18,6 +17,8 @@
 4. An ambiguous rule is reported, and never settled silently.
 5. If I take the leave that the report lists by the dates that it gives, I lose none. It lists no more than I have to take, apart from rounding.
 6. A worked example is called correct only if the rules give its figure.
+7. Unless I give `--through`, I'm told when someone who stays would start losing leave, if that's within README.md's limit.
+8. Following a career further changes none of its earlier figures or verdicts.
 
 ## Other rules
 - Paydays are the month's last day, the 15th as well for twice a month, and the leave year's last day for yearly. A leaver gets a last installment on their last day.

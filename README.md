@@ -9,7 +9,9 @@ Building needs Python 3.11 or later and a C compiler. Keep the folder main.forei
     tmp/main examples/handbook.txt
     tmp/main examples/handbook.txt --through 2032-01-01 --grants
 
-A career is followed to the day after the end of the leave year that follows its last line, or to the `--through` date. Leave that has to be taken by that day is listed, even if it would be lost on the next. `--grants` lists what became of each grant. This is part of the first report:
+A career's usual end is the day after the end of the leave year that follows its last line. If it has no "Take by" row by then, the report looks for the first, in either calculation and under the assumed readings. It looks only in the 50 leave years that begin at the usual end. If it finds one, the career ends on the first day of the leave year after that row's, just as if `--through` had named that day. Otherwise it keeps its usual end. With `--through`, a career is followed to that date and no further, and a leaver's always ends on their last day.
+
+Leave that has to be taken by the career's last day is listed, even if it would be lost on the next. `--grants` lists what became of each grant. This is part of the first report:
 
     Leave year from  By the rules  By payroll  Shortfall  Accumulated
     2026-01-01                 20       19.98       0.02         0.02
@@ -77,3 +79,5 @@ These proofs cover the calls that return, and not one that panics.
 - A conflicting line is reported with the first difference that the model finds, and the rest of the report follows the assumed reading.
 - A change in hours alters no earlier figure, nor what the earlier days of its pay period earned.
 - Taking the printed "Take by" figures leaves nothing to lose, whether on their dates or as early as the last grant on or before each. Taking any less, beyond their rounding, loses some. A report that ends sooner has the same rows up to its last day.
+
+Others are run to the 50-year limit, under a high cap or carryover limit, a long lifetime or an award with a distant date. They test that the report names the first loss and ends where it should, and that going further changes no earlier total, refusal or verdict.

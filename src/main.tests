@@ -38,9 +38,10 @@ test "a report gives the shortfalls, the totals and the last dates" with scenari
 test "a career is followed as far as asked, but to its last line at least" with scenarios {
   cap = "cap the balance at 100 days, losing the newest leave"
   with_tool(() => {
-    expect check(cap, "").stdout.contains("No leave is lost by 2028-01-01.")
+    expect check(cap, "", "--through 2028-01-01").stdout.contains("No leave is lost by 2028-01-01.")
     expect check(cap, "", "--through 2032-01-01").stdout
       .contains("Starts losing leave on 2031-01-31.")
+    expect check(cap, "") == check(cap, "", "--through 2032-01-01")
     expect check(cap, "", "--through 2020-01-01").stdout.contains("2026-01-01 to 2026-01-01")
     expect check(cap, "", "--through 9999-01-01").exit_code == 2
   })

@@ -19,14 +19,6 @@ pub fn Outcome.new(policy: Policy, career: Career, last_day: Date) -> Outcome {
   Outcome { policy, career, last_day, exact, payroll }
 }
 
-// Says how far to follow a career. That's never short of its last line, and by default it's just
-// past the end of the next leave year, so that what's lost at that year's end shows.
-pub fn horizon(policy: Policy, career: Career, requested: Date?) -> Date {
-  if career.leaving is some(last_day) { return last_day }
-  if requested is some(date) { return max(date, career.last_mentioned) }
-  policy.year_start.after(policy.year_start.after(career.last_mentioned))
-}
-
 pub fn Outcome.account(self, arithmetic: Arithmetic) -> read Account {
   match arithmetic {
     :exact => @exact

@@ -4,6 +4,7 @@ import ./advice { Advice }
 import ./ambiguity { Ambiguity }
 import ./effect { Effect }
 import ./handbook { Handbook }
+import ./horizon
 import ./outcome { Outcome }
 import ./policy { Policy }
 import ./rule { Reading, Rule }
@@ -33,11 +34,15 @@ pub fn Review.new(book: Handbook, through: Date?) -> Review {
 
   rules = book.readings.map(reading => reading.rule)
   assumed = Policy(rules)
-  outcomes =
-    book.careers.map(career => Outcome(assumed, career, outcome.horizon(assumed, career, through)))
+  var outcomes = List<Outcome>(), all_advice = List<Advice>()
+  for career in book.careers {
+    (followed, advised) = horizon.follow(assumed, career, through)
+    outcomes.push(followed)
+    all_advice.push(advised)
+  }
 
   ambiguous_rules = by_rule(ambiguity.find(book.readings), rules, outcomes)
-  Review { advice: outcomes.map(each => Advice(each)), outcomes, ambiguous_rules }
+  Review { outcomes, advice: all_advice, ambiguous_rules }
 }
 
 fn by_rule(ambiguities: [Ambiguity], rules: [Rule], outcomes: [Outcome]) -> List<AmbiguousRule> {
