@@ -30,8 +30,15 @@ fn usual_end(policy: Policy, career: Career, requested: Date?) -> Date {
 
 // Looks in the leave years that begin on `first_day`.
 fn first_due_later(policy: Policy, career: Career, first_day: Date) -> Date? {
-  var next_year = first_day
-  for _ in 0..years_searched { next_year = policy.year_start.after(next_year) }
+  if not policy.can_forfeit() and career.awards.all(award => award.last_day is none) { return none }
 
-  Advice(policy, career, calendar.add_days(next_year, -1)).first_due()
+  // Most first losses are near, and a short look costs a tenth as much.
+  for years in [5, years_searched] {
+    var next_year = first_day
+    for _ in 0..years { next_year = policy.year_start.after(next_year) }
+    due = Advice(policy, career, calendar.add_days(next_year, -1)).first_due() else continue
+    return due
+  }
+
+  none
 }

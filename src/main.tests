@@ -83,7 +83,20 @@ test "a career that has no row yet is followed to its first loss" with scenarios
   })
 }
 
-test "with --through, it isn't" with scenarios {
+test "so is one that starts to earn too late for a deadline to reach it" with scenarios {
+  rules = """
+    {basic_rules.replace("20 days a year", "0 days a year")}
+    promise 20 days a year after 10 years
+    carried leave expires at the end of March 31
+    """
+  with_tool(() => {
+    output = run_command("-", input: "{rules}\ncareer Ann\n{full_timer}").stdout
+    expect output.starts_with("Ann, 2026-01-01 to 2038-01-01,")
+    expect output.contains("Starts losing leave on 2037-04-01.")
+  })
+}
+
+test "with --through, a career isn't followed to its first loss" with scenarios {
   expected = """
     Ann, 2026-01-01 to 2027-06-30, in days
 

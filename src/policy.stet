@@ -79,6 +79,11 @@ pub fn Policy.in_unit(self, hours: Fraction, unit: Unit) -> Fraction {
   }
 }
 
+// Says whether any of its rules takes leave away.
+pub fn Policy.can_forfeit(self) -> Bool {
+  @cap is not none or @carryover is not none or @deadline is not none or @lifetime is not none
+}
+
 // Returns the first day on which leave that was granted on this date can't be taken.
 pub fn Policy.expiry(self, granted: Date) -> Date? {
   var ends = List<Date>()

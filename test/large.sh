@@ -1,5 +1,6 @@
 #!/bin/sh
-# Runs the built program on the longest career, on many busy ones, and on the longest numbers.
+# Runs the built program on the longest career, on many busy ones, on the longest numbers and on
+# the latest dates.
 set -eu
 
 rules() {
@@ -43,3 +44,17 @@ days=$(printf '%05000d' 0 | tr 0 7)
 } > digits
 "$PROGRAM" digits > out
 grep -qF 'Correct: line 8' out
+
+# The search for a first loss goes past the last date that a handbook can give.
+{
+  rules 20 'weekly from 2000-01-07, on every payday'
+  echo 'leave lasts 9999 months'
+  echo 'cap the balance at 1000 days, losing the newest leave'
+  echo 'career Found'
+  echo '9000-12-31 works 40 hours a week'
+  echo 'career Not found'
+  echo '9000-12-31 works 20 hours a week'
+} > latest
+"$PROGRAM" latest > out
+grep -qF 'Found, 9000-12-31 to 9051-01-01' out
+grep -qF 'No leave is lost by 9002-01-01.' out
