@@ -341,6 +341,91 @@ test "an example is a fault only if the rules don't give its figure" with scenar
   })
 }
 
+test "a figure that's just short of a whole number gets more places" with scenarios {
+  expected = """
+    Ann, 2026-01-01 to 2026-03-31, in days
+
+      Leave year from  By the rules  By payroll  Shortfall  Accumulated
+      2026-01-01                  5    ~4.99999   ~0.00001     ~0.00001
+
+      On 2026-03-31    Earned  Taken  Expired  Remaining
+      By the rules          5      0        0          5
+      By payroll     ~4.99999      0        0   ~4.99999
+
+      No leave is lost by 2026-03-31.
+
+      Correct: line 8, earned 5 days, as of 2026-03-31.
+        But payroll gives ~4.99999.
+
+    0 ambiguous rules, 0 incorrect examples, 0 overdrawn careers.
+    """
+  rules = basic_rules.replace("down to 0.01", "half up to 0.0001")
+  input = "{rules}\ncareer Ann\n{full_timer}\n2026-03-31 example: earned 5 days"
+  with_tool(() => {
+    expect run_command("- --through 2026-03-31", input: input)
+      == CommandResult { stdout: "{expected}\n" }
+  })
+}
+
+test "one that's exact at those places has no mark" with scenarios {
+  expected = """
+    Ann, 2026-01-01 to 2026-12-31, in days
+
+      Leave year from  By the rules  By payroll  Shortfall  Accumulated
+      2026-01-01                 20    20.00001   -0.00001     -0.00001
+
+      On 2026-12-31    Earned  Taken  Expired  Remaining
+      By the rules         20      0        0         20
+      By payroll     20.00001      0        0   20.00001
+
+      No leave is lost by 2026-12-31.
+
+      Correct: line 8, earned 20 days, as of 2026-12-31.
+        But payroll gives 20.00001.
+
+    0 ambiguous rules, 0 incorrect examples, 0 overdrawn careers.
+    """
+  rules =
+    basic_rules.replace("down to 0.01", "half up to 0.00001").replace("monthly", "twice a month")
+  input = "{rules}\ncareer Ann\n{full_timer}\n2026-12-31 example: earned 20 days"
+  with_tool(() => {
+    expect run_command("- --through 2026-12-31", input: input)
+      == CommandResult { stdout: "{expected}\n" }
+  })
+}
+
+test "a sliver beyond the balance is overdrawn, and its size is shown" with scenarios {
+  expected = """
+    Bo, 2026-03-01 to 2026-12-31, in days
+
+      Leave year from  By the rules  By payroll  Shortfall  Accumulated
+      2026-01-01           ~16.6667     16.6625    ~0.0042      ~0.0042
+
+      On 2026-12-31    Earned     Taken  Expired  Remaining
+      By the rules   ~16.6667  ~16.6667        0          0
+      By payroll      16.6625   16.6625        0          0
+
+      No leave is lost by 2026-12-31.
+
+      OVERDRAWN: takes more leave than the balance holds.
+      Not covered on  By the rules  By payroll
+      2026-12-31          ~0.00003      0.0042
+
+    0 ambiguous rules, 0 incorrect examples, 1 overdrawn career.
+    """
+  input = """
+    {basic_rules}
+    carry over at most 0 days
+    career Bo
+    2026-03-01 works 40 hours a week
+    2026-12-31 takes 16.6667 days
+    """
+  with_tool(() => {
+    expect run_command("- --through 2026-12-31", input: input)
+      == CommandResult { exit_code: 1, stdout: "{expected}\n" }
+  })
+}
+
 test "an example is quoted with its trailing zeros" with scenarios {
   (days, status) = each(
     ("1.67", "Correct"),
