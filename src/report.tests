@@ -1,4 +1,5 @@
 // Reads generated careers' reports back, as the officer would.
+import big { Integer }
 import ./engine { Arithmetic }
 import ./handbook { Handbook }
 import ./helpers { day, number }
@@ -78,20 +79,24 @@ test "so does taking them on their last days, under a cap, a carryover limit and
   expect_to_lose_none(busy(terms), each(Column.all))
 }
 
-// A "Take by" row, with its figure in units of the fourth decimal place.
+// No sample's figure needs more places than these.
+const most_places = 15
+
+// A "Take by" row, with its figure in units of that last place.
 data Advised { date: Date, units: Int }
 
 fn advice_in(report: Str, arithmetic: Arithmetic) -> List<Advised> {
   table_rows(report, "Take by").map(words => {
     figure = number(words.last_items(2)[Int(arithmetic)].trim_prefix("~"))
-    units = figure.fixed(4).replace(".", "").to_int() else panic("a sample's figures are small")
+    units =
+      figure.fixed(most_places).replace(".", "").to_int() else panic("a sample's figures are small")
     Advised { date: day(words[0]), units }
   })
 }
 
 // Says whether someone who takes this leave should have taken more by the date.
 fn falls_short(sample: Sample, arithmetic: Arithmetic, taken: [Advised], date: Date) -> Bool {
-  absences = taken.map(each => "{each.date} takes {written(each.units, 4)} days")
+  absences = taken.map(each => "{each.date} takes {written(each.units, most_places)} days")
   book = handbook.parse("{sample.text()}\n{absences.join("\n")}")
   policy = Policy(book.readings.map(reading => reading.rule))
   through = book.careers[0].leaving else shifted(sample.last_day(), 7)
@@ -104,8 +109,8 @@ fn expect_just_enough(sample: Sample, arithmetic: Arithmetic, rows: [Advised], d
   listed = rows.filter(each => each.date == date).sum(each => each.units)
   expect not falls_short(sample, arithmetic, earlier + [Advised { date, units: listed }], date)
 
-  // Each row so far was rounded up by less than a unit.
-  less = listed - rows.count(each => each.date <= date)
+  // Each row so far was rounded up by less than 0.0001.
+  less = listed - rows.count(each => each.date <= date) * 10.pow(most_places - 4)
   if less >= 0 {
     expect falls_short(sample, arithmetic, earlier + [Advised { date, units: less }], date)
   }
@@ -154,8 +159,8 @@ test "a report that ends on a date has all the rows up to it that a longer one h
 }
 
 // These write the model's ticks in a unit of `size` ticks, with none of the program's arithmetic.
-fn last_place_units(count: Int, size: Int, places: Int) -> Int {
-  count.mul_div(10.pow(places), size, :half_up) else panic("a sample's figures are small")
+fn last_place_units(count: Int, size: Int, places: Int, rounding: Round = :half_up) -> Int {
+  count.mul_div(10.pow(places), size, rounding) else panic("a sample's figures are small")
 }
 
 fn is_exact(count: Int, size: Int, places: Int) -> Bool { i128(count) * 10.pow(places) % size == 0 }
@@ -165,11 +170,54 @@ fn written(units: Int, places: Int) -> Text {
   if places == 0 { "{units}" } else { "{units / scale}.{(units % scale).zero_pad(places)}" }
 }
 
-fn shown(count: Int, size: Int, places: Int = 4) -> Text {
+fn shown(count: Int, size: Int, places: Int = 4, rounding: Round = :half_up) -> Text {
+  units = last_place_units(count, size, places, rounding)
+  if count % size != 0 and units % 10.pow(places) == 0 {
+    return shown(count, size, places + 1, rounding)
+  }
+
   mark = if is_exact(count, size, places) { "" } else { "~" }
   sign = if count < 0 { "-" } else { "" }
-  digits = written(last_place_units(count.abs(), size, places), places)
-  "{mark}{sign}{digits.without_trailing_zeros()}"
+  "{mark}{sign}{written(units.abs(), places).without_trailing_zeros()}"
+}
+
+type Zeros = Int where 0 <= it <= 10
+type Divisor = Int where 1 <= it <= 99
+
+test "a figure near a whole number gets just the places that tell it apart" (
+  whole: i8,
+  gap: (i8, Divisor, Zeros),
+  places: Places,
+  rounds_up: Bool,
+) {
+  size = gap.1 * 10.pow(gap.2)
+  count = Int(whole) * size + gap.0
+  rounding: Round = if rounds_up { :ceiling } else { :half_up }
+  figure = Fraction(Integer.from_int(count), Integer.from_int(size))
+  expect figure.decimal(places, rounding) == shown(count, size, places, rounding)
+}
+
+// Each kind of figure that the report has comes within a sliver of a whole number here.
+test "no part of a report rounds a figure to a whole number" (zeros: Zeros, digits: Divisor) {
+  sliver = "{"0".repeat(4 + zeros)}{digits}"
+  nearly = "{"9".repeat(4 + zeros)}{digits}"
+  book = handbook.parse("""
+    promise 20 days a year
+    a day is 8 hours
+    full time is 40 hours a week
+    accrue monthly
+    payroll rounds to 0.{sliver} hours
+    carry over at most 5 days
+    carry over at most 5.{sliver} days
+    career Ann
+    2026-01-01 works 40 hours a week
+    2026-01-01 takes 0.{sliver} days
+    2026-04-01 receives 1.{nearly} days to use through 2026-04-30
+    2026-03-31 example: earned 5 days
+    2026-04-01 example: remaining 7 days
+    """)
+  words = write(Review(book, none), true).words().map(word => "{word.trim_suffix(".")}")
+  expect words.filter(word => word.starts_with("~") and not word.contains(".")) == []
 }
 
 // Offsets before the career have nothing, and those after it have its closing totals.
