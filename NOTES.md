@@ -8,7 +8,6 @@
 - Should part-timers have a smaller day, cap and carryover limit? Here a day is always the handbook's standard day, and the limits are the same for everyone, so a change in hours can't touch a balance.
 - Should leave be granted in advance, or borrowed? Here it's granted at the end of each pay period, and a balance is never negative. So under `accrue yearly` a first summer's leave is overdrawn, and with a carryover limit of 5, the report lists 15 of 20 days to take by the day that they're granted.
 - Should a sliver beyond the balance count as overdrawn? Here it does. "Take by" figures are rounded up to four places so that none is lost, and so someone who takes them and empties their balance can be overdrawn, by less than 0.0001 for each row. Taking the larger of a row's two figures can also overdraw the other calculation.
-- Are four decimal places enough? Here a smaller shortfall or overdraft is shown as `~0`, and if payroll rounds to 0.0001 hours, a correct example of 20 days can be followed by "But payroll gives ~20". Places could instead be added until such figures differ.
 
 ## Rules that must always hold
 1. The leave that I earned equals what I took, what expired and what remains, exactly.
@@ -19,6 +18,7 @@
 6. A worked example is called correct only if the rules give its figure.
 7. Unless I give `--through`, I'm told when someone who stays would start losing leave, if that's within README.md's limit.
 8. Following a career further changes none of its earlier figures or verdicts.
+9. A figure that's shown as a whole number is exactly that number.
 
 ## Other rules
 - Paydays are the month's last day, the 15th as well for twice a month, and the leave year's last day for yearly. A leaver gets a last installment on their last day.

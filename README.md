@@ -22,7 +22,9 @@ Leave that has to be taken by the career's last day is listed, even if it would 
     2026-12-31  the carryover limit             5        4.98
     2027-03-31  its expiry date                 3           3
 
-Each "Take by" row is on top of those above it, and assumes that they were taken. So under a cap that loses the newest leave, the rows can come to less than expires if none is taken. A figure that begins with `~` was rounded for display, and the rest are exact. Leave to take is rounded up, so that taking it leaves none to lose. To lose none in either calculation, take the larger figure in each row.
+Each "Take by" row is on top of those above it, and assumes that they were taken. So under a cap that loses the newest leave, the rows can come to less than expires if none is taken. Leave to take is rounded up, so that taking it leaves none to lose. To lose none in either calculation, take the larger figure in each row.
+
+A figure that begins with `~` was rounded for display, and the rest are exact. Figures have up to four places, or as many as the example that they're about. One that would then pass for a whole number gets the fewest extra places that show it isn't, as in `~4.99999`.
 
 The exit code is 1 for an ambiguous rule, an incorrect example or a career that takes more leave than it has. It's 2 if the input can't be used, 3 if the calculation failed its check or the report couldn't be written, and otherwise 0.
 
@@ -63,6 +65,7 @@ Nothing is proved about the Python. It proposes entries, and the report's figure
 - In that ledger, leave earned equals leave taken, expired and remaining, exactly, in all and for each grant. No grant is overdrawn, and no entry lowers what was earned. Spent leave counts as taken and forfeited leave as expired, and each comes out of the grant that its entry names.
 - The totals for any date are exactly what Python's entries up to that date come to, and they balance in the same way. Putting them in the report's tables is only tested, and so are the lists of losses and refusals.
 - Each worked example is judged by those totals, for its own dates and in its own unit. It's correct if and only if a whole number is exact, or a decimal is right to its places. Reading the example and printing the verdict are only tested.
+- At the places that are chosen for a figure, it rounds to a whole number only if it's exactly that number. That no fewer places would do is only tested, and so is writing out the digits.
 - When a pay period is split up for Python, each day is counted once, at the working hours in force on it, and never at hours that began later. Turning those days into leave is only tested.
 - Each reading of a rule agrees with the one that's assumed, or else with one that's found to be ambiguous, and none is found that agrees with the assumed one. Every such finding is handed to the report. Amounts agree if and only if they're worth the same hours, under each length of day that's given. Whether two pay cycles or two deadlines agree is only tested, as are recognizing vague wording, calculating by the assumed reading and printing the finding.
 - A handbook counts as faulty if and only if it has an ambiguous rule, an incorrect example, or a listed refusal of leave in either calculation. Turning that into the exit code is only tested.

@@ -103,8 +103,41 @@ pub fn Fraction.fixed(self, places: Size, rounding: Round = :half_up) -> Text {
 
 // A figure that had to be rounded begins with ~, so that nobody takes it for exact.
 pub fn Fraction.decimal(self, places: Size = shown_places, rounding: Round = :half_up) -> Text {
-  mark = if @prints_as(self, places) { "" } else { "~" }
-  mark + @fixed(places, rounding).without_trailing_zeros()
+  needed = @places_to_show(places, rounding)
+  mark = if @prints_as(self, needed) { "" } else { "~" }
+  mark + @fixed(needed, rounding).without_trailing_zeros()
+}
+
+// Adds the fewest places that keep it from passing for a whole number.
+fn Fraction.places_to_show(self, usual: Size, rounding: Round) -> Size {
+  // At these places, it's rounded to a whole number only if it's exactly that number.
+  claim every whole: Int {
+    if @scaled(result, rounding).value() == whole * big.power(10, result) { @is_ratio(whole, 1) }
+  }
+
+  whole = @mistaken_for(usual, rounding) else return usual
+
+  // The gap can begin with thousands of zeros, and no place among them would show it.
+  gap = @numerator.sub(whole.mul(@denominator)).abs()
+  zeros = @denominator.decimal().size - gap.decimal().size - 1
+  var places: Size = max(usual, zeros)
+  while @mistaken_for(places, rounding) is not none { places += 1 }
+
+  places
+}
+
+// Returns the whole number that it's rounded to at these places, unless that's its own value.
+fn Fraction.mistaken_for(self, places: Size, rounding: Round) -> Integer? {
+  claim if result is none {
+    every whole: Int {
+      if @scaled(places, rounding).value() == whole * big.power(10, places) { @is_ratio(whole, 1) }
+    }
+  }
+
+  division =
+    @scaled(places, rounding).div_rem_floor(power_of_ten(places)) else panic("no power is zero")
+  is_exact = division.quotient.mul(@denominator).compare(@numerator) == 0
+  if division.remainder.is_zero() and not is_exact { division.quotient } else { none }
 }
 
 // Returns how many of the last place's units it comes to, such as 167 for 5/3 at two places.

@@ -17,7 +17,6 @@ test "only a rounded figure is marked" {
   expect ratio(0, 1).decimal() == "0"
   expect ratio(-1, 80).decimal() == "-0.0125"
   expect ratio(5, 3).decimal() == "~1.6667"
-  expect ratio(1, 1_000_000).decimal() == "~0"
   expect ratio(1, 8).decimal(2) == "~0.13"
 }
 
@@ -25,6 +24,16 @@ test "rounding up changes only a figure that isn't exact" {
   expect ratio(4, 3).decimal(rounding: :ceiling) == "~1.3334"
   expect ratio(1, 1_000_000).decimal(rounding: :ceiling) == "~0.0001"
   expect ratio(1, 80).decimal(rounding: :ceiling) == "0.0125"
+}
+
+test "a figure that would pass for a whole number gets more places" {
+  expect ratio(1, 1_000_000).decimal() == "0.000001"
+  expect ratio(-1, 300_000_000).decimal() == "~-0.000000003"
+  expect ratio(4_999_901, 1_000_000).decimal(rounding: :ceiling) == "~4.99991"
+
+  // A half goes away from 0, which is toward the whole number on one side only.
+  expect ratio(5_000_005, 1_000_000).decimal() == "~5.00001"
+  expect ratio(4_999_995, 1_000_000).decimal() == "4.999995"
 }
 
 test "a decimal is written back with the places that it had" (

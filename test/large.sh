@@ -45,6 +45,14 @@ days=$(printf '%05000d' 0 | tr 0 7)
 "$PROGRAM" digits > out
 grep -qF 'Correct: line 8' out
 
+{
+  rules 20 monthly | sed "s/0\.01 hours/0.$(printf '%04999d' 1) hours/"
+  echo 'career Zeno'
+  echo '2026-01-01 works 40 hours a week'
+} > sliver
+"$PROGRAM" sliver --grants --through 2076-01-01 > out
+grep -qF " 19.$(printf '%05000d' 5 | tr 0 9)  ~0.$(printf '%04999d' 1) " out
+
 # The search for a first loss goes past the last date that a handbook can give.
 {
   rules 20 'weekly from 2000-01-07, on every payday'
