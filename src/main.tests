@@ -456,6 +456,36 @@ test "a vague deadline is reported with what turns on it" with scenarios {
   })
 }
 
+test "a reading gives its month a capital" with scenarios {
+  expected = """
+    AMBIGUOUS: line 6. Write just one of these.
+      carried leave expires at the end of March 31
+        This report assumes this reading.
+      carried leave expires at the start of March 31
+        Ann first differs on 2027-03-31: expired 160 hours instead of 0.
+
+    Ann, 2026-01-01 to 2028-01-01, in days
+
+      Leave year from  By the rules  By payroll  Shortfall  Accumulated
+      2026-01-01                 20      19.995      0.005        0.005
+      2027-01-01                 20      19.995      0.005         0.01
+
+      On 2028-01-01  Earned  Taken  Expired  Remaining
+      By the rules       40      0       20         20
+      By payroll      39.99      0   19.995     19.995
+
+      Starts losing leave on 2027-04-01.
+      Take by     Or lose it to    By the rules  By payroll
+      2027-03-31  its expiry date            20      19.995
+
+    1 ambiguous rule, 0 incorrect examples, 0 overdrawn careers.
+    """
+  with_tool(() => {
+    expect check("carried leave expires on March 31", "")
+      == CommandResult { exit_code: 1, stdout: "{expected}\n" }
+  })
+}
+
 test "conflicting lines are a fault, and both are named" with scenarios {
   with_tool(() => {
     ended = check("payroll rounds up to 0.01 hours", "")
