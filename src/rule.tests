@@ -25,6 +25,32 @@ test "a vague line has each of its readings" {
     == [false, true].map(skips => Rule.schedule(:cycle(cycle, day("2027-01-08"), skips)))
 }
 
+// Each bit says whether a letter is a capital.
+fn typed(text: Str, capitals: u64) -> Text {
+  List
+    .filled_by(text.size, at => {
+      letter = text[at..at + 1]
+      if (capitals >> at) & 1 == 1 { letter.upper_ascii() } else { letter.lower_ascii() }
+    })
+    .join("")
+}
+
+test "a reading can be pasted into the handbook, however its line was typed" (capitals: u64) {
+  date = "{each(time.month_names)} 28"
+  (start, end) = ("carried leave expires at the start of", "carried leave expires at the end of")
+  cases: List<(Text, List<Text>)> = [
+    ("the leave year starts on", ["the leave year starts on {date}"]),
+    (start, ["{start} {date}"]),
+    (end, ["{end} {date}"]),
+    ("carried leave expires on", ["{end} {date}", "{start} {date}"]),
+  ]
+  for (line, expected) in cases {
+    found = readings(1, "{typed(line, capitals)} {typed(date, capitals)}")
+    expect found.map(reading => reading.wording) == expected
+    for reading in found { expect readings(1, reading.wording) == [reading] }
+  }
+}
+
 test "a line that isn't understood says what was expected" {
   expect rules("carry 5 days") fails Mistake {
     message: "expected a rule such as 'carry over at most 5 days'",
