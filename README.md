@@ -44,7 +44,7 @@ It's a text file with the rules first and then the careers, as in [examples/hand
 | `carried leave expires at the end of March 31` | `at the start of` |
 | `leave lasts 18 months` | |
 
-If the handbook is vague, enter it as it stands: `payroll rounds to 0.01 hours`, `cap the balance at 30 days`, `carried leave expires on March 31` or `accrue fortnightly from 2027-01-08`. If it contradicts itself, enter both lines. The report lists each reading, the first date on which it changes each career, and the examples that depend on it.
+If the handbook is vague, enter it as it stands: `payroll rounds to 0.01 hours`, `cap the balance at 30 days`, `carried leave expires on March 31` or `accrue fortnightly from 2027-01-08`. If it contradicts itself, enter both lines. The report lists each reading, the first date on which it changes each career, and the examples that depend on it. A reading is worded so that you can paste it into the handbook, with a capital for its month.
 
 Below a heading such as `career Ann`, these lines can come in any order:
 

@@ -7,7 +7,7 @@ fn others(lines: [Str]) -> List<Text> {
 
 test "vague and conflicting lines are ambiguous" {
   vague = "carried leave expires on May 1"
-  expect others([vague, vague]) == ["carried leave expires at the start of may 1"]
+  expect others([vague, vague]) == ["carried leave expires at the start of May 1"]
   expect others(["accrue monthly", "a day is 8 hours", "accrue yearly"]) == ["accrue yearly"]
   expect others(["promise 1 day a year", "promise 2 days a year after 0 years"]).size == 1
 }
@@ -39,10 +39,10 @@ test "but they are if another rule, or its other reading, sets them apart" {
   expect others(["a day is 7.5 hours", "carry over at most 5 days", hours]) == [hours]
   expect others(["a day is 8 hours", "a day is 7 hours", "carry over at most 5 days", hours])
     == ["a day is 7 hours", hours]
-  april = "carried leave expires at the start of april 1"
-  march = "carried leave expires at the end of march 31"
+  april = "carried leave expires at the start of April 1"
+  march = "carried leave expires at the end of March 31"
   expect others(["the leave year starts on April 1", march, april]) == [april]
-  years = ["the leave year starts on may 1", "the leave year starts on april 1"]
+  years = ["the leave year starts on May 1", "the leave year starts on April 1"]
   expect others(years + [march, april]) == [years[1], april]
 }
 

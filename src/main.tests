@@ -443,9 +443,9 @@ test "an example is quoted with its trailing zeros" with scenarios {
 test "a vague deadline is reported with what turns on it" with scenarios {
   expected = """
     AMBIGUOUS: line 6. Write just one of these.
-      carried leave expires at the end of march 31
+      carried leave expires at the end of March 31
         This report assumes this reading.
-      carried leave expires at the start of march 31
+      carried leave expires at the start of March 31
         Ann first differs on 2027-03-31: expired 160 hours instead of 0.
         The example on line 9 would be correct.
     """

@@ -69,8 +69,17 @@ pub data Reading { line: Int, wording: Text, rule: Rule }
 // Returns every reading of a line, with the most usual first.
 pub fn readings(line: Int, text: Str) -> List<Reading> {
   precise_wordings(wording.normalize(text)).map(precise => {
-    Reading { line, wording: precise, rule: parse(wording.normalize(precise)) }
+    Reading { line, wording: with_capital_months(precise), rule: parse(wording.normalize(precise)) }
   })
+}
+
+fn with_capital_months(text: Str) -> Text {
+  words = text.words().map(word => {
+    month = time.month_names.first_where(name => name.equals_no_case_ascii(word))
+    "{month else word}"
+  })
+
+  words.join(" ")
 }
 
 fn precise_wordings(text: Str) -> List<Text> {
