@@ -1,13 +1,7 @@
 # Notes
 
 ## Open questions
-- SPEC.md gives no input format. The officer writes one text file, with a rule or a dated event on each line.
-- SPEC.md doesn't say what makes a rule ambiguous. Here it's wording that has several readings, or two lines that settle one matter differently.
-- Should more wording count as ambiguous? A cap has to say which leave it loses, but a carryover limit takes what expires soonest without asking. Nor is it reported that `after 5 years` could mean the anniversary or the next leave year, that `leave lasts` could leave out its last day, or that an award's own date could override the carryover limit. Reporting these would fault most handbooks until they're reworded.
-- Should a whole leave year's work always earn the promise? Here, under `26 times a year`, the days before a 27th payday earn nothing. Someone who works just 2026, with a payday on January 1, earns about 19.29 of 20 days, and that isn't counted as payroll's shortfall. The promise could instead be spread over the year's days.
-- Should part-timers have a smaller day, cap and carryover limit? Here a day is always the handbook's standard day, and the limits are the same for everyone, so a change in hours can't touch a balance.
-- Should leave be granted in advance, or borrowed? Here it's granted at the end of each pay period, and a balance is never negative. So under `accrue yearly` a first summer's leave is overdrawn, and with a carryover limit of 5, the report lists 15 of 20 days to take by the day that they're granted.
-- Should a sliver beyond the balance count as overdrawn? Here it does. "Take by" figures are rounded up to four places so that none is lost, and so someone who takes them and empties their balance can be overdrawn, by less than 0.0001 for each row. Taking the larger of a row's two figures can also overdraw the other calculation.
+None.
 
 ## Rules that must always hold
 1. The leave that I earned equals what I took, what expired and what remains, exactly.
@@ -23,13 +17,12 @@
 ## Other rules
 - Paydays are the month's last day, the 15th as well for twice a month, and the leave year's last day for yearly. A leaver gets a last installment on their last day.
 - An installment is prorated by the calendar days of its period and by weekly hours, even above full time. Payroll rounds each installment once, and nothing else.
-- A higher promise starts on the anniversary of the career's start.
-- Under `26 times a year` or `52 times a year`, the leave year's 27th or 53rd payday earns nothing, even for a leaver who worked part of its period.
+- The extra payday that earns nothing is the leave year's 27th or 53rd. A leaver who worked part of its period earns nothing for that either.
 - A day goes in this order: expiry, the carryover limit, the installment, awards, leave taken, the cap. An example is about the end of its date, so leave still counts on its last day.
 - Leave is charged whole on the date given. Weekends and holidays aren't known, so a "Take by" date may be one.
-- Listed leave can be taken ahead of its "Take by" date, but only once it's granted. Any sooner would spend other leave.
+- Listed leave can be taken ahead of its "Take by" date. Leave that's taken before the listed leave is granted comes out of other leave.
 - Leave over the cap counts as earned and then expired.
-- The carryover limit takes the leave that expires soonest. Among grants that expire together, the oldest goes first.
+- Among grants that expire together, the oldest goes first.
 - A carryover deadline falls in the leave year after the grant's. `leave lasts` runs through the same day of the month, or the month's last if it's shorter. With both, the earlier applies, and with neither, leave has no expiry date.
 - February 29, in a rule, means the last day of February.
 - An award counts as earned, and toward the cap and the carryover limit. Its own date replaces the handbook's expiry date.
@@ -38,6 +31,5 @@
 - The report is in the unit of the basic promise. A negative shortfall means that payroll gives too much.
 - An example that the rules bear out is correct even if payroll differs, and payroll's figure is shown.
 - Two lines agree if they come to the same thing, as 5 days and 40 hours do, or two paydays of one cycle, or the end of March 31 and the start of April 1. They have to do so under every length of day and start of the leave year that the handbook gives.
-- The report assumes an ambiguous rule's first reading. Other readings are tried one at a time, and not in combination.
 - A line also ends at a lone carriage return, a vertical tab, or one of Unicode's line or paragraph breaks, and each counts in line numbers.
 - Dates are in the years 1000 to 9000, service steps up to 800 years and lifetimes up to 9,999 months, so that every date stays on the calendar. A number has at most 5,000 digits.

@@ -9,7 +9,7 @@ Building needs Python 3.11 or later and a C compiler. Keep the folder main.forei
     tmp/main examples/handbook.txt
     tmp/main examples/handbook.txt --through 2032-01-01 --grants
 
-A career's usual end is the day after the end of the leave year that follows its last line. If it has no "Take by" row by then, the report looks for the first, in either calculation and under the assumed readings. It looks only in the 50 leave years that begin at the usual end. If it finds one, the career ends on the first day of the leave year after that row's, just as if `--through` had named that day. Otherwise it keeps its usual end. With `--through`, a career is followed to that date and no further, and a leaver's always ends on their last day.
+A career's usual end is the day after the end of the leave year that follows its last line. If it has no "Take by" row by then, the report looks for the first, in either calculation and under the assumed readings. It looks only in the 50 leave years that begin at the usual end. If it finds one, the career ends on the first day of the leave year after that row's, just as if `--through` had named that day. Otherwise it keeps its usual end. With `--through`, a career ends on that date, or on its last line if that's later. A leaver's always ends on their last day.
 
 Leave that has to be taken by the career's last day is listed, even if it would be lost on the next. `--grants` lists what became of each grant. This is part of the first report:
 
@@ -22,9 +22,9 @@ Leave that has to be taken by the career's last day is listed, even if it would 
     2026-12-31  the carryover limit             5        4.98
     2027-03-31  its expiry date                 3           3
 
-Each "Take by" row is on top of those above it, and assumes that they were taken. So under a cap that loses the newest leave, the rows can come to less than expires if none is taken. Leave to take is rounded up, so that taking it leaves none to lose. To lose none in either calculation, take the larger figure in each row.
+Each "Take by" row is on top of those above it, and assumes that they were taken. So under a cap that loses the newest leave, the rows can come to less than expires if none is taken. Leave to take is rounded up, so that taking it leaves none to lose. To lose none in either calculation, take the larger figure in each row. But any amount beyond the balance is overdrawn, however small. So taking a rounded-up figure, or the larger of a row's two, can overdraw.
 
-A figure that begins with `~` was rounded for display, and the rest are exact. Figures have up to four places, or as many as the example that they're about. One that would then pass for a whole number gets the fewest extra places that show it isn't, as in `~4.99999`.
+A figure that begins with `~` was rounded for display, and the rest are exact. A figure has up to four places, or more if it's about an example that does. One that would then pass for a whole number gets the fewest extra places that show it isn't, as in `~4.99999`.
 
 The exit code is 1 for an ambiguous rule, an incorrect example or a career that takes more leave than it has. It's 2 if the input can't be used, 3 if the calculation failed its check or the report couldn't be written, and otherwise 0.
 
@@ -44,7 +44,7 @@ It's a text file with the rules first and then the careers, as in [examples/hand
 | `carried leave expires at the end of March 31` | `at the start of` |
 | `leave lasts 18 months` | |
 
-If the handbook is vague, enter it as it stands: `payroll rounds to 0.01 hours`, `cap the balance at 30 days`, `carried leave expires on March 31` or `accrue fortnightly from 2027-01-08`. If it contradicts itself, enter both lines. The report lists each reading, the first date on which it changes each career, and the examples that depend on it. A reading is worded so that you can paste it into the handbook, with a capital for its month.
+A rule is ambiguous if its wording has several readings, or if two lines settle one matter differently. If the handbook is vague, enter it as it stands: `payroll rounds to 0.01 hours`, `cap the balance at 30 days`, `carried leave expires on March 31` or `accrue fortnightly from 2027-01-08`. If it contradicts itself, enter both lines. The report lists each reading, the first date on which it changes each career, and the examples that depend on it. It assumes each rule's first reading, and tries the others one at a time, not in combination. A reading is worded so that you can paste it into the handbook, with a capital for its month.
 
 Below a heading such as `career Ann`, these lines can come in any order:
 
@@ -57,6 +57,19 @@ Below a heading such as `career Ann`, these lines can come in any order:
 | `2027-06-30 leaves` | The last day of employment |
 
 An example's whole number has to be exact. A figure such as 1.67 has to be right to the places that it prints, with halves rounded up.
+
+## How the rules are applied
+These have one meaning here, and aren't reported as ambiguous:
+- The carryover limit takes the leave that expires soonest.
+- `after 5 years` means from the fifth anniversary of the career's start.
+- `leave lasts` includes its last day. Under `leave lasts 18 months`, leave granted on 2026-01-31 can be taken through 2027-07-31.
+- An award's own date doesn't save it from the carryover limit.
+
+Part-timers have the same day, cap and carryover limit as everyone.
+
+Leave is granted at the end of its pay period, and listed leave can't be taken before it's granted. So under `accrue yearly`, leave can have to be taken on the very day that it's granted.
+
+Under `26 times a year` or `52 times a year`, a leave year's extra payday earns nothing, so a whole year's work can earn less than the promise. Someone who works just 2026, with fortnightly paydays from January 1, earns about 19.29 of 20 days. That's a real result of such a handbook, and isn't counted as payroll's shortfall.
 
 ## What's proved, checked and tested
 Nothing is proved about the Python. It proposes entries, and the report's figures come from a ledger in Stet that they're posted to.
@@ -83,4 +96,4 @@ These proofs cover the calls that return, and not one that panics.
 - A change in hours alters no earlier figure, nor what the earlier days of its pay period earned.
 - Taking the printed "Take by" figures leaves nothing to lose, whether on their dates or as early as the last grant on or before each. Taking any less, beyond their rounding, loses some. A report that ends sooner has the same rows up to its last day.
 
-Others are run to the 50-year limit, under a high cap or carryover limit, a long lifetime or an award with a distant date. They test that the report names the first loss and ends where it should, and that going further changes no earlier total, refusal or verdict.
+Others are run to the 50-year limit, under a high cap or carryover limit, a long lifetime or an award with a distant date. They test that the report names the first loss and ends where it should, and that going further changes no earlier total, refusal or verdict. Figures near a whole number are compared with a model that adds a place at a time, and each rule that names a month is tried with every month, in any mix of capitals.
