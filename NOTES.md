@@ -4,7 +4,7 @@
 None.
 
 ## Rules that must always hold
-1. The leave that I earned equals what I took, what expired and what remains, exactly.
+1. The leave that I earned equals what I took, what expired and what remains, exactly, even when I owe leave.
 2. My leave that expires soonest is spent first.
 3. A change in my working hours never alters what I earned before it.
 4. An ambiguous rule is reported, and never settled silently.
@@ -13,23 +13,29 @@ None.
 7. Unless I give `--through`, I'm told when someone who stays would start losing leave, if that's within README.md's limit.
 8. Following a career further changes none of its earlier figures or verdicts.
 9. A figure that's shown as a whole number is exactly that number.
+10. No leave is advanced beyond the room, and none is refused while there's room.
+11. I never end a day both owing leave and holding some.
 
 ## Other rules
 - Paydays are the month's last day, the 15th as well for twice a month, and the leave year's last day for yearly. A leaver gets a last installment on their last day.
 - An installment is prorated by the calendar days of its period and by weekly hours, even above full time. Payroll rounds each installment once, and nothing else.
 - The extra payday that earns nothing is the leave year's 27th or 53rd. A leaver who worked part of its period earns nothing for that either.
-- A day goes in this order: expiry, the carryover limit, the installment, awards, leave taken, the cap. An example is about the end of its date, so leave still counts on its last day.
+- A day goes in this order: expiry, the carryover limit, the installment, awards, repayment, leave taken, the cap. An example is about the end of its date, so leave still counts on its last day.
 - Leave is charged whole on the date given. Weekends and holidays aren't known, so a "Take by" date may be one.
-- Listed leave can be taken ahead of its "Take by" date. Leave that's taken before the listed leave is granted comes out of other leave.
+- Listed leave can be taken ahead of its "Take by" date. Leave that's taken before the listed leave is granted comes out of other leave, or is advanced.
 - Leave over the cap counts as earned and then expired.
 - Among grants that expire together, the oldest goes first.
 - A carryover deadline falls in the leave year after the grant's. `leave lasts` runs through the same day of the month, or the month's last if it's shorter. With both, the earlier applies, and with neither, leave has no expiry date.
 - February 29, in a rule, means the last day of February.
 - An award counts as earned, and toward the cap and the carryover limit. Its own date replaces the handbook's expiry date.
-- Leave asked for beyond the balance is reported, and only the covered part counts as taken.
+- Leave that's held is spent first, and the rest is advanced as far as there's room. Leave asked for beyond that is reported, and only the covered part counts as taken.
+- The room is the `advance` rule's amount less what's owed, or less all that was advanced in the leave year, or else the installments still to come in the leave year less what's owed. It's never below zero, and an advance stands if it shrinks.
+- An installment that's still to come includes the days of its period that were already worked, at the hours of those days. One that's paid today is no longer to come.
+- Held leave repays the oldest advance first, and the leave that expires soonest goes first. What's owed never expires.
+- An example can't state a negative figure, so a debt is stated as `owed`. Available leave is what's held plus the room.
 - A leaver's balance is shown as remaining, and isn't followed further. `--through` never cuts a career short of its last line.
 - The report is in the unit of the basic promise. A negative shortfall means that payroll gives too much.
 - An example that the rules bear out is correct even if payroll differs, and payroll's figure is shown.
-- Two lines agree if they come to the same thing, as 5 days and 40 hours do, or two paydays of one cycle, or the end of March 31 and the start of April 1. They have to do so under every length of day and start of the leave year that the handbook gives.
+- Two lines agree if they come to the same thing, as 5 days and 40 hours do, or two paydays of one cycle, or the end of March 31 and the start of April 1. They have to do so under every length of day and start of the leave year that the handbook gives. Two `advance` lines also need the same form, even if both allow nothing.
 - A line also ends at a lone carriage return, a vertical tab, or one of Unicode's line or paragraph breaks, and each counts in line numbers.
 - Dates are in the years 1000 to 9000, service steps up to 800 years and lifetimes up to 9,999 months, so that every date stays on the calendar. A number has at most 5,000 digits.
