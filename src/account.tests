@@ -64,10 +64,16 @@ test "a wrong journal from Python is rejected" {
   one = Integer.from_int(1)
   lasting = entry("2026-01-31", :earn(one, none))
   brief = entry("2026-02-28", :earn(one, day("2026-04-01")))
+  borrowed: List<Entry> = [
+    entry("2026-01-01", :allow(one, :owed)),
+    entry("2026-01-01", :advance(one)),
+  ]
   cases: List<(List<Entry>, Breach)> = [
     ([lasting, brief, entry("2026-03-01", :spend(0, one))], :not_soonest),
     ([brief], :wrong_expiry),
     ([brief, lasting], :out_of_order),
+    (borrowed + [lasting], :not_repaid),
+    (borrowed + [lasting, entry("2026-02-01", :repay(0, one))], :not_repaid),
   ]
   for (entries, breach) in cases {
     Engine.follow.answer_next(Journal { denominator: one, entries })

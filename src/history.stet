@@ -4,7 +4,13 @@ import time { Date }
 import ./career { Measure }
 import ./ledger { Breach, Entry, Ledger }
 
-pub data Figures { earned: Integer, taken: Integer, expired: Integer, remaining: Integer }
+pub data Figures {
+  earned: Integer,
+  taken: Integer,
+  expired: Integer,
+  remaining: Integer,
+  owed: Integer,
+}
 
 data Snapshot { date: Date, figures: Figures }
 
@@ -14,8 +20,9 @@ pub type History {
   snapshots: List<Snapshot>,
 }
   claim @ledger.earned.value() == @entries.sum(entry => entry.earns())
-  claim @ledger.taken.value() == @entries.sum(entry => entry.spends())
+  claim @ledger.taken.value() == @entries.sum(entry => entry.spends() + entry.advances())
   claim @ledger.expired.value() == @entries.sum(entry => entry.forfeits())
+  claim @ledger.owed.value() == @entries.sum(entry => entry.advances() - entry.repays())
   claim every entry in @entries {
     @snapshots.size > 0 and @snapshots[0].date <= entry.date <= @snapshots[@snapshots.size - 1].date
   }
@@ -38,7 +45,8 @@ pub spec fn History.total(self, measure: Measure, date: Date) -> Int {
 
 spec fn total_of(entries: [Entry], measure: Measure, date: Date) -> Int {
   earned = entries.sum(entry => if entry.date <= date { entry.earns() } else { 0 })
-  taken = entries.sum(entry => if entry.date <= date { entry.spends() } else { 0 })
+  taken =
+    entries.sum(entry => if entry.date <= date { entry.spends() + entry.advances() } else { 0 })
   expired = entries.sum(entry => if entry.date <= date { entry.forfeits() } else { 0 })
   match measure {
     :earned => earned
@@ -48,20 +56,34 @@ spec fn total_of(entries: [Entry], measure: Measure, date: Date) -> Int {
   }
 }
 
+spec fn owed_in(entries: [Entry], date: Date) -> Int {
+  entries.sum(entry => if entry.date <= date { entry.advances() - entry.repays() } else { 0 })
+}
+
 pub spec fn Figures.add_up(self, entries: [Entry], date: Date) -> Bool {
   opaque
   @earned.value() == total_of(entries, :earned, date)
     and @taken.value() == total_of(entries, :taken, date)
     and @expired.value() == total_of(entries, :expired, date)
     and @remaining.value() == total_of(entries, :remaining, date)
+    and @owed.value() == owed_in(entries, date)
 }
 
 pub fn History.of(entries: [Entry]) -> History {
   claim if succeeds { result.entries == entries }
 
+  // Nobody ends a day both owing leave and holding some.
+  claim if succeeds {
+    every date: Date {
+      owed = owed_in(entries, date)
+      owed == 0 or total_of(entries, :remaining, date) + owed == 0
+    }
+  }
+
   var history = History { ledger: Ledger(), entries: proof_only([]), snapshots: [] }
   for entry in entries { history.post(entry) }
 
+  if history.snapshots.any(snapshot => snapshot.figures.owes_and_holds()) { fail Breach.not_repaid }
   history
 }
 
@@ -110,14 +132,20 @@ fn figures_of(books: Ledger) -> Figures {
     taken: books.taken,
     expired: books.expired,
     remaining: books.remaining,
+    owed: books.owed,
   }
+}
+
+fn Figures.owes_and_holds(self) -> Bool {
+  not @owed.is_zero() and not @remaining.add(@owed).is_zero()
 }
 
 proof fn all_counted(entries: [Entry], date: Date) {
   require every entry in entries { entry.date <= date }
   claim total_of(entries, :earned, date) == entries.sum(entry => entry.earns())
-  claim total_of(entries, :taken, date) == entries.sum(entry => entry.spends())
+  claim total_of(entries, :taken, date) == entries.sum(entry => entry.spends() + entry.advances())
   claim total_of(entries, :expired, date) == entries.sum(entry => entry.forfeits())
+  claim owed_in(entries, date) == entries.sum(entry => entry.advances() - entry.repays())
 }
 
 proof fn later_entry_is_ignored(entries: [Entry], later: Entry) {

@@ -7,12 +7,19 @@ import time { Date }
 
 pub type Cause = deadline | carryover | cap
 
+// What counts against a limit on advances: what's owed, or all that's been advanced since the limit
+// was set, repaid or not.
+pub type Counting = owed | advanced
+
 // A grant is named by its position among those that were earned.
 pub type Movement =
   | earn(amount: Integer, expires: Date?)
   | spend(grant: Size, amount: Integer)
   | forfeit(grant: Size, amount: Integer, cause: Cause)
-  | refuse(amount: Integer)  // This much leave was asked for and wasn't there.
+  | refuse(amount: Integer)                     // This much leave was asked for and wasn't there.
+  | allow(amount: Integer, counting: Counting)  // This replaces the limit on advances.
+  | advance(amount: Integer)
+  | repay(grant: Size, amount: Integer)
 
 pub data Entry { date: Date, movement: Movement }
 
@@ -29,21 +36,34 @@ pub spec fn Entry.forfeits(self) -> Int {
   if @movement is :forfeit(_, amount, _) { amount.value() } else { 0 }
 }
 
+pub spec fn Entry.advances(self) -> Int {
+  if @movement is :advance(amount) { amount.value() } else { 0 }
+}
+
+pub spec fn Entry.repays(self) -> Int {
+  if @movement is :repay(_, amount) { amount.value() } else { 0 }
+}
+
 spec fn Entry.draws_on(self, index: Int) -> Bool {
   match @movement {
-    :spend(grant, _) | :forfeit(grant, _, _) => grant == index
-    :earn(_, _) | :refuse(_) => false
+    :spend(grant, _) | :forfeit(grant, _, _) | :repay(grant, _) => grant == index
+    :earn(_, _) | :refuse(_) | :allow(_, _) | :advance(_) => false
   }
 }
 
-pub table Breach          | message: Str {
-  not_positive            | "an amount isn't above zero"
-  unknown_grant           | "leave came from a grant that doesn't exist"
-  overdrawn               | "more came out of a grant than it held"
-  not_soonest             | "leave was spent ahead of leave that expires sooner"
-  wrong_expiry            | "leave didn't expire on its date"
-  refused_with_leave_left | "leave was refused while some remained"
-  out_of_order            | "the entries aren't in order of date"
+pub table Breach           | message: Str {
+  not_positive             | "an amount isn't above zero"
+  unknown_grant            | "leave came from a grant that doesn't exist"
+  overdrawn                | "more came out of a grant than it held"
+  not_soonest              | "leave was spent ahead of leave that expires sooner"
+  wrong_expiry             | "leave didn't expire on its date"
+  refused_with_leave_left  | "leave was refused while some remained"
+  refused_with_room_left   | "leave was refused while there was room to advance it"
+  advanced_with_leave_left | "leave was advanced while some remained"
+  beyond_room              | "more was advanced than there was room for"
+  overpaid                 | "more was repaid than was owed"
+  not_repaid               | "leave that was held didn't repay what was owed"
+  out_of_order             | "the entries aren't in order of date"
 }
 
 // `expires` is the first day on which the leave can no longer be taken.
@@ -61,26 +81,46 @@ pub type Ledger {
   pub readonly earned: Integer,
   pub readonly taken: Integer,
   pub readonly expired: Integer,
-  pub readonly remaining: Integer,
+  pub readonly remaining: Integer,  // What the grants hold, less what's owed.
+  pub readonly owed: Integer,
+  pub readonly unused: Integer,  // The limit on advances, less what counts against it.
+  pub readonly counting: Counting,
 }
   // Leave earned equals leave taken, expired and remaining, in all and for each grant.
   claim @earned.value() == @taken.value() + @expired.value() + @remaining.value()
   claim every grant in @grants {
     grant.earned.value() == grant.taken.value() + grant.expired.value() + grant.remaining.value()
   }
-  // Each total is just what the grants add up to, and none of them is overdrawn.
+  // Each total is just what the grants and the debt add up to, and no grant is overdrawn.
   claim @earned.value() == @grants.sum(grant => grant.earned.value())
-  claim @taken.value() == @grants.sum(grant => grant.taken.value())
+  claim @taken.value() == @grants.sum(grant => grant.taken.value()) + @owed.value()
   claim @expired.value() == @grants.sum(grant => grant.expired.value())
-  claim @remaining.value() == @grants.sum(grant => grant.remaining.value())
+  claim @remaining.value() == @grants.sum(grant => grant.remaining.value()) - @owed.value()
   claim every grant in @grants { grant.remaining.value() >= 0 }
+  claim @owed.value() >= 0
 
 fn zero() -> Integer { Integer.from_int(0) }
 
 pub fn Ledger.new() -> Ledger {
   claim result.grants.is_empty()
 
-  Ledger { grants: [], earned: zero(), taken: zero(), expired: zero(), remaining: zero() }
+  Ledger {
+    grants: [],
+    earned: zero(),
+    taken: zero(),
+    expired: zero(),
+    remaining: zero(),
+    owed: zero(),
+    unused: zero(),
+    counting: :owed,
+  }
+}
+
+// Returns how much more can be advanced.
+pub fn Ledger.room(self) -> Integer {
+  claim result.value() == max(@unused.value(), 0)
+
+  if @unused.sign() > 0 { @unused } else { zero() }
 }
 
 pub fn Ledger.post(edit self, entry: Entry) {
@@ -91,19 +131,36 @@ pub fn Ledger.post(edit self, entry: Entry) {
   claim succeeds == (old self).allows(entry)
   claim if fails { self == old self }
 
-  // Spent leave counts as taken, and forfeited leave as expired.
+  // Spent or advanced leave counts as taken, and forfeited leave as expired. An advance is owed
+  // until it's repaid, and isn't taken a second time then.
   claim if succeeds {
     @earned.value() == (old @earned).value() + entry.earns()
-      and @taken.value() == (old @taken).value() + entry.spends()
+      and @taken.value() == (old @taken).value() + entry.spends() + entry.advances()
       and @expired.value() == (old @expired).value() + entry.forfeits()
+      and @owed.value() == (old @owed).value() + entry.advances() - entry.repays()
   }
 
-  // Both come out of the grant that the entry names, and no other.
+  // An advance uses up the limit, and a repayment restores it only if it's on what's owed.
+  claim if succeeds {
+    if entry.movement is :allow(limit, counting) {
+      @counting == counting
+        and @unused.value() == limit.value() - (if counting is :owed { @owed.value() } else { 0 })
+    } else {
+      @counting == old @counting
+        and @unused.value()
+          == (old @unused).value()
+            - entry.advances()
+            + (if @counting is :owed { entry.repays() } else { 0 })
+    }
+  }
+
+  // Leave that's spent, forfeited or repaid comes out of the grant that the entry names, and no
+  // other.
   claim if succeeds {
     @grants.size >= (old @grants).size and every at, before in old @grants {
       after = @grants[at]
       if entry.draws_on(at) {
-        after.taken.value() == before.taken.value() + entry.spends()
+        after.taken.value() == before.taken.value() + entry.spends() + entry.repays()
           and after.expired.value() == before.expired.value() + entry.forfeits()
           and (after.date, after.expires, after.earned)
             == (before.date, before.expires, before.earned)
@@ -126,32 +183,53 @@ pub fn Ledger.post(edit self, entry: Entry) {
 
   match entry.movement {
     :earn(amount, expires) => @earn(entry.date, amount, expires)
-    :spend(grant, amount) => @spend(entry.date, grant, amount)
-    :forfeit(grant, amount, cause) => @forfeit(entry.date, grant, amount, cause)
+    :spend(grant, amount) => {
+      if @owed.sign() > 0 { fail Breach.not_repaid }
+      @spend(entry.date, grant, amount)
+    }
+    :forfeit(grant, amount, cause) => {
+      if @owed.sign() > 0 { fail Breach.not_repaid }
+      @forfeit(entry.date, grant, amount, cause)
+    }
     :refuse(amount) => {
       if amount.sign() <= 0 { fail Breach.not_positive }
-      if @remaining.sign() > 0 { fail Breach.refused_with_leave_left }
+      if @holds_any() { fail Breach.refused_with_leave_left }
+      if @unused.sign() > 0 { fail Breach.refused_with_room_left }
     }
+    :allow(limit, counting) => {
+      @unused = if counting is :owed { limit.sub(@owed) } else { limit }
+      @counting = counting
+    }
+    :advance(amount) => @advance(amount)
+    :repay(grant, amount) => @repay(entry.date, grant, amount)
   }
 }
 
 spec fn Ledger.allows(self, entry: Entry) -> Bool {
   match entry.movement {
     :earn(amount, _) => amount.value() > 0
-    :spend(index, amount) => @holds(index, amount)
-      and not @grants[index].has_expired_by(entry.date)
-      and every other in @grants {
-        if other.remaining.value() > 0 and other.expires is some(theirs) {
-          @grants[index].has_expired_by(theirs)
-        }
-      }
+    :spend(index, amount) => @owed.value() == 0 and @can_spend(entry.date, index, amount)
     :forfeit(index, amount, :deadline) =>
-      @holds(index, amount) and @grants[index].expires == entry.date
+      @owed.value() == 0 and @holds(index, amount) and @grants[index].expires == entry.date
     :forfeit(index, amount, _) =>
-      @holds(index, amount) and not @grants[index].has_expired_by(entry.date)
-    :refuse(amount) => amount.value() > 0 and @remaining.value() == 0
+      @owed.value() == 0 and @holds(index, amount) and not @grants[index].has_expired_by(entry.date)
+    :refuse(amount) => amount.value() > 0 and @held() == 0 and @unused.value() <= 0
+    :allow(_, _) => true
+    :advance(amount) => @held() == 0 and 0 < amount.value() <= @unused.value()
+    :repay(index, amount) =>
+      amount.value() <= @owed.value() and @can_spend(entry.date, index, amount)
   }
 }
+
+spec fn Ledger.can_spend(self, date: Date, index: Size, amount: Integer) -> Bool {
+  @holds(index, amount) and not @grants[index].has_expired_by(date) and every other in @grants {
+    if other.remaining.value() > 0 and other.expires is some(theirs) {
+      @grants[index].has_expired_by(theirs)
+    }
+  }
+}
+
+spec fn Ledger.held(self) -> Int { @grants.sum(grant => grant.remaining.value()) }
 
 spec fn Ledger.holds(self, index: Size, amount: Integer) -> Bool {
   index < @grants.size and 0 < amount.value() <= @grants[index].remaining.value()
@@ -235,6 +313,30 @@ fn Ledger.forfeit(edit self, date: Date, index: Size, amount: Integer, cause: Ca
   @expired = @expired.add(amount)
   @remaining = @remaining.sub(amount)
 }
+
+fn Ledger.advance(edit self, amount: Integer) {
+  if amount.sign() <= 0 { fail Breach.not_positive }
+  if @holds_any() { fail Breach.advanced_with_leave_left }
+  if amount.compare(@unused) > 0 { fail Breach.beyond_room }
+
+  @owed = @owed.add(amount)
+  @unused = @unused.sub(amount)
+  @taken = @taken.add(amount)
+  @remaining = @remaining.sub(amount)
+}
+
+fn Ledger.repay(edit self, date: Date, index: Size, amount: Integer) {
+  if amount.compare(@owed) > 0 { fail Breach.overpaid }
+  @spend(date, index, amount)
+
+  // The totals counted this leave when it was advanced.
+  @taken = @taken.sub(amount)
+  @remaining = @remaining.add(amount)
+  @owed = @owed.sub(amount)
+  if @counting is :owed { @unused = @unused.add(amount) }
+}
+
+fn Ledger.holds_any(self) -> Bool { @remaining.add(@owed).sign() > 0 }
 
 fn Ledger.check_holds(self, index: Size, amount: Integer) {
   if amount.sign() <= 0 { fail Breach.not_positive }
