@@ -20,6 +20,7 @@ test "a repeated rule and a promise for longer service aren't" {
 test "lines that come to the same thing aren't" {
   (one, another) = each(
     ("carry over at most 5 days", "carry over at most 40 hours"),
+    ("advance up to 5 days at a time", "advance up to 40 hours at a time"),
     ("promise 160 hours a year", "promise 20 days a year"),
     ("payroll rounds up to 0.5 days", "payroll rounds up to 4 hours"),
     (

@@ -8,7 +8,7 @@ from decimal import Decimal
 from fractions import Fraction
 from itertools import groupby
 
-from stet import Action, Arithmetic, CapLoss, Cause, Entry, Journal, Movement, Rounding
+from stet import Action, Arithmetic, CapLoss, Cause, Counting, Entry, Journal, Movement, Rounding
 
 DECIMAL_ROUNDING = {
     Rounding.half_up: decimal.ROUND_HALF_UP,
@@ -28,6 +28,7 @@ def follow(policy, events, arithmetic):
             books.expire(day)
             for event in todays:
                 apply(event, policy, numbers, books)
+            books.repay(day)
             if policy.cap is not None:
                 books.trim(day, numbers.of(policy.cap.limit), policy.cap.loses, Cause.cap)
 
@@ -39,11 +40,14 @@ def apply(event, policy, numbers, books):
         case Action.new_year if policy.carryover is not None:
             limit = numbers.of(policy.carryover)
             books.trim(event.date, limit, CapLoss.soonest_expiring, Cause.carryover)
+        case Action.allow(hours):
+            books.allow(event.date, numbers.of(hours), Counting.owed)
         case Action.payday(period, expires):
             books.earn(event.date, numbers.installment(period), expires)
         case Action.award(hours, expires):
             books.earn(event.date, numbers.of(hours), expires)
         case Action.absence(hours):
+            books.repay(event.date)
             books.spend(event.date, numbers.of(hours))
 
 
@@ -101,7 +105,9 @@ class Books:
     def __init__(self):
         self.grants = []
         self.by_expiry = []  # A heap, which may still hold grants that are used up.
-        self.balance = 0
+        self.balance = 0  # What the grants hold.
+        self.owed = 0
+        self.limit = 0  # On advances.
         self.records = []
 
     def earn(self, day, amount, expires):
@@ -117,7 +123,25 @@ class Books:
         covered = min(wanted, self.balance)
         self.draw(day, covered, self.soonest_first(), Movement.spend)
         if covered < wanted:
+            self.advance(day, wanted - covered)
+
+    def allow(self, day, limit, counting):
+        self.limit = limit
+        self.record(day, Movement.allow, limit, counting=counting)
+
+    def advance(self, day, wanted):
+        covered = min(wanted, max(self.limit - self.owed, 0))
+        if covered > 0:
+            self.owed += covered
+            self.record(day, Movement.advance, covered)
+        if covered < wanted:
             self.record(day, Movement.refuse, wanted - covered)
+
+    def repay(self, day):
+        if self.owed > 0:
+            amount = min(self.owed, self.balance)
+            self.draw(day, amount, self.soonest_first(), Movement.repay)
+            self.owed -= amount
 
     def expire(self, day):
         for grant in self.soonest_first():

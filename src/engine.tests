@@ -4,7 +4,10 @@ import ./career { Absence }
 import ./fraction { Fraction }
 import ./handbook
 import ./model { modeled, ticks }
-import ./samples { Deadline, Grain, Mode, Offset, Pay, Quarters, Sample, Step, Terms, Week, busy }
+import ./samples {
+  Borrowing, Deadline, Grain, Mode, Offset, Pay, Quarters, Sample, Step, Terms, Week, borrower,
+  busy,
+}
 import ./wording { Amount }
 
 fn in_hours(count: Int) -> Fraction { Fraction.whole(count).over(Fraction.whole(ticks)) }
@@ -60,6 +63,13 @@ test "a leaver matches the model before, on and after a payday" {
   set_time_limit(120s)
   sample = Sample { ..busy(Terms { pay: each(Pay.all) }), leaves: each(0, 340, 345, 346) }
   expect_to_match_model(sample, :payroll)
+}
+
+test "a borrower matches the model under each schedule" {
+  set_time_limit(120s)
+  advance: Borrowing = :at_a_time(40)
+  terms = Terms { pay: each(Pay.all), advance, cap: 10, lifetime: 2 }
+  expect_to_match_model(borrower(terms), each(Arithmetic.all))
 }
 
 test "a career that starts on February 29 matches the model" {

@@ -16,9 +16,19 @@ pub data Day {
 }
 
 data Pot { last_day: Date, left: Int }
-data Model { pots: List<Pot> = [], earned: Int = 0, taken: Int = 0, expired: Int = 0 }
+data Loan { left: Int }
+
+data Model {
+  pots: List<Pot> = [],
+  loans: List<Loan> = [],
+  earned: Int = 0,
+  taken: Int = 0,
+  expired: Int = 0,
+}
 
 fn Model.balance(self) -> Int { @pots.sum(pot => pot.left) }
+
+fn Model.debt(self) -> Int { @loans.sum(loan => loan.left) }
 
 fn Model.give(edit self, amount: Int, last_day: Date) {
   @pots.push(Pot { last_day, left: amount })
@@ -163,16 +173,28 @@ pub fn modeled(sample: Sample, arithmetic: Arithmetic) -> List<Day> {
       }
     }
 
+    for at in 0..model.loans.size {
+      repaid = model.remove(model.loans[at].left)
+      model.loans[at].left -= repaid
+    }
+
+    room = max(0, match terms.advance {
+      some(:at_a_time(hours)) => Int(hours) * ticks - model.debt()
+      none => 0
+    })
+
     spent = model.remove(wanted)
-    model.taken += spent
+    advanced = min(wanted - spent, room)
+    if advanced > 0 { model.loans.push(Loan { left: advanced }) }
+    model.taken += spent + advanced
     if terms.cap is some(hours) {
       lost.push((:cap, model.limit(hours, terms.cap_takes_newest)))
     }
 
     lost.retain(loss => loss.1 > 0)
     model.expired += lost.sum(loss => loss.1)
-    totals = [model.earned, model.taken, model.expired, model.balance()]
-    days.push(Day { totals, lost, refused: wanted - spent })
+    totals = [model.earned, model.taken, model.expired, model.balance() - model.debt()]
+    days.push(Day { totals, lost, refused: wanted - spent - advanced })
   }
 
   days

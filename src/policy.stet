@@ -22,6 +22,7 @@ pub data Policy {
   carryover: Fraction?,
   deadline: (MonthDay, Edge)?,
   lifetime: Months?,
+  advance: Fraction?,
 }
 
 pub const usual_year_start = MonthDay { month: 1, day: 1 }
@@ -51,6 +52,7 @@ pub fn Policy.new(rules: [Rule]) -> Policy {
     carryover: none,
     deadline: none,
     lifetime: none,
+    advance: none,
   }
 
   for _, each in stated {
@@ -62,6 +64,7 @@ pub fn Policy.new(rules: [Rule]) -> Policy {
       :carryover(limit) => policy.carryover = in_hours(limit, day_length)
       :deadline(day, edge) => policy.deadline = (day, edge)
       :lifetime(months) => policy.lifetime = months
+      :advance(limit) => policy.advance = in_hours(limit, day_length)
       :day_length(_) | :full_time(_) | :schedule(_) | :rounding(_, _) => {}
     }
   }

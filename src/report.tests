@@ -6,7 +6,8 @@ import ./helpers { day, number }
 import ./model { Day, modeled, ticks, ticks_a_day }
 import ./policy { Policy }
 import ./samples {
-  Deadline, Grain, Lifetime, Mode, Offset, Pay, Sample, Terms, Week, YearDay, busy, shifted,
+  Borrowing, Deadline, Grain, Lifetime, Mode, Offset, Pay, Sample, Terms, Week, YearDay, busy,
+  shifted,
 }
 import ./wording { Unit }
 
@@ -352,6 +353,7 @@ type Conflict =
   | carryover([u8; 2])
   | deadline([Deadline; 2])
   | lifetime([Lifetime; 2])
+  | advance([Borrowing; 2])
 
 fn Conflict.settled(self, terms: Terms, way: Int) -> Terms {
   match self {
@@ -363,6 +365,7 @@ fn Conflict.settled(self, terms: Terms, way: Int) -> Terms {
     :carryover(ways) => Terms { ..terms, carryover: ways[way] }
     :deadline(ways) => Terms { ..terms, deadline: ways[way] }
     :lifetime(ways) => Terms { ..terms, lifetime: ways[way] }
+    :advance(ways) => Terms { ..terms, advance: ways[way] }
   }
 }
 

@@ -34,6 +34,7 @@ pub type Rule =
   | carryover(Amount)
   | deadline(MonthDay, Edge)
   | lifetime(Months)
+  | advance(Amount)
 
 // The matter that a rule settles. A handbook should settle each in one way at most.
 pub type Topic =
@@ -47,6 +48,7 @@ pub type Topic =
   | carryover
   | deadline
   | lifetime
+  | advance
 
 pub fn Rule.topic(self) -> Topic {
   match self {
@@ -60,6 +62,7 @@ pub fn Rule.topic(self) -> Topic {
     :carryover(_) => :carryover
     :deadline(_, _) => :deadline
     :lifetime(_) => :lifetime
+    :advance(_) => :advance
   }
 }
 
@@ -135,6 +138,7 @@ fn parse(text: Str) -> Rule {
     ["carried", "leave", "expires", "at", "the", "end", "of", month, day] =>
       :deadline(wording.month_day(month, day), :end_of_day)
     ["leave", "lasts", count, "month" | "months"] => :lifetime(months(count))
+    ["advance", "up", "to", size, unit, "at", "a", "time"] => :advance(wording.amount(size, unit))
     else => fail unknown(text)
   }
 }
@@ -181,6 +185,7 @@ const samples: List<Text> = [
   "carry over at most 5 days",
   "carried leave expires at the end of March 31",
   "leave lasts 18 months",
+  "advance up to 5 days at a time",
 ]
 
 fn unknown(text: Str) -> Mistake {

@@ -42,6 +42,9 @@ pub table Week | day: Str | full_time: Str | minutes_a_day: Int {
 
 pub data Deadline { day: YearDay, is_at_end: Bool }
 
+// The limit is in hours.
+pub type Borrowing = at_a_time(u8)
+
 pub data Terms {
   pay: Pay,
   payday_shift: u8 = 0,  // At 0, the leave year that starts in 2026 has an extra payday.
@@ -54,6 +57,7 @@ pub data Terms {
   carryover: u8? = none,
   deadline: Deadline? = none,
   lifetime: Lifetime? = none,
+  advance: Borrowing? = none,
 }
 
 pub type Deed = works(Quarters) | takes(u8) | receives(u8, lasts: u8?)
@@ -107,6 +111,11 @@ fn Terms.lines(self) -> List<Text> {
   }
 
   if @lifetime is some(months) { lines.push("leave lasts {months} months") }
+  match @advance {
+    some(:at_a_time(hours)) => lines.push("advance up to {hours} hours at a time")
+    none => {}
+  }
+
   lines
 }
 
@@ -166,6 +175,23 @@ pub fn busy(terms: Terms) -> Sample {
     Step { offset: 300, deed: :works(3) },
     Step { offset: 420, deed: :receives(8, none) },
     Step { offset: 500, deed: :takes(200) },
+  ]
+  Sample { terms, steps }
+}
+
+// One that runs short again and again, and owes leave across a year's end and a drop in hours.
+pub fn borrower(terms: Terms) -> Sample {
+  steps: List<Step> = [
+    Step { offset: 5, deed: :takes(20) },
+    Step { offset: 30, deed: :takes(25) },
+    Step { offset: 30, deed: :takes(25) },
+    Step { offset: 70, deed: :receives(16, 40) },
+    Step { offset: 70, deed: :takes(12) },
+    Step { offset: 250, deed: :takes(120) },
+    Step { offset: 260, deed: :works(1) },
+    Step { offset: 345, deed: :takes(30) },
+    Step { offset: 346, deed: :works(5) },
+    Step { offset: 350, deed: :takes(255) },
   ]
   Sample { terms, steps }
 }

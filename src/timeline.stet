@@ -14,6 +14,7 @@ pub data PayPeriod { days: Int, per_year: Int, stints: List<Stint> }
 
 pub type Action =
   | new_year
+  | allow(hours: Fraction)  // The limit on advances from now on.
   | payday(period: PayPeriod, expires: Date?)
   | award(hours: Fraction, expires: Date?)
   | absence(hours: Fraction)
@@ -33,6 +34,10 @@ pub fn events(policy: Policy, career: Career, last_day: Date) -> List<Event> {
   while new_year <= last_day {
     all.push(Event { date: new_year, action: :new_year })
     new_year = policy.year_start.after(new_year)
+  }
+
+  if policy.advance is some(hours) {
+    all.push(Event { date: career.start, action: :allow(hours) })
   }
 
   all += paydays(policy, career, last_day)
