@@ -17,10 +17,14 @@ pub data Loss { date: Date, cause: Cause, hours: Fraction }
 // Leave that was asked for and wasn't there.
 pub data Refusal { date: Date, hours: Fraction }
 
+// All that was advanced on one date. `repaid` is the day when the last of it was repaid.
+pub data Advance { date: Date, hours: Fraction, repaid: Date? = none }
+
 pub type Account {
   pub readonly history: History,
   pub readonly losses: List<Loss> = [],
   pub readonly refusals: List<Refusal> = [],
+  pub readonly advances: List<Advance> = [],
   pub readonly denominator: Integer,
 } where denominator.sign() > 0
 
@@ -52,6 +56,7 @@ fn checked(journal: Journal, last_day: Date) -> Account {
     history: posted,
     losses: losses_in(journal),
     refusals: refusals_in(journal),
+    advances: advances_in(journal),
     denominator: journal.denominator,
   }
 }
@@ -106,6 +111,9 @@ pub fn Account.between(self, first: Date, last: Date, measure: Measure) -> Fract
   growth
 }
 
+// Returns the hours that are owed at the career's end.
+pub fn Account.closing_debt(self) -> Fraction { @hours(@history.ledger.owed) }
+
 // Returns the dates on which anything happened.
 pub fn Account.dates(self) -> List<Date> { @history.dates() }
 
@@ -155,6 +163,33 @@ fn refusals_in(journal: Journal) -> List<Refusal> {
   }
 
   refused.map((date, total) => Refusal { date, hours: Fraction(total, journal.denominator) })
+}
+
+fn advances_in(journal: Journal) -> List<Advance> {
+  var advanced = Map<Date, Integer>()
+  for entry in journal.entries {
+    :advance(amount) = entry.movement else continue
+    edit total = advanced.get_or_insert(entry.date, Integer.from_int(0))
+    total = total.add(amount)
+  }
+
+  var advances =
+    advanced.map((date, total) => Advance { date, hours: Fraction(total, journal.denominator) })
+
+  // Repayments go toward the oldest advance until they cover it.
+  amounts = advanced.values()
+  var oldest = 0, paid = Integer.from_int(0)
+  for entry in journal.entries {
+    :repay(_, amount) = entry.movement else continue
+    paid = paid.add(amount)
+    while oldest < amounts.size and paid.compare(amounts[oldest]) >= 0 {
+      paid = paid.sub(amounts[oldest])
+      advances[oldest].repaid = entry.date
+      oldest += 1
+    }
+  }
+
+  advances
 }
 
 spec fn is_sum(whole: Fraction, a: Fraction, b: Fraction, c: Fraction) -> Bool {

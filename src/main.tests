@@ -572,3 +572,23 @@ test "input that can't be used ends with 2" with scenarios {
     expect run_command("-", input: [0xff]).stderr.contains("UTF-8")
   })
 }
+
+test "a leaver who owes leave only by payroll has a line and a last row for it" with scenarios {
+  advances = """
+    Advanced on  By the rules  Repaid on  By payroll  Repaid on
+      2026-03-31              0          -     ~0.0013     unpaid
+      Leaves owing 0 by the rules and ~0.0013 by payroll.
+    """
+  with_tool(() => {
+    ended = check(
+      "advance up to 5 days at a time",
+      "2026-03-31 takes 5 days\n2026-03-31 leaves",
+      "--grants",
+    )
+    expect ended.exit_code == 0 and ended.stdout.contains("\n\n  {advances}\n\n")
+    expect ended.stdout.count("  owed  ") == 1
+    expect ended.stdout.contains(
+      "  owed        none            0  ~0.0013        0   ~-0.0013\n\n0 ambiguous"
+    )
+  })
+}

@@ -13,10 +13,12 @@ pub data Day {
   totals: [Int; 4],  // Earned, taken, expired and remaining.
   lost: List<(Cause, Int)>,
   refused: Int,
+  advanced: Int,
+  cleared: List<Date>,  // The dates of the advances whose last part was repaid.
 }
 
 data Pot { last_day: Date, left: Int }
-data Loan { left: Int }
+data Loan { date: Date, left: Int }
 
 data Model {
   pots: List<Pot> = [],
@@ -178,6 +180,9 @@ pub fn modeled(sample: Sample, arithmetic: Arithmetic) -> List<Day> {
       model.loans[at].left -= repaid
     }
 
+    cleared = model.loans.filter(loan => loan.left == 0).map(loan => loan.date)
+    model.loans.retain(loan => loan.left > 0)
+
     room = max(0, match terms.advance {
       some(:at_a_time(hours)) => Int(hours) * ticks - model.debt()
       none => 0
@@ -185,7 +190,7 @@ pub fn modeled(sample: Sample, arithmetic: Arithmetic) -> List<Day> {
 
     spent = model.remove(wanted)
     advanced = min(wanted - spent, room)
-    if advanced > 0 { model.loans.push(Loan { left: advanced }) }
+    if advanced > 0 { model.loans.push(Loan { date, left: advanced }) }
     model.taken += spent + advanced
     if terms.cap is some(hours) {
       lost.push((:cap, model.limit(hours, terms.cap_takes_newest)))
@@ -194,7 +199,7 @@ pub fn modeled(sample: Sample, arithmetic: Arithmetic) -> List<Day> {
     lost.retain(loss => loss.1 > 0)
     model.expired += lost.sum(loss => loss.1)
     totals = [model.earned, model.taken, model.expired, model.balance() - model.debt()]
-    days.push(Day { totals, lost, refused: wanted - spent - advanced })
+    days.push(Day { totals, lost, refused: wanted - spent - advanced, advanced, cleared })
   }
 
   days

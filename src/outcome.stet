@@ -29,3 +29,7 @@ pub fn Outcome.account(self, arithmetic: Arithmetic) -> read Account {
 pub fn Outcome.is_overdrawn(self) -> Bool {
   not @exact.refusals.is_empty() or not @payroll.refusals.is_empty()
 }
+
+pub fn Outcome.has_advances(self) -> Bool {
+  not @exact.advances.is_empty() or not @payroll.advances.is_empty()
+}

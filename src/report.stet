@@ -2,7 +2,7 @@
 import printf
 import time { Date }
 import unicode
-import ./account { Account }
+import ./account { Account, Advance }
 import ./advice { Advice }
 import ./calendar
 import ./career { Measure }
@@ -25,6 +25,7 @@ pub fn write(review: Review, lists_grants: Bool) -> Text {
       totals(outcome),
       losses(outcome, review.advice[index]),
     ]
+    if outcome.has_advances() { parts.push(advances(outcome)) }
     if outcome.is_overdrawn() { parts.push(refusals(outcome)) }
     if not outcome.career.examples.is_empty() { parts.push(examples(outcome)) }
     if lists_grants {
@@ -156,6 +157,32 @@ table reason(cause: Cause) -> Str {
   :cap       => "the cap"
 }
 
+fn advances(outcome: Outcome) -> Text {
+  exact = Map.of(outcome.exact.advances, each => (each.date, each))
+  payroll = Map.of(outcome.payroll.advances, each => (each.date, each))
+  var rows: List<List<Text>> = [
+    ["Advanced on", "By the rules", "Repaid on", "By payroll", "Repaid on"],
+  ]
+  for date in Set.of(exact.keys() + payroll.keys()).keys().sorted() {
+    rows.push(
+      ["{date}"]
+        + advance_cells(outcome, exact.get(date))
+        + advance_cells(outcome, payroll.get(date))
+    )
+  }
+
+  listed = tabulate(rows, labels: 1)
+  debts = [outcome.exact.closing_debt(), outcome.payroll.closing_debt()]
+  if outcome.career.leaving is none or debts.all(debt => debt.sign() == 0) { return listed }
+  figures = row(outcome, [], debts)
+  "{listed}\nLeaves owing {figures[0]} by the rules and {figures[1]} by payroll."
+}
+
+fn advance_cells(outcome: Outcome, advance: Advance?) -> List<Text> {
+  made = advance else return ["0", "-"]
+  row(outcome, [], [made.hours]) + [made.repaid.map(date => "{date}") else "unpaid"]
+}
+
 fn refusals(outcome: Outcome) -> Text {
   var pairs = Map<Date, Pair>()
   for refusal in outcome.exact.refusals {
@@ -182,6 +209,11 @@ fn grants(outcome: Outcome, title: Str, account: Account) -> Text {
       amount => account.hours(amount)
     )
     rows.push(row(outcome, ["{grant.date}", last_day], amounts))
+  }
+
+  (zero, debt) = (Fraction.whole(0), account.closing_debt())
+  if debt.sign() > 0 {
+    rows.push(row(outcome, ["owed", "none"], [zero, debt, zero, zero.minus(debt)]))
   }
 
   "{title}\n{tabulate(rows, labels: 2)}"

@@ -6,8 +6,8 @@ import ./helpers { day, number }
 import ./model { Day, modeled, ticks, ticks_a_day }
 import ./policy { Policy }
 import ./samples {
-  Borrowing, Deadline, Grain, Lifetime, Mode, Offset, Pay, Sample, Terms, Week, YearDay, busy,
-  shifted,
+  Borrowing, Deadline, Grain, Lifetime, Mode, Offset, Pay, Sample, Terms, Week, YearDay, borrower,
+  busy, shifted,
 }
 import ./wording { Unit }
 
@@ -342,6 +342,57 @@ test "the printed refusals are the model's" (sample: Sample) {
   }
 
   expect table_rows(write(reviewed(sample), false), "Not covered on") == expected
+}
+
+fn advance_words(sample: Sample, days: [Day], offset: Int) -> List<Text> {
+  if days[offset].advanced == 0 { return ["0", "-"] }
+  repaid = days.find_where(each => each.cleared.has(sample.date_at(offset)))
+  [
+    shown(days[offset].advanced, ticks_a_day(sample.terms)),
+    repaid.map(later => "{sample.date_at(later)}") else "unpaid",
+  ]
+}
+
+fn expect_modeled_advances(sample: Sample) {
+  (exact, payroll) = (modeled(sample, :exact), modeled(sample, :payroll))
+  var expected = List<List<Text>>()
+  for offset in 0..exact.size {
+    if exact[offset].advanced > 0 or payroll[offset].advanced > 0 {
+      figures = advance_words(sample, exact, offset) + advance_words(sample, payroll, offset)
+      expected.push(["{sample.date_at(offset)}"] + figures)
+    }
+  }
+
+  debts = [exact, payroll].map(days => max(-total_at(days, sample.last_offset(), :remaining), 0))
+  size = ticks_a_day(sample.terms)
+  if sample.leaves is not none and debts.any(debt => debt > 0) {
+    line =
+      "Leaves owing {shown(debts[0], size)} by the rules and {shown(debts[1], size)} by payroll."
+    expected.push(line.words().map(word => "{word}"))
+  }
+
+  report = write(reviewed(sample), true)
+  expect table_rows(report, "Advanced on") == expected
+  expect report.contains("Advanced on") == not expected.is_empty()
+  for index, title in ["Each grant, by the rules:", "Each grant, by payroll:"] {
+    rows = table_rows(report, title)
+    debt = debts[index]
+    owed: List<Text> = ["owed", "none", "0", shown(debt, size), "0", shown(-debt, size)]
+    expect rows.filter(words => words[0] == "owed").size == if debt > 0 { 1 } else { 0 }
+    if debt > 0 { expect rows[rows.size - 1] == owed }
+  }
+}
+
+test "the printed advances, repayments and closing debts are the model's" (sample: Sample) {
+  set_time_limit(120s)
+  expect_modeled_advances(sample)
+}
+
+test "so are a borrower's, who stays or leaves" {
+  set_time_limit(120s)
+  advance: Borrowing = :at_a_time(40)
+  terms = Terms { pay: each(Pay.yearly, Pay.monthly), grain: :half_day, advance }
+  expect_modeled_advances(Sample { ..borrower(terms), leaves: each(none, 30, 200, 350) })
 }
 
 // One matter, settled in two ways.
