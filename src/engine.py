@@ -8,7 +8,9 @@ from decimal import Decimal
 from fractions import Fraction
 from itertools import groupby
 
-from stet import Action, Arithmetic, CapLoss, Cause, Counting, Entry, Journal, Movement, Rounding
+from stet import (
+    Action, AdvanceLimit, Arithmetic, CapLoss, Cause, Counting, Entry, Journal, Movement, Rounding,
+)
 
 DECIMAL_ROUNDING = {
     Rounding.half_up: decimal.ROUND_HALF_UP,
@@ -42,8 +44,13 @@ def apply(event, policy, numbers, books):
             books.trim(event.date, limit, CapLoss.soonest_expiring, Cause.carryover)
         case Action.allow(hours):
             books.allow(event.date, numbers.of(hours), Counting.owed)
+        case Action.foresee(periods):
+            books.allow(event.date, sum(map(numbers.installment, periods)), Counting.owed)
         case Action.payday(period, expires):
-            books.earn(event.date, numbers.installment(period), expires)
+            installment = numbers.installment(period)
+            books.earn(event.date, installment, expires)
+            if policy.advance == AdvanceLimit.rest_of_year:
+                books.allow(event.date, books.limit - installment, Counting.owed)
         case Action.award(hours, expires):
             books.earn(event.date, numbers.of(hours), expires)
         case Action.absence(hours):

@@ -592,3 +592,51 @@ test "a leaver who owes leave only by payroll has a line and a last row for it" 
     )
   })
 }
+
+test "a leaver who borrowed the rest of the year is left owing it" with scenarios {
+  input = """
+    {basic_rules}
+    advance the rest of the leave year
+    career Ann
+    2026-01-01 works 40 hours a week
+    2026-02-02 takes 15 days
+    2026-04-15 leaves
+    """
+  expected = """
+    Ann, 2026-01-01 to 2026-04-15, in days
+
+      Leave year from  By the rules  By payroll  Shortfall  Accumulated
+      2026-01-01            ~5.8333     ~5.8313    ~0.0021      ~0.0021
+
+      On 2026-04-15   Earned  Taken  Expired  Remaining
+      By the rules   ~5.8333     15        0   ~-9.1667
+      By payroll     ~5.8313     15        0   ~-9.1688
+
+      No leave is lost by 2026-04-15.
+
+      Advanced on  By the rules  Repaid on  By payroll  Repaid on
+      2026-02-02       ~13.3333     unpaid    ~13.3338     unpaid
+      Leaves owing ~9.1667 by the rules and ~9.1688 by payroll.
+
+      Each grant, by the rules:
+      Granted     Last day   Earned    Taken  Expired  Remaining
+      2026-01-31  none      ~1.6667  ~1.6667        0          0
+      2026-02-28  none      ~1.6667  ~1.6667        0          0
+      2026-03-31  none      ~1.6667  ~1.6667        0          0
+      2026-04-15  none      ~0.8333  ~0.8333        0          0
+      owed        none            0  ~9.1667        0   ~-9.1667
+
+      Each grant, by payroll:
+      Granted     Last day   Earned    Taken  Expired  Remaining
+      2026-01-31  none      ~1.6663  ~1.6663        0          0
+      2026-02-28  none      ~1.6663  ~1.6663        0          0
+      2026-03-31  none      ~1.6663  ~1.6663        0          0
+      2026-04-15  none       0.8325   0.8325        0          0
+      owed        none            0  ~9.1688        0   ~-9.1688
+
+    0 ambiguous rules, 0 incorrect examples, 0 overdrawn careers.
+    """
+  with_tool(() => {
+    expect run_command("- --grants", input: input) == CommandResult { stdout: "{expected}\n" }
+  })
+}

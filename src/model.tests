@@ -136,12 +136,48 @@ fn as_payroll_rounds(terms: Terms, owed: Int) -> Int {
   step * if goes_up { steps + 1 } else { steps }
 }
 
+// Full time is five days a week, so a promised day is worth a fifth of the weekly hours.
+fn day_of_work(sample: Sample, date: Date, weekly: Int, period: Period) -> Int {
+  anniversary = sample.date_at(0).plus_months(12) else panic("it's a near date")
+  promised_days = if date < anniversary { 20 } else { 25 }
+  exactly(promised_days * weekly * ticks, 5 * sample.terms.pay.per_year * period.days)
+}
+
+fn installment(terms: Terms, owed: Int, arithmetic: Arithmetic) -> Int {
+  if arithmetic is :payroll { as_payroll_rounds(terms, owed) } else { owed }
+}
+
+// Works on at these hours to the leave year's end, starting with what's accrued since the last
+// payday.
+fn still_to_come(
+  sample: Sample,
+  calendar: [Period],
+  today: Date,
+  weekly: Int,
+  accrued: Int,
+  arithmetic: Arithmetic,
+) -> Int {
+  var total = 0, owed = accrued, date = shifted(today, 1)
+  var at = calendar.find_where(each => each.payday >= date) else panic("paydays go on")
+  while not falls_on(sample.terms.year_start, date) {
+    owed += day_of_work(sample, date, weekly, calendar[at])
+    if date == calendar[at].payday {
+      if calendar[at].earns { total += installment(sample.terms, owed, arithmetic) }
+      owed = 0
+      at += 1
+    }
+
+    date = shifted(date, 1)
+  }
+
+  total
+}
+
 // Returns each day of the career.
 pub fn modeled(sample: Sample, arithmetic: Arithmetic) -> List<Day> {
   terms = sample.terms
   changes = sample.hours_by_offset()
   calendar = periods(sample)
-  anniversary = sample.date_at(0).plus_months(12) else panic("it's a near date")
   var model = Model {}, weekly = 0, owed = 0, days = List<Day>()
   for offset in 0..=sample.last_offset() {
     date = sample.date_at(offset)
@@ -152,13 +188,11 @@ pub fn modeled(sample: Sample, arithmetic: Arithmetic) -> List<Day> {
       lost.push((:carryover, model.limit(hours, false)))
     }
 
-    // Full time is five days a week, so a promised day is worth a fifth of the weekly hours.
     weekly = changes.get(offset) else weekly
-    promised_days = if date < anniversary { 20 } else { 25 }
     period = calendar.first_where(each => each.payday >= date) else panic("paydays go on")
-    owed += exactly(promised_days * weekly * ticks, 5 * terms.pay.per_year * period.days)
+    owed += day_of_work(sample, date, weekly, period)
     if date == period.payday or offset == sample.leaves {
-      amount = if arithmetic is :payroll { as_payroll_rounds(terms, owed) } else { owed }
+      amount = installment(terms, owed, arithmetic)
       if period.earns { model.give(amount, last_day_of_grant(terms, date)) }
       owed = 0
     }
@@ -185,6 +219,9 @@ pub fn modeled(sample: Sample, arithmetic: Arithmetic) -> List<Day> {
 
     room = max(0, match terms.advance {
       some(:at_a_time(hours)) => Int(hours) * ticks - model.debt()
+      some(:rest_of_year) if offset == sample.leaves => 0
+      some(:rest_of_year) =>
+        still_to_come(sample, calendar, date, weekly, owed, arithmetic) - model.debt()
       none => 0
     })
 

@@ -9,6 +9,7 @@ import ./wording { Amount, Mistake, Unit }
 pub data Tier { after: Years, yearly: Fraction }
 pub data Payroll { rounding: Rounding, step: Fraction }
 pub data Cap { limit: Fraction, loses: CapLoss }
+pub type AdvanceLimit = up_to(hours: Fraction) | rest_of_year
 
 pub data Policy {
   day_length: Fraction,
@@ -22,7 +23,7 @@ pub data Policy {
   carryover: Fraction?,
   deadline: (MonthDay, Edge)?,
   lifetime: Months?,
-  advance: Fraction?,
+  advance: AdvanceLimit?,
 }
 
 pub const usual_year_start = MonthDay { month: 1, day: 1 }
@@ -64,7 +65,8 @@ pub fn Policy.new(rules: [Rule]) -> Policy {
       :carryover(limit) => policy.carryover = in_hours(limit, day_length)
       :deadline(day, edge) => policy.deadline = (day, edge)
       :lifetime(months) => policy.lifetime = months
-      :advance(limit) => policy.advance = in_hours(limit, day_length)
+      :advance(limit) => policy.advance = :up_to(in_hours(limit, day_length))
+      :advance_rest_of_year => policy.advance = :rest_of_year
       :day_length(_) | :full_time(_) | :schedule(_) | :rounding(_, _) => {}
     }
   }

@@ -35,6 +35,7 @@ pub type Rule =
   | deadline(MonthDay, Edge)
   | lifetime(Months)
   | advance(Amount)
+  | advance_rest_of_year
 
 // The matter that a rule settles. A handbook should settle each in one way at most.
 pub type Topic =
@@ -62,7 +63,7 @@ pub fn Rule.topic(self) -> Topic {
     :carryover(_) => :carryover
     :deadline(_, _) => :deadline
     :lifetime(_) => :lifetime
-    :advance(_) => :advance
+    :advance(_) | :advance_rest_of_year => :advance
   }
 }
 
@@ -139,6 +140,7 @@ fn parse(text: Str) -> Rule {
       :deadline(wording.month_day(month, day), :end_of_day)
     ["leave", "lasts", count, "month" | "months"] => :lifetime(months(count))
     ["advance", "up", "to", size, unit, "at", "a", "time"] => :advance(wording.amount(size, unit))
+    ["advance", "the", "rest", "of", "the", "leave", "year"] => :advance_rest_of_year
     else => fail unknown(text)
   }
 }

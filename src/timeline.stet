@@ -14,7 +14,8 @@ pub data PayPeriod { days: Int, per_year: Int, stints: List<Stint> }
 
 pub type Action =
   | new_year
-  | allow(hours: Fraction)  // The limit on advances from now on.
+  | allow(hours: Fraction)             // The limit on advances from now on.
+  | foresee(periods: List<PayPeriod>)  // The limit is their installments, until each is paid.
   | payday(period: PayPeriod, expires: Date?)
   | award(hours: Fraction, expires: Date?)
   | absence(hours: Fraction)
@@ -30,17 +31,18 @@ data Period { first: Date, payday: Date, per_year: Int, earns: Bool = true }
 pub fn events(policy: Policy, career: Career, last_day: Date) -> List<Event> {
   require career.last_mentioned <= last_day <= (career.leaving else last_day)
 
-  var all = List<Event>(), new_year = policy.year_start.after(career.start)
+  var new_years = List<Date>(), new_year = policy.year_start.after(career.start)
   while new_year <= last_day {
-    all.push(Event { date: new_year, action: :new_year })
+    new_years.push(new_year)
     new_year = policy.year_start.after(new_year)
   }
 
-  if policy.advance is some(hours) {
-    all.push(Event { date: career.start, action: :allow(hours) })
+  var all = new_years.map(date => Event { date, action: :new_year })
+  all += advance_limits(policy, career, new_years)
+  for (date, worked) in paydays(policy, career, career.start, last_day) {
+    all.push(Event { date, action: :payday(worked, policy.expiry(date)) })
   }
 
-  all += paydays(policy, career, last_day)
   for award in career.awards {
     expires = award.last_day.map(last => add_days(last, 1)) else policy.expiry(award.date)
     all.push(Event { date: award.date, action: :award(policy.hours(award.amount), expires) })
@@ -57,12 +59,48 @@ pub fn events(policy: Policy, career: Career, last_day: Date) -> List<Event> {
   all
 }
 
-fn paydays(policy: Policy, career: Career, last_day: Date) -> List<Event> {
+fn advance_limits(policy: Policy, career: Career, new_years: [Date]) -> List<Event> {
+  match policy.advance {
+    none => []
+    some(:up_to(hours)) => [Event { date: career.start, action: :allow(hours) }]
+    some(:rest_of_year) => {
+      // What's foreseen holds until the year ends, or something happens that wasn't foreseen.
+      var dates = career.changes.map(change => change.date) + copy new_years
+      if career.leaving is some(last_day) { dates.push(last_day) }
+      dates.map(date => Event { date, action: :foresee(foreseen(policy, career, date)) })
+    }
+  }
+}
+
+// Returns the periods that are paid from this date to the leave year's end, as they look on it.
+fn foreseen(policy: Policy, career: Career, date: Date) -> List<PayPeriod> {
+  first_day = max(period_around(policy, date).first, career.start)
+  first_change = career.changes.partition_point(change => change.date <= first_day) - 1
+  known = Career {
+    name: career.name,
+    start: career.start,
+    leaving: if career.leaving == date { date } else { none },
+    last_mentioned: date,
+    changes: copy career.changes[
+      first_change..career.changes.partition_point(change => change.date <= date)
+    ],
+  }
+
+  last_day = known.leaving else add_days(policy.year_start.after(date), -1)
+  paydays(policy, known, first_day, last_day).map(((_, worked)) => worked)
+}
+
+fn paydays(
+  policy: Policy,
+  career: Career,
+  first_day: Date,
+  last_day: Date,
+) -> List<(Date, PayPeriod)> {
   raises = policy.tiers.map(tier => {
     Raise { date: calendar.add_months(career.start, 12 * tier.after), yearly: tier.yearly }
   })
 
-  var all = List<Event>(), start = career.start
+  var all = List<(Date, PayPeriod)>(), start = first_day
   while start <= last_day {
     period = period_around(policy, start)
     date = min(period.payday, career.leaving else period.payday)
@@ -74,7 +112,7 @@ fn paydays(policy: Policy, career: Career, last_day: Date) -> List<Event> {
         stints: stints(career.changes, raises, start, end),
       }
 
-      all.push(Event { date, action: :payday(worked, policy.expiry(date)) })
+      all.push((date, worked))
     }
 
     start = end
