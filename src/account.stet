@@ -90,6 +90,13 @@ pub fn Account.on(self, date: Date) -> Totals {
   totals
 }
 
+// Returns one measure's hours at the end of this date.
+pub fn Account.figure(self, date: Date, measure: Measure) -> Fraction {
+  claim result.is_ratio(@history.total(measure, date), @denominator.value())
+
+  @hours(@history.on(date).of_measure(measure))
+}
+
 // Returns how much a total grew over these dates, counting both.
 pub fn Account.between(self, first: Date, last: Date, measure: Measure) -> Fraction {
   claim result.is_ratio(
@@ -98,7 +105,7 @@ pub fn Account.between(self, first: Date, last: Date, measure: Measure) -> Fract
   )
 
   eve = calendar.add_days(first, -1)
-  (after, before) = (@on(last).of_measure(measure), @on(eve).of_measure(measure))
+  (after, before) = (@figure(last, measure), @figure(eve, measure))
   growth = after.minus(before)
   proof fraction.difference_of_ratios(
     after,
@@ -122,15 +129,6 @@ pub fn Account.hours(self, amount: Integer) -> Fraction {
   claim result.is_ratio(amount.value(), @denominator.value())
 
   Fraction(amount, @denominator)
-}
-
-pub fn Totals.of_measure(self, measure: Measure) -> Fraction {
-  match measure {
-    :earned => @earned
-    :taken => @taken
-    :expired => @expired
-    :remaining => @remaining
-  }
 }
 
 // The cap applies after the day's leave is taken. Other losses happen as the day begins.

@@ -3,7 +3,17 @@ import time { Date }
 import ./fraction { Fraction }
 import ./wording { Amount, Mistake }
 
-pub type Measure = earned | taken | expired | remaining
+pub table Measure | is_cumulative: Bool {
+  earned          | true
+  taken           | true
+  expired         | true
+  remaining       | false
+  owed            | false
+  available       | false
+}
+
+// The measures that a report's totals give, and that readings are compared by.
+pub const totals: List<Measure> = [:earned, :taken, :expired, :remaining]
 
 pub data HoursChange { date: Date, weekly: Fraction }
 pub data Absence { date: Date, amount: Amount }
@@ -95,11 +105,13 @@ const samples: List<Text> = [
 ]
 
 fn example(dated: DatedLine, measure_name: Str, size: Str, unit: Str, since: Date?) -> Example {
-  measure = Measure.from_name(measure_name)
-    else fail Mistake { message: "'{measure_name}' should be earned, taken, expired or remaining" }
+  measure = Measure.from_name(measure_name) else fail Mistake {
+    message: "'{measure_name}' should be earned, taken, expired, remaining, owed or available",
+  }
+
   if since is some(first) {
-    if measure is :remaining {
-      fail Mistake { message: "remaining leave isn't counted since a date" }
+    if not measure.is_cumulative {
+      fail Mistake { message: "{measure.name} leave isn't counted since a date" }
     }
 
     if first > dated.date {

@@ -44,16 +44,16 @@ fn first_difference(assumed: Outcome, other: Outcome, arithmetic: Arithmetic) ->
   ours = assumed.account(arithmetic)
   theirs = other.account(arithmetic)
   for date in (ours.dates() + theirs.dates()).sorted() {
-    (before, after) = (ours.on(date), theirs.on(date))
-    measure = Measure.all.first_where(each => before.of_measure(each) != after.of_measure(each))
-      else continue
+    measure = career.totals.first_where(
+      each => ours.figure(date, each) != theirs.figure(date, each)
+    ) else continue
     return Difference {
       career: assumed.career.name,
       date,
       arithmetic,
       measure,
-      assumed: before.of_measure(measure),
-      other: after.of_measure(measure),
+      assumed: ours.figure(date, measure),
+      other: theirs.figure(date, measure),
     }
   }
 

@@ -20,6 +20,8 @@ fn expect_to_match_model(sample: Sample, arithmetic: Arithmetic) {
     totals = actual.on(date)
     expect expected.totals.map(in_hours)
       == [totals.earned, totals.taken, totals.expired, totals.remaining]
+    expect actual.figure(date, :owed) == in_hours(expected.owed)
+    expect actual.figure(date, :available) == in_hours(expected.available)
     for (cause, count) in expected.lost {
       losses.push(Loss { date, cause, hours: in_hours(count) })
     }
@@ -88,6 +90,8 @@ test "a change in hours alters no figure before it" (
   after = Sample { ..sample, steps: sample.steps + [change] }.account(arithmetic)
   for earlier in -1..change.offset {
     expect after.on(sample.date_at(earlier)) == before.on(sample.date_at(earlier))
+    expect after.figure(sample.date_at(earlier), :available)
+      == before.figure(sample.date_at(earlier), :available)
   }
 }
 

@@ -60,6 +60,8 @@ test "an impossible event is refused by its line" {
     "2026-03-01 receives 1 day to use through 2026-02-28",
     "2026-03-01 example: lost 1 day",
     "2026-03-01 example: remaining 1 day since 2026-01-01",
+    "2026-03-01 example: owed 1 day since 2026-01-01",
+    "2026-03-01 example: available 1 day since 2026-01-01",
     "2026-03-01 example: earned 1 day since 2026-03-02",
     "accrue yearly",
     "career Ann Lee",

@@ -2,7 +2,7 @@
 import big { Integer }
 import time { Date }
 import ./career { Measure }
-import ./ledger { Breach, Entry, Ledger }
+import ./ledger { Breach, Counting, Entry, Ledger }
 
 pub data Figures {
   earned: Integer,
@@ -10,6 +10,7 @@ pub data Figures {
   expired: Integer,
   remaining: Integer,
   owed: Integer,
+  room: Integer,
 }
 
 data Snapshot { date: Date, figures: Figures }
@@ -53,8 +54,29 @@ spec fn total_of(entries: [Entry], measure: Measure, date: Date) -> Int {
     :taken => taken
     :expired => expired
     :remaining => earned - taken - expired
+    :owed => owed_in(entries, date)
+    :available => earned - taken - expired + owed_in(entries, date) + room_in(entries, date)
   }
 }
+
+// The latest limit on advances, and how much of it is unused.
+spec data Allowance { unused: Int, counting: Counting }
+
+spec fn allowance_in(entries: [Entry], date: Date) -> Allowance {
+  last = entries.last() else return Allowance { unused: 0, counting: :owed }
+  earlier = entries[..entries.size - 1]
+  before = allowance_in(earlier, date)
+  if last.date > date { return before }
+  if last.movement is :allow(limit, counting) {
+    used = if counting is :owed { owed_in(earlier, date) } else { 0 }
+    return Allowance { unused: limit.value() - used, counting }
+  }
+
+  restored = if before.counting is :owed { last.repays() } else { 0 }
+  Allowance { unused: before.unused - last.advances() + restored, counting: before.counting }
+}
+
+spec fn room_in(entries: [Entry], date: Date) -> Int { max(allowance_in(entries, date).unused, 0) }
 
 spec fn owed_in(entries: [Entry], date: Date) -> Int {
   entries.sum(entry => if entry.date <= date { entry.advances() - entry.repays() } else { 0 })
@@ -67,6 +89,18 @@ pub spec fn Figures.add_up(self, entries: [Entry], date: Date) -> Bool {
     and @expired.value() == total_of(entries, :expired, date)
     and @remaining.value() == total_of(entries, :remaining, date)
     and @owed.value() == owed_in(entries, date)
+    and @room.value() == room_in(entries, date)
+}
+
+pub fn Figures.of_measure(self, measure: Measure) -> Integer {
+  match measure {
+    :earned => @earned
+    :taken => @taken
+    :expired => @expired
+    :remaining => @remaining
+    :owed => @owed
+    :available => @remaining.add(@owed).add(@room)
+  }
 }
 
 pub fn History.of(entries: [Entry]) -> History {
@@ -133,6 +167,7 @@ fn figures_of(books: Ledger) -> Figures {
     expired: books.expired,
     remaining: books.remaining,
     owed: books.owed,
+    room: books.room(),
   }
 }
 

@@ -640,3 +640,241 @@ test "a leaver who borrowed the rest of the year is left owing it" with scenario
     expect run_command("- --grants", input: input) == CommandResult { stdout: "{expected}\n" }
   })
 }
+
+test "a year's leave can be available from its first day" with scenarios {
+  input = """
+    promise 20 days a year
+    a day is 8 hours
+    full time is 40 hours a week
+    accrue yearly
+    payroll rounds down to 0.01 hours
+    advance the rest of the leave year
+    carry over at most 5 days
+    career Ann
+    2026-01-01 works 40 hours a week
+    2026-01-01 example: available 20 days
+    2026-08-24 takes 10 days
+    2026-08-24 example: owed 10 days
+    2026-08-24 example: available 10 days
+    2026-12-31 example: remaining 10 days
+    """
+  expected = """
+    Ann, 2026-01-01 to 2028-01-01, in days
+
+      Leave year from  By the rules  By payroll  Shortfall  Accumulated
+      2026-01-01                 20          20          0            0
+      2027-01-01                 20          20          0            0
+
+      On 2028-01-01  Earned  Taken  Expired  Remaining
+      By the rules       40     10       25          5
+      By payroll         40     10       25          5
+
+      Starts losing leave on 2027-01-01.
+      Take by     Or lose it to        By the rules  By payroll
+      2026-12-31  the carryover limit             5           5
+      2027-12-31  the carryover limit            20          20
+
+      Advanced on  By the rules   Repaid on  By payroll   Repaid on
+      2026-08-24             10  2026-12-31          10  2026-12-31
+
+      Correct: line 10, available 20 days, as of 2026-01-01.
+      Correct: line 12, owed 10 days, as of 2026-08-24.
+      Correct: line 13, available 10 days, as of 2026-08-24.
+      Correct: line 14, remaining 10 days, as of 2026-12-31.
+
+    0 ambiguous rules, 0 incorrect examples, 0 overdrawn careers.
+    """
+  with_tool(() => {
+    expect run_command("-", input: input) == CommandResult { stdout: "{expected}\n" }
+  })
+}
+
+test "only what's beyond the room is overdrawn" with scenarios {
+  input = """
+    {basic_rules}
+    advance up to 5 days at a time
+    career Ann
+    2026-01-01 works 40 hours a week
+    2026-02-16 takes 5 days
+    2026-03-09 takes 4 days
+    2026-03-09 example: remaining 0 days
+    career Bo
+    2026-01-01 works 40 hours a week
+    2026-03-31 takes 5 days
+    2026-03-31 example: owed 0 days
+    """
+  expected = """
+    Ann, 2026-01-01 to 2026-12-31, in days
+
+      Leave year from  By the rules  By payroll  Shortfall  Accumulated
+      2026-01-01                 20      19.995      0.005        0.005
+
+      On 2026-12-31  Earned    Taken  Expired  Remaining
+      By the rules       20  ~8.3333        0   ~11.6667
+      By payroll     19.995   8.3325        0    11.6625
+
+      No leave is lost by 2026-12-31.
+
+      Advanced on  By the rules   Repaid on  By payroll   Repaid on
+      2026-02-16        ~3.3333  2026-03-31     ~3.3338  2026-04-30
+      2026-03-09        ~3.3333  2026-05-31      3.3325  2026-06-30
+
+      OVERDRAWN: takes more leave than the balance holds.
+      Not covered on  By the rules  By payroll
+      2026-03-09           ~0.6667      0.6675
+
+      INCORRECT: line 11, remaining 0 days, as of 2026-03-09.
+        The rules give -5, and payroll gives -5.
+
+    Bo, 2026-01-01 to 2026-12-31, in days
+
+      Leave year from  By the rules  By payroll  Shortfall  Accumulated
+      2026-01-01                 20      19.995      0.005        0.005
+
+      On 2026-12-31  Earned  Taken  Expired  Remaining
+      By the rules       20      5        0         15
+      By payroll     19.995      5        0     14.995
+
+      No leave is lost by 2026-12-31.
+
+      Advanced on  By the rules  Repaid on  By payroll   Repaid on
+      2026-03-31              0          -     ~0.0013  2026-04-30
+
+      Correct: line 15, owed 0 days, as of 2026-03-31.
+        But payroll gives ~0.0013.
+
+    0 ambiguous rules, 1 incorrect example, 1 overdrawn career.
+    """
+  with_tool(() => {
+    expect run_command("- --through 2026-12-31", input: input)
+      == CommandResult { exit_code: 1, stdout: "{expected}\n" }
+  })
+}
+
+test "an advance stands when the room shrinks, and is owed into the next year" with scenarios {
+  input = """
+    {basic_rules}
+    advance the rest of the leave year
+    carry over at most 0 days
+    career Ann
+    2026-01-01 works 40 hours a week
+    2026-03-02 takes 18 days
+    2026-07-01 works 20 hours a week
+    2026-06-30 example: available 2 days
+    2026-07-01 example: available 0 days
+    2026-09-07 takes 1 day
+    2027-01-01 example: owed 3 days
+    2027-01-01 example: available 7 days
+    """
+  expected = """
+    Ann, 2026-01-01 to 2029-01-01, in days
+
+      Leave year from  By the rules  By payroll  Shortfall  Accumulated
+      2026-01-01                 15     14.9925     0.0075       0.0075
+      2027-01-01                 10        9.99       0.01       0.0175
+      2028-01-01                 10        9.99       0.01       0.0275
+
+      On 2029-01-01   Earned  Taken  Expired  Remaining
+      By the rules        35     18       17          0
+      By payroll     34.9725     18  16.9725          0
+
+      Starts losing leave on 2028-01-01.
+      Take by     Or lose it to        By the rules  By payroll
+      2027-12-31  the carryover limit             7      6.9825
+      2028-12-31  the carryover limit            10        9.99
+
+      Advanced on  By the rules   Repaid on  By payroll   Repaid on
+      2026-03-02       ~14.6667  2027-04-30     14.6675  2027-04-30
+
+      OVERDRAWN: takes more leave than the balance holds.
+      Not covered on  By the rules  By payroll
+      2026-09-07                 1           1
+
+      Correct: line 12, available 2 days, as of 2026-06-30.
+        But payroll gives 1.995.
+      Correct: line 13, available 0 days, as of 2026-07-01.
+      Correct: line 15, owed 3 days, as of 2027-01-01.
+        But payroll gives 3.0075.
+      Correct: line 16, available 7 days, as of 2027-01-01.
+        But payroll gives 6.9825.
+
+    0 ambiguous rules, 0 incorrect examples, 1 overdrawn career.
+    """
+  with_tool(() => {
+    expect run_command("-", input: input) == CommandResult { exit_code: 1, stdout: "{expected}\n" }
+  })
+}
+
+test "a service step is foreseen, and a leaver's last day has no room" with scenarios {
+  input = """
+    promise 20 days a year
+    a day is 8 hours
+    full time is 40 hours a week
+    accrue fortnightly from 2026-01-01, 26 times a year
+    payroll rounds down to 0.01 hours
+    promise 26 days a year after 1 year
+    advance the rest of the leave year
+    career Ann
+    2025-07-01 works 40 hours a week
+    2026-01-02 takes 40 days
+    2026-01-01 example: available 33.2 days
+    career Bo
+    2026-12-01 works 20 hours a week
+    2026-12-21 takes 2 days
+    2026-12-21 leaves
+    """
+  expected = """
+    Ann, 2025-07-01 to 2026-12-31, in days
+
+      Leave year from  By the rules  By payroll  Shortfall  Accumulated
+      2025-01-01            ~9.3956     ~9.3888    ~0.0069      ~0.0069
+      2026-01-01           ~22.8022      22.795    ~0.0072      ~0.0141
+
+      On 2026-12-31    Earned     Taken  Expired  Remaining
+      By the rules   ~32.1978  ~32.1978        0          0
+      By payroll     ~32.1838  ~32.1838        0          0
+
+      No leave is lost by 2026-12-31.
+
+      Advanced on  By the rules   Repaid on  By payroll   Repaid on
+      2026-01-02        ~22.033  2026-12-17    ~22.0263  2026-12-17
+
+      OVERDRAWN: takes more leave than the balance holds.
+      Not covered on  By the rules  By payroll
+      2026-01-02           ~7.8022     ~7.8163
+
+      INCORRECT: line 11, available 33.2 days, as of 2026-01-01.
+        The rules give ~32.1978, and payroll gives ~32.1838.
+
+    Bo, 2026-12-01 to 2026-12-21, in days
+
+      Leave year from  By the rules  By payroll  Shortfall  Accumulated
+      2026-01-01             ~0.467       0.465     ~0.002       ~0.002
+
+      On 2026-12-21  Earned   Taken  Expired  Remaining
+      By the rules   ~0.467  ~0.467        0          0
+      By payroll      0.465   0.465        0          0
+
+      No leave is lost by 2026-12-21.
+
+      OVERDRAWN: takes more leave than the balance holds.
+      Not covered on  By the rules  By payroll
+      2026-12-21            ~1.533       1.535
+
+    0 ambiguous rules, 1 incorrect example, 2 overdrawn careers.
+    """
+  with_tool(() => {
+    expect run_command("- --through 2026-12-31", input: input)
+      == CommandResult { exit_code: 1, stdout: "{expected}\n" }
+  })
+}
+
+test "available leave isn't counted since a date" with scenarios {
+  example = "2026-06-30 example: available 20 days since 2026-01-01"
+  with_tool(() => {
+    expect check("advance the rest of the leave year", example) == CommandResult {
+      exit_code: 2,
+      stderr: "leave: line 9: available leave isn't counted since a date\n",
+    }
+  })
+}

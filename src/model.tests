@@ -8,9 +8,11 @@ import ./samples { Sample, Terms, YearDay, in_leap_year, shifted }
 // The model counts in parts of an hour that every division leaves whole.
 pub const ticks = 1024 * 27 * 5 * 7 * 13 * 29 * 31 * 61 * 73
 
-// The totals are as of the day's end, and the rest is what happened on it.
+// The first three are as of the day's end, and the rest is what happened on it.
 pub data Day {
   totals: [Int; 4],  // Earned, taken, expired and remaining.
+  owed: Int,
+  available: Int,
   lost: List<(Cause, Int)>,
   refused: Int,
   advanced: Int,
@@ -236,7 +238,15 @@ pub fn modeled(sample: Sample, arithmetic: Arithmetic) -> List<Day> {
     lost.retain(loss => loss.1 > 0)
     model.expired += lost.sum(loss => loss.1)
     totals = [model.earned, model.taken, model.expired, model.balance() - model.debt()]
-    days.push(Day { totals, lost, refused: wanted - spent - advanced, advanced, cleared })
+    days.push(Day {
+      totals,
+      owed: model.debt(),
+      available: model.balance() + room - advanced,
+      lost,
+      refused: wanted - spent - advanced,
+      advanced,
+      cleared,
+    })
   }
 
   days

@@ -5,7 +5,6 @@ import unicode
 import ./account { Account, Advance }
 import ./advice { Advice }
 import ./calendar
-import ./career { Measure }
 import ./effect { Effect }
 import ./fraction { Fraction }
 import ./ledger { Cause }
@@ -120,7 +119,7 @@ fn totals(outcome: Outcome) -> Text {
 
 fn totals_row(outcome: Outcome, label: Str, account: Account) -> List<Text> {
   closing = account.on(outcome.last_day)
-  row(outcome, [label], Measure.all.map(measure => closing.of_measure(measure)))
+  row(outcome, [label], [closing.earned, closing.taken, closing.expired, closing.remaining])
 }
 
 // The same figure from both calculations.

@@ -1,5 +1,6 @@
 // Reads generated careers' reports back, as the officer would.
 import big { Integer }
+import ./career { Measure }
 import ./engine { Arithmetic }
 import ./handbook { Handbook }
 import ./helpers { day, number }
@@ -223,7 +224,13 @@ test "no part of a report rounds a figure to a whole number" (zeros: Zeros, digi
 
 // Offsets before the career have nothing, and those after it have its closing totals.
 fn total_at(days: [Day], offset: Int, measure: Measure) -> Int {
-  if offset < 0 { 0 } else { days[min(offset, days.size - 1)].totals[Int(measure)] }
+  if offset < 0 { return 0 }
+  closing = days[min(offset, days.size - 1)]
+  match measure {
+    :owed => closing.owed
+    :available => closing.available
+    else => closing.totals[Int(measure)]
+  }
 }
 
 test "the printed totals are the model's" (sample: Sample) {
@@ -280,7 +287,12 @@ data Case { line: Text, verdict: Text, is_correct: Bool }
 
 fn Printed.worked_out(self, sample: Sample, line: Int, exact: [Day], payroll: [Day]) -> Case {
   last = @offset % (sample.last_offset() + 1)
-  first = if @measure is :remaining { none } else { @days_back.map(back => last - back) }
+  first = if @measure is :remaining | :owed | :available {
+    none
+  } else {
+    @days_back.map(back => last - back)
+  }
+
   eve = (first else 0) - 1
   owed = total_at(exact, last, @measure) - total_at(exact, eve, @measure)
   paid = total_at(payroll, last, @measure) - total_at(payroll, eve, @measure)
@@ -363,7 +375,7 @@ fn expect_modeled_advances(sample: Sample) {
     }
   }
 
-  debts = [exact, payroll].map(days => max(-total_at(days, sample.last_offset(), :remaining), 0))
+  debts = [exact, payroll].map(days => days[sample.last_offset()].owed)
   size = ticks_a_day(sample.terms)
   if sample.leaves is not none and debts.any(debt => debt > 0) {
     line =
@@ -424,7 +436,7 @@ fn modeled_consequence(assumed: Sample, other: Sample) -> Text {
   runs = Arithmetic.all.map(each => (each, modeled(assumed, each), modeled(other, each)))
   for offset in 0..=assumed.last_offset() {
     for (arithmetic, ours, theirs) in runs {
-      for measure in Measure.all {
+      for measure in [Measure.earned, :taken, :expired, :remaining] {
         (before, after) = (total_at(ours, offset, measure), total_at(theirs, offset, measure))
         if before == after { continue }
         source = if arithmetic is :payroll { " by payroll" } else { "" }

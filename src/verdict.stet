@@ -47,7 +47,7 @@ fn figure(policy: Policy, account: Account, example: Example) -> Fraction {
 
   hours = match example.since {
     some(first) => account.between(first, example.date, example.measure)
-    none => account.on(example.date).of_measure(example.measure)
+    none => account.figure(example.date, example.measure)
   }
 
   actual = policy.in_unit(hours, example.stated.unit)

@@ -29,3 +29,8 @@ test "leave still counts on its last day" {
   expect checked("2026-12-31 example: remaining 8 days") == (true, false)
   expect checked("2027-01-01 example: expired 3 days") == (true, false)
 }
+
+test "with no advance rule, nothing is owed and what's held is available" {
+  expect checked("2026-10-05 example: owed 0 days") == (true, true)
+  expect checked("2026-10-05 example: available 3 days") == (true, false)
+}
