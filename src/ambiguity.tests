@@ -52,6 +52,18 @@ test "another reading is reported once, however it's worded" {
     == ["cap the balance at 5 days, losing the leave that expires soonest"]
 }
 
+test "two advance lines agree only if their forms and hours do" {
+  (one, another) = each(
+    ("advance up to 5 days at a time", "advance up to 5 days a year"),
+    ("advance up to 0 days at a time", "advance up to 0 days a year"),
+    ("advance up to 5 days a year", "advance up to 5 hours a year"),
+    ("advance up to 20 days a year", "advance the rest of the leave year"),
+  )
+  expect others(["a day is 8 hours", one, one, another, another]) == [another]
+  expect others(["a day is 8 hours", "advance up to 5 days", "advance up to 40 hours a year"])
+    == ["advance up to 5 days a year"]
+}
+
 // Here a line's meaning is what it does to a career, whatever `agree` says.
 fn figures(rules: Str) -> List<Totals> {
   account = Account(policy_with(rules), career_of(full_timer), day("2030-01-01"), :payroll)

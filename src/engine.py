@@ -42,8 +42,8 @@ def apply(event, policy, numbers, books):
         case Action.new_year if policy.carryover is not None:
             limit = numbers.of(policy.carryover)
             books.trim(event.date, limit, CapLoss.soonest_expiring, Cause.carryover)
-        case Action.allow(hours):
-            books.allow(event.date, numbers.of(hours), Counting.owed)
+        case Action.allow(hours, counting):
+            books.allow(event.date, numbers.of(hours), counting)
         case Action.foresee(periods):
             books.allow(event.date, sum(map(numbers.installment, periods)), Counting.owed)
         case Action.payday(period, expires):
@@ -115,6 +115,8 @@ class Books:
         self.balance = 0  # What the grants hold.
         self.owed = 0
         self.limit = 0  # On advances.
+        self.counting = Counting.owed
+        self.advanced = 0  # Since the limit was set.
         self.records = []
 
     def earn(self, day, amount, expires):
@@ -133,13 +135,15 @@ class Books:
             self.advance(day, wanted - covered)
 
     def allow(self, day, limit, counting):
-        self.limit = limit
+        self.limit, self.counting, self.advanced = limit, counting, 0
         self.record(day, Movement.allow, limit, counting=counting)
 
     def advance(self, day, wanted):
-        covered = min(wanted, max(self.limit - self.owed, 0))
+        used = self.owed if self.counting == Counting.owed else self.advanced
+        covered = min(wanted, max(self.limit - used, 0))
         if covered > 0:
             self.owed += covered
+            self.advanced += covered
             self.record(day, Movement.advance, covered)
         if covered < wanted:
             self.record(day, Movement.refuse, wanted - covered)

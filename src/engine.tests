@@ -69,7 +69,7 @@ test "a leaver matches the model before, on and after a payday" {
 
 test "a borrower matches the model under each schedule" {
   set_time_limit(120s)
-  advance = each(Borrowing.at_a_time(40), Borrowing.rest_of_year)
+  advance = each(Borrowing.at_a_time(40), Borrowing.a_year(40), Borrowing.rest_of_year)
   terms = Terms { pay: each(Pay.all), advance, cap: 10, lifetime: 2 }
   expect_to_match_model(borrower(terms), each(Arithmetic.all))
 }

@@ -878,3 +878,112 @@ test "available leave isn't counted since a date" with scenarios {
     }
   })
 }
+
+test "a yearly limit counts what was repaid, and starts again with the leave year" with scenarios {
+  input = """
+    {basic_rules}
+    advance up to 40 hours a year
+    cap the balance at 2 days, losing the newest leave
+    leave lasts 12 months
+    career Ann
+    2026-10-01 works 40 hours a week
+    2026-10-05 takes 3 days
+    2026-10-31 receives 2 days to use through 2026-11-15
+    2026-12-14 takes 5 days
+    2027-01-04 takes 2 days
+    """
+  expected = """
+    Ann, 2026-10-01 to 2027-03-31, in days
+
+      Leave year from  By the rules  By payroll  Shortfall  Accumulated
+      2026-01-01                  7     ~6.9988    ~0.0013      ~0.0013
+      2027-01-01                  5     ~4.9988    ~0.0013       0.0025
+
+      On 2027-03-31   Earned  Taken  Expired  Remaining
+      By the rules        12      9        1          2
+      By payroll     11.9975      9   0.9975          2
+
+      Starts losing leave on 2026-11-30.
+      Take by     Or lose it to  By the rules  By payroll
+      2026-11-30  the cap             ~0.3334      0.3325
+      2027-03-31  the cap             ~0.6667       0.665
+
+      Advanced on  By the rules   Repaid on  By payroll   Repaid on
+      2026-10-05              3  2026-10-31           3  2026-10-31
+      2026-12-14              2  2027-01-31           2  2027-01-31
+      2027-01-04              2  2027-02-28           2  2027-02-28
+
+      OVERDRAWN: takes more leave than the balance holds.
+      Not covered on  By the rules  By payroll
+      2026-12-14                 1           1
+
+      Each grant, by the rules:
+      Granted     Last day     Earned    Taken  Expired  Remaining
+      2026-10-31  2027-10-31  ~1.6667  ~1.6667        0          0
+      2026-10-31  2026-11-15        2        2        0          0
+      2026-11-30  2027-11-30  ~1.6667  ~1.3333  ~0.3333          0
+      2026-12-31  2027-12-31  ~1.6667  ~1.6667        0          0
+      2027-01-31  2028-01-31  ~1.6667  ~1.6667        0          0
+      2027-02-28  2028-02-28  ~1.6667  ~0.6667        0          1
+      2027-03-31  2028-03-31  ~1.6667        0  ~0.6667          1
+
+      Each grant, by payroll:
+      Granted     Last day     Earned    Taken  Expired  Remaining
+      2026-10-31  2027-10-31  ~1.6663  ~1.6663        0          0
+      2026-10-31  2026-11-15        2        2        0          0
+      2026-11-30  2027-11-30  ~1.6663  ~1.3338   0.3325          0
+      2026-12-31  2027-12-31  ~1.6663  ~1.6663        0          0
+      2027-01-31  2028-01-31  ~1.6663  ~1.6663        0          0
+      2027-02-28  2028-02-28  ~1.6663   0.6675        0    ~0.9988
+      2027-03-31  2028-03-31  ~1.6663        0    0.665    ~1.0013
+
+    0 ambiguous rules, 0 incorrect examples, 1 overdrawn career.
+    """
+  with_tool(() => {
+    expect run_command("- --through 2027-03-31 --grants", input: input)
+      == CommandResult { exit_code: 1, stdout: "{expected}\n" }
+  })
+}
+
+test "a limit on advances that doesn't say what it counts is ambiguous" with scenarios {
+  input = """
+    {basic_rules}
+    advance up to 5 days
+    career Ann
+    2026-01-01 works 40 hours a week
+    2026-01-12 takes 3 days
+    2026-03-02 takes 5 days
+    2026-03-02 example: owed 4.67 days
+    """
+  expected = """
+    AMBIGUOUS: line 6. Write just one of these.
+      advance up to 5 days at a time
+        This report assumes this reading.
+      advance up to 5 days a year
+        Ann first differs on 2026-03-02: taken ~42.6667 hours instead of 64.
+        The example on line 11 would be incorrect.
+
+    Ann, 2026-01-01 to 2026-12-31, in days
+
+      Leave year from  By the rules  By payroll  Shortfall  Accumulated
+      2026-01-01                 20      19.995      0.005        0.005
+
+      On 2026-12-31  Earned  Taken  Expired  Remaining
+      By the rules       20      8        0         12
+      By payroll     19.995      8        0     11.995
+
+      No leave is lost by 2026-12-31.
+
+      Advanced on  By the rules   Repaid on  By payroll   Repaid on
+      2026-01-12              3  2026-02-28           3  2026-02-28
+      2026-03-02        ~4.6667  2026-05-31      4.6675  2026-05-31
+
+      Correct: line 11, owed 4.67 days, as of 2026-03-02.
+
+    1 ambiguous rule, 0 incorrect examples, 0 overdrawn careers.
+    """
+  with_tool(() => {
+    expect run_command("- --through 2026-12-31", input: input)
+      == CommandResult { exit_code: 1, stdout: "{expected}\n" }
+  })
+}

@@ -25,6 +25,7 @@ data Loan { date: Date, left: Int }
 data Model {
   pots: List<Pot> = [],
   loans: List<Loan> = [],
+  advanced_this_year: Int = 0,
   earned: Int = 0,
   taken: Int = 0,
   expired: Int = 0,
@@ -219,8 +220,10 @@ pub fn modeled(sample: Sample, arithmetic: Arithmetic) -> List<Day> {
     cleared = model.loans.filter(loan => loan.left == 0).map(loan => loan.date)
     model.loans.retain(loan => loan.left > 0)
 
+    if falls_on(terms.year_start, date) { model.advanced_this_year = 0 }
     room = max(0, match terms.advance {
       some(:at_a_time(hours)) => Int(hours) * ticks - model.debt()
+      some(:a_year(hours)) => Int(hours) * ticks - model.advanced_this_year
       some(:rest_of_year) if offset == sample.leaves => 0
       some(:rest_of_year) =>
         still_to_come(sample, calendar, date, weekly, owed, arithmetic) - model.debt()
@@ -230,6 +233,7 @@ pub fn modeled(sample: Sample, arithmetic: Arithmetic) -> List<Day> {
     spent = model.remove(wanted)
     advanced = min(wanted - spent, room)
     if advanced > 0 { model.loans.push(Loan { date, left: advanced }) }
+    model.advanced_this_year += advanced
     model.taken += spent + advanced
     if terms.cap is some(hours) {
       lost.push((:cap, model.limit(hours, terms.cap_takes_newest)))

@@ -3,13 +3,14 @@
 import time { Date }
 import ./calendar { MonthDay, Months, Years }
 import ./fraction { Fraction }
+import ./ledger { Counting }
 import ./rule { CapLoss, Edge, Rounding, Rule, Schedule }
 import ./wording { Amount, Mistake, Unit }
 
 pub data Tier { after: Years, yearly: Fraction }
 pub data Payroll { rounding: Rounding, step: Fraction }
 pub data Cap { limit: Fraction, loses: CapLoss }
-pub type AdvanceLimit = up_to(hours: Fraction) | rest_of_year
+pub type AdvanceLimit = up_to(hours: Fraction, counting: Counting) | rest_of_year
 
 pub data Policy {
   day_length: Fraction,
@@ -65,7 +66,7 @@ pub fn Policy.new(rules: [Rule]) -> Policy {
       :carryover(limit) => policy.carryover = in_hours(limit, day_length)
       :deadline(day, edge) => policy.deadline = (day, edge)
       :lifetime(months) => policy.lifetime = months
-      :advance(limit) => policy.advance = :up_to(in_hours(limit, day_length))
+      :advance(limit, counting) => policy.advance = :up_to(in_hours(limit, day_length), counting)
       :advance_rest_of_year => policy.advance = :rest_of_year
       :day_length(_) | :full_time(_) | :schedule(_) | :rounding(_, _) => {}
     }

@@ -2,6 +2,7 @@
 import time { Date }
 import ./calendar { MonthDay, Months, Years }
 import ./fraction { Fraction }
+import ./ledger { Counting }
 import ./wording { Amount, Mistake }
 
 pub type Rounding = half_up | half_even | down | up
@@ -34,7 +35,7 @@ pub type Rule =
   | carryover(Amount)
   | deadline(MonthDay, Edge)
   | lifetime(Months)
-  | advance(Amount)
+  | advance(Amount, Counting)
   | advance_rest_of_year
 
 // The matter that a rule settles. A handbook should settle each in one way at most.
@@ -63,7 +64,7 @@ pub fn Rule.topic(self) -> Topic {
     :carryover(_) => :carryover
     :deadline(_, _) => :deadline
     :lifetime(_) => :lifetime
-    :advance(_) | :advance_rest_of_year => :advance
+    :advance(_, _) | :advance_rest_of_year => :advance
   }
 }
 
@@ -98,6 +99,7 @@ fn precise_wordings(text: Str) -> List<Text> {
       ["end", "start"].map(edge => "carried leave expires at the {edge} of {month} {day}")
     ["accrue", "weekly", "from", _] => ["{text}, on every payday", "{text}, 52 times a year"]
     ["accrue", "fortnightly", "from", _] => ["{text}, on every payday", "{text}, 26 times a year"]
+    ["advance", "up", "to", _, _] => ["{text} at a time", "{text} a year"]
     else => [text]
   }
 }
@@ -139,7 +141,10 @@ fn parse(text: Str) -> Rule {
     ["carried", "leave", "expires", "at", "the", "end", "of", month, day] =>
       :deadline(wording.month_day(month, day), :end_of_day)
     ["leave", "lasts", count, "month" | "months"] => :lifetime(months(count))
-    ["advance", "up", "to", size, unit, "at", "a", "time"] => :advance(wording.amount(size, unit))
+    ["advance", "up", "to", size, unit, "at", "a", "time"] =>
+      :advance(wording.amount(size, unit), :owed)
+    ["advance", "up", "to", size, unit, "a", "year"] =>
+      :advance(wording.amount(size, unit), :advanced)
     ["advance", "the", "rest", "of", "the", "leave", "year"] => :advance_rest_of_year
     else => fail unknown(text)
   }

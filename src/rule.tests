@@ -20,6 +20,8 @@ test "a vague line has each of its readings" {
     == [:cap(days("30"), :newest), :cap(days("30"), :soonest_expiring)]
   expect rules("payroll rounds to 1 day")
     == Rounding.all.map(mode => Rule.rounding(mode, days("1")))
+  expect rules("advance up to 5 days")
+    == rules("advance up to 5 days at a time") + rules("advance up to 5 days a year")
   cycle = each(Cycle.all)
   expect rules("accrue {cycle.name} from 2027-01-08")
     == [false, true].map(skips => Rule.schedule(:cycle(cycle, day("2027-01-08"), skips)))
@@ -69,6 +71,8 @@ test "a line that isn't understood says what was expected" {
       "a day is 0 hours",
       "payroll rounds to 0 hours",
       "leave lasts 0 months",
+      "advance up to 5 days a month",
+      "advance up to 5 weeks",
       "promise 1 day a year after -1 years",
       "accrue weekly from 2027-01-08, 26 times a year",
       "the leave year starts on April 31",

@@ -43,7 +43,7 @@ pub table Week | day: Str | full_time: Str | minutes_a_day: Int {
 pub data Deadline { day: YearDay, is_at_end: Bool }
 
 // The limit is in hours.
-pub type Borrowing = at_a_time(u8) | rest_of_year
+pub type Borrowing = at_a_time(u8) | a_year(u8) | rest_of_year
 
 pub data Terms {
   pay: Pay,
@@ -113,6 +113,7 @@ fn Terms.lines(self) -> List<Text> {
   if @lifetime is some(months) { lines.push("leave lasts {months} months") }
   match @advance {
     some(:at_a_time(hours)) => lines.push("advance up to {hours} hours at a time")
+    some(:a_year(hours)) => lines.push("advance up to {hours} hours a year")
     some(:rest_of_year) => lines.push("advance the rest of the leave year")
     none => {}
   }

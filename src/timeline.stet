@@ -3,6 +3,7 @@ import time { Date }
 import ./calendar { add_days }
 import ./career { Career, HoursChange }
 import ./fraction { Fraction }
+import ./ledger { Counting }
 import ./policy { Policy }
 
 // The days from `start` up to but not including `end`, on which neither the working hours nor the
@@ -14,7 +15,7 @@ pub data PayPeriod { days: Int, per_year: Int, stints: List<Stint> }
 
 pub type Action =
   | new_year
-  | allow(hours: Fraction)             // The limit on advances from now on.
+  | allow(hours: Fraction, counting: Counting)  // The limit on advances from now on.
   | foresee(periods: List<PayPeriod>)  // The limit is their installments, until each is paid.
   | payday(period: PayPeriod, expires: Date?)
   | award(hours: Fraction, expires: Date?)
@@ -62,7 +63,11 @@ pub fn events(policy: Policy, career: Career, last_day: Date) -> List<Event> {
 fn advance_limits(policy: Policy, career: Career, new_years: [Date]) -> List<Event> {
   match policy.advance {
     none => []
-    some(:up_to(hours)) => [Event { date: career.start, action: :allow(hours) }]
+    some(:up_to(hours, :owed)) => [Event { date: career.start, action: :allow(hours, :owed) }]
+    some(:up_to(hours, :advanced)) => ([career.start] + copy new_years).map(date => Event {
+      date,
+      action: :allow(hours, :advanced),
+    })
     some(:rest_of_year) => {
       // What's foreseen holds until the year ends, or something happens that wasn't foreseen.
       var dates = career.changes.map(change => change.date) + copy new_years
