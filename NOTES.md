@@ -1,7 +1,7 @@
 # Notes
 
 ## Open questions
-None.
+- Under `advance up to 5 days a year`, should the report give one "Take by" figure that's safe in both calculations? Leave that's borrowed beyond a row uses up the year's room. A later absence is then overdrawn, less is repaid, and more is left to lose. Each column allows for its own rounding, as rule 5 needs. But the larger of a row's two figures can't also be safe unless a column lists more than is needed, so it's now safe only if taking it overdraws nothing. The same goes for a row that's taken early, in the leave year before its date, since its rounding is borrowed from that year's room.
 
 ## Rules that must always hold
 1. The leave that I earned equals what I took, what expired and what remains, exactly, even when I owe leave.

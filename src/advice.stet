@@ -2,9 +2,10 @@
 import time { Date }
 import ./account { Account, Loss }
 import ./calendar
-import ./career { Career }
+import ./career { Absence, Career }
 import ./engine { Arithmetic }
 import ./policy { Cap, Policy }
+import ./wording { Amount }
 
 // Each loss is what would go if the earlier ones had been taken as leave.
 pub data Advice { exact: List<Loss>, payroll: List<Loss> }
@@ -22,6 +23,50 @@ pub fn Advice.first_due(self) -> Date? {
 }
 
 fn to_take(policy: Policy, career: Career, last_day: Date, arithmetic: Arithmetic) -> List<Loss> {
+  var listed = losses(policy, career, last_day, arithmetic)
+
+  // A figure is printed rounded up, so taking it can borrow a sliver. Under a yearly limit that
+  // leaves less room for a later absence, and so less to repay and more to lose.
+  first = listed.first() else return listed
+  may_crowd_out = policy.advance is some(:up_to(_, :advanced))
+    and career.absences.any(absence => absence.date > first.last_day_to_take())
+  if not may_crowd_out { return listed }
+
+  // Each round settles at least the first date on which anything is still lost.
+  loop {
+    missed = losses(policy, after_taking(policy, career, listed), last_day, arithmetic)
+    if missed.is_empty() { return listed }
+    listed = topped_up(policy, listed, missed)
+  }
+}
+
+fn as_printed(policy: Policy, loss: Loss) -> Amount {
+  Amount { size: policy.in_unit(loss.hours, policy.unit).rounded_up(), unit: policy.unit }
+}
+
+fn after_taking(policy: Policy, career: Career, listed: [Loss]) -> Career {
+  taken =
+    listed.map(loss => Absence { date: loss.last_day_to_take(), amount: as_printed(policy, loss) })
+  Career { ..career, absences: (career.absences + taken).sorted_by(absence => absence.date) }
+}
+
+fn topped_up(policy: Policy, listed: [Loss], missed: [Loss]) -> List<Loss> {
+  var rows = Map.of(listed, loss => ((loss.date, loss.cause), loss))
+  for loss in missed {
+    key = (loss.date, loss.cause)
+    hours = match rows.get(key) {
+      some(row) => policy.hours(as_printed(policy, row)).plus(loss.hours)
+      none => loss.hours
+    }
+
+    rows[key] = Loss { ..loss, hours }
+  }
+
+  // The causes are declared in the order that they apply on a day.
+  rows.values().sorted_by(loss => (loss.date, Int(loss.cause)))
+}
+
+fn losses(policy: Policy, career: Career, last_day: Date, arithmetic: Arithmetic) -> List<Loss> {
   // Taking leave spends what expires soonest, whichever leave the cap would have taken. Expiry
   // and the carryover limit go in that order already.
   cap = policy.cap.map(stated => Cap { ..stated, loses: :soonest_expiring })

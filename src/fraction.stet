@@ -47,6 +47,13 @@ pub fn Fraction.has_same_value(self, other: Fraction) -> Bool {
   @numerator.mul(other.denominator).compare(other.numerator.mul(@denominator)) == 0
 }
 
+pub fn Fraction.plus(self, other: Fraction) -> Fraction {
+  Fraction(
+    @numerator.mul(other.denominator).add(other.numerator.mul(@denominator)),
+    @denominator.mul(other.denominator),
+  )
+}
+
 pub fn Fraction.minus(self, other: Fraction) -> Fraction {
   claim result.is_ratio(
     @top() * other.bottom() - other.top() * @bottom(),
@@ -106,6 +113,12 @@ pub fn Fraction.decimal(self, places: Size = shown_places, rounding: Round = :ha
   needed = @places_to_show(places, rounding)
   mark = if @prints_as(self, needed) { "" } else { "~" }
   mark + @fixed(needed, rounding).without_trailing_zeros()
+}
+
+// Returns the figure that `decimal` writes when it rounds up.
+pub fn Fraction.rounded_up(self) -> Fraction {
+  places = @places_to_show(shown_places, :ceiling)
+  Fraction(@scaled(places, :ceiling), power_of_ten(places))
 }
 
 // Adds the fewest places that keep it from passing for a whole number.

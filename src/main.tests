@@ -987,3 +987,22 @@ test "a limit on advances that doesn't say what it counts is ambiguous" with sce
       == CommandResult { exit_code: 1, stdout: "{expected}\n" }
   })
 }
+
+// The first three rows borrow 0.0002 days in all, so April can't borrow the whole 5, and June's
+// installment has that much less to repay.
+test "a row covers what's lost because the rounded-up rows above it used the year's room"
+    with scenarios {
+  rules = "advance up to 5 days a year\ncap the balance at 0 days, losing the newest leave"
+  expected = """
+    Take by     Or lose it to  By the rules  By payroll
+      2026-01-31  the cap             ~1.6667     ~1.6663
+      2026-02-28  the cap             ~1.6667     ~1.6663
+      2026-03-31  the cap             ~1.6667     ~1.6663
+      2026-06-30  the cap              0.0001           0
+      2026-07-31  the cap             ~1.6667     ~1.6652
+    """
+  with_tool(() => {
+    expect check(rules, "2026-04-06 takes 5 days", "--through 2026-07-31").stdout
+      .contains("{expected}\n\n")
+  })
+}
