@@ -24,6 +24,8 @@ pub type History {
   claim @ledger.taken.value() == @entries.sum(entry => entry.spends() + entry.advances())
   claim @ledger.expired.value() == @entries.sum(entry => entry.forfeits())
   claim @ledger.owed.value() == @entries.sum(entry => entry.advances() - entry.repays())
+  claim @ledger.unused.value() == allowance_after(@entries).unused
+  claim @ledger.counting == allowance_after(@entries).counting
   claim every entry in @entries {
     @snapshots.size > 0 and @snapshots[0].date <= entry.date <= @snapshots[@snapshots.size - 1].date
   }
@@ -62,21 +64,30 @@ spec fn total_of(entries: [Entry], measure: Measure, date: Date) -> Int {
 // The latest limit on advances, and how much of it is unused.
 spec data Allowance { unused: Int, counting: Counting }
 
-spec fn allowance_in(entries: [Entry], date: Date) -> Allowance {
+spec fn allowance_after(entries: [Entry]) -> Allowance {
   last = entries.last() else return Allowance { unused: 0, counting: :owed }
   earlier = entries[..entries.size - 1]
-  before = allowance_in(earlier, date)
-  if last.date > date { return before }
   if last.movement is :allow(limit, counting) {
-    used = if counting is :owed { owed_in(earlier, date) } else { 0 }
-    return Allowance { unused: limit.value() - used, counting }
+    owed = earlier.sum(entry => entry.advances() - entry.repays())
+    return Allowance {
+      unused: limit.value() - (if counting is :owed { owed } else { 0 }),
+      counting,
+    }
   }
 
+  before = allowance_after(earlier)
   restored = if before.counting is :owed { last.repays() } else { 0 }
   Allowance { unused: before.unused - last.advances() + restored, counting: before.counting }
 }
 
-spec fn room_in(entries: [Entry], date: Date) -> Int { max(allowance_in(entries, date).unused, 0) }
+// The entries are in order of date.
+spec fn room_in(entries: [Entry], date: Date) -> Int {
+  claim if entries.all(entry => entry.date > date) { result == 0 }
+
+  last = entries.last() else return 0
+  if last.date > date { return room_in(entries[..entries.size - 1], date) }
+  max(allowance_after(entries).unused, 0)
+}
 
 spec fn owed_in(entries: [Entry], date: Date) -> Int {
   entries.sum(entry => if entry.date <= date { entry.advances() - entry.repays() } else { 0 })
@@ -118,6 +129,14 @@ pub fn History.of(entries: [Entry]) -> History {
   for entry in entries { history.post(entry) }
 
   if history.snapshots.any(snapshot => snapshot.figures.owes_and_holds()) { fail Breach.not_repaid }
+  prove every date: Date {
+    owed = owed_in(entries, date)
+    owed == 0 or total_of(entries, :remaining, date) + owed == 0
+  } by {
+    prove history.on(date).add_up(entries, date)
+    prove not history.on(date).owes_and_holds()
+  }
+
   history
 }
 

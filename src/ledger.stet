@@ -127,6 +127,12 @@ pub fn Ledger.post(edit self, entry: Entry) {
   // Nothing takes back what was earned.
   claim @earned.value() >= (old @earned).value()
 
+  // No leave is advanced beyond the room, and none is refused while there's room or leave left.
+  claim if succeeds { entry.advances() <= (old self).room().value() }
+  claim if succeeds and entry.movement is :refuse(_) {
+    @room().value() == 0 and every grant in @grants { grant.remaining.value() == 0 }
+  }
+
   // It accepts just the entries that keep the rules, and the others change nothing.
   claim succeeds == (old self).allows(entry)
   claim if fails { self == old self }
