@@ -100,7 +100,7 @@ data Period { payday: Date, days: Int, earns: Bool }
 fn periods(sample: Sample) -> List<Period> {
   terms = sample.terms
   var all = List<Period>(), days = 0, count = 0
-  for date in sample.date_at(-370).through(shifted(sample.last_day(), 370)) {
+  for date in sample.date_at(-370).through(shifted(sample.last_day(), 400)) {
     if falls_on(terms.year_start, date) { count = 0 }
     days += 1
     if not is_payday(terms, date) { continue }
