@@ -28,11 +28,11 @@
 - A carryover deadline falls in the leave year after the grant's. `leave lasts` runs through the same day of the month, or the month's last if it's shorter. With both, the earlier applies, and with neither, leave has no expiry date.
 - February 29, in a rule, means the last day of February.
 - An award counts as earned, and toward the cap and the carryover limit. Its own date replaces the handbook's expiry date.
-- Leave that's held is spent first, and the rest is advanced as far as there's room. Leave asked for beyond that is reported, and only the covered part counts as taken.
-- The room is the `advance` rule's amount less what's owed, or less all that was advanced in the leave year, or else the installments still to come in the leave year less what's owed. It's never below zero, and an advance stands if it shrinks.
+- Leave asked for beyond the balance and the room is reported, and only the covered part counts as taken.
+- An advance stands even if the room later shrinks.
 - An installment that's still to come includes the days of its period that were already worked, at the hours of those days. One that's paid today is no longer to come.
-- Held leave repays the oldest advance first, and the leave that expires soonest goes first. What's owed never expires.
-- An example can't state a negative figure, so a debt is stated as `owed`. Available leave is what's held plus the room.
+- The leave that expires soonest repays an advance first.
+- An example can't state a negative figure, so a debt is stated as `owed`.
 - A leaver's balance is shown as remaining, and isn't followed further. `--through` never cuts a career short of its last line.
 - The report is in the unit of the basic promise. A negative shortfall means that payroll gives too much.
 - An example that the rules bear out is correct even if payroll differs, and payroll's figure is shown.

@@ -22,11 +22,13 @@ Leave that has to be taken by the career's last day is listed, even if it would 
     2026-12-31  the carryover limit             5        4.98
     2027-03-31  its expiry date                 3           3
 
-Each "Take by" row is on top of those above it, and assumes that they were taken. So under a cap that loses the newest leave, the rows can come to less than expires if none is taken. Leave to take is rounded up, so that taking it leaves none to lose. To lose none in either calculation, take the larger figure in each row. But any amount beyond the balance is overdrawn, however small. So taking a rounded-up figure, or the larger of a row's two, can overdraw.
+Each "Take by" row is on top of those above it, and assumes that they were taken. So under a cap that loses the newest leave, the rows can come to less than expires if none is taken. Leave to take is rounded up, so that taking it leaves none to lose. To lose none in either calculation, take the larger figure in each row. But any amount beyond the balance is overdrawn, however small. So taking a rounded-up figure, or the larger of a row's two, can overdraw, unless there's room to advance it.
+
+Under `advance up to 5 days a year`, what's advanced in that way can leave a later absence short of room, and so leave more to lose. Each column allows for its own rounding, if its rows are taken in the leave years of their dates. If you take the larger figures and that overdraws, enter them in the career and run it again.
 
 A figure that begins with `~` was rounded for display, and the rest are exact. A figure has up to four places, or more if it's about an example that does. One that would then pass for a whole number gets the fewest extra places that show it isn't, as in `~4.99999`.
 
-The exit code is 1 for an ambiguous rule, an incorrect example or a career that takes more leave than it has. It's 2 if the input can't be used, 3 if the calculation failed its check or the report couldn't be written, and otherwise 0.
+The exit code is 1 for an ambiguous rule, an incorrect example or a career that takes more leave than it has or can borrow. It's 2 if the input can't be used, 3 if the calculation failed its check or the report couldn't be written, and otherwise 0.
 
 ## Writing a handbook
 It's a text file with the rules first and then the careers, as in [examples/handbook.txt](examples/handbook.txt). `#` begins a comment. Any amount of leave can be in `days` or `hours`. The first five rules are required.
@@ -43,8 +45,9 @@ It's a text file with the rules first and then the careers, as in [examples/hand
 | `carry over at most 5 days` | |
 | `carried leave expires at the end of March 31` | `at the start of` |
 | `leave lasts 18 months` | |
+| `advance up to 5 days at a time` | `up to 5 days a year`; `the rest of the leave year` |
 
-A rule is ambiguous if its wording has several readings, or if two lines settle one matter differently. If the handbook is vague, enter it as it stands: `payroll rounds to 0.01 hours`, `cap the balance at 30 days`, `carried leave expires on March 31` or `accrue fortnightly from 2027-01-08`. If it contradicts itself, enter both lines. The report lists each reading, the first date on which it changes each career, and the examples that depend on it. It assumes each rule's first reading, and tries the others one at a time, not in combination. A reading is worded so that you can paste it into the handbook, with a capital for its month.
+A rule is ambiguous if its wording has several readings, or if two lines settle one matter differently. If the handbook is vague, enter it as it stands: `payroll rounds to 0.01 hours`, `cap the balance at 30 days`, `carried leave expires on March 31`, `advance up to 5 days` or `accrue fortnightly from 2027-01-08`. If it contradicts itself, enter both lines. The report lists each reading, the first date on which it changes one of each career's four totals, and the examples that depend on it. It assumes each rule's first reading, and tries the others one at a time, not in combination. A reading is worded so that you can paste it into the handbook, with a capital for its month.
 
 Below a heading such as `career Ann`, these lines can come in any order:
 
@@ -53,10 +56,38 @@ Below a heading such as `career Ann`, these lines can come in any order:
 | `2026-01-01 works 40 hours a week` | The earliest starts the career, and the others change the hours |
 | `2026-08-24 takes 10 days` | |
 | `2026-09-14 receives 2 days` | An opening balance or an award. It can end with `to use through 2026-10-31` |
-| `2026-12-31 example: earned 20 days` | A figure that the handbook prints: `earned`, `taken`, `expired` or `remaining`. The first three count from the career's start, or can end with `since 2026-07-01` |
+| `2026-12-31 example: earned 20 days` | A figure that the handbook prints: `earned`, `taken`, `expired`, `remaining`, `owed` or `available`. The first three count from the career's start, or can end with `since 2026-07-01` |
 | `2027-06-30 leaves` | The last day of employment |
 
 An example's whole number has to be exact. A figure such as 1.67 has to be right to the places that it prints, with halves rounded up.
+
+## Leave in advance
+If the handbook says "your 20 days are available from January 1", enter these with the other required rules:
+
+    promise 20 days a year
+    accrue yearly
+    advance the rest of the leave year
+
+    career Ann
+      2026-01-01 works 40 hours a week
+      2026-01-01 example: available 20 days
+      2026-08-24 takes 10 days
+      2026-08-24 example: owed 10 days
+
+Leave that's held is spent first. The rest is advanced as far as there's room, and only what's beyond that is overdrawn. `available` is the leave held plus the room.
+
+| Rule | The room, which is never below zero |
+|-|-|
+| `advance up to 5 days at a time` | That amount, less what's owed |
+| `advance up to 5 days a year` | That amount, less all that was advanced in this leave year, repaid or not |
+| `advance the rest of the leave year` | The installments whose paydays are still to come in this leave year, less what's owed. Later days are valued at the current working hours. Service steps are foreseen, but awards, changes in hours and leaving aren't. On a leaver's last day, none is still to come |
+
+An advance counts as taken on its date, and makes Remaining negative. Later installments and awards repay it, oldest advance first, and what's owed never expires. Each calculation has its own debt and room. The report lists the advances:
+
+    Advanced on  By the rules   Repaid on  By payroll   Repaid on
+    2026-02-16        ~3.3333  2026-03-31     ~3.3338  2026-04-30
+
+"Repaid on" is the day when the last of it is repaid, `unpaid` if some is owed at the career's end, or `-` if that calculation advanced nothing. A line below says what a leaver owes. With `--grants`, a repayment is Taken in its grant's row, and a closing debt has a last row, `owed`.
 
 ## How the rules are applied
 These have one meaning here, and aren't reported as ambiguous:
@@ -65,9 +96,9 @@ These have one meaning here, and aren't reported as ambiguous:
 - `leave lasts` includes its last day. Under `leave lasts 18 months`, leave granted on 2026-01-31 can be taken through 2027-07-31.
 - An award's own date doesn't save it from the carryover limit.
 
-Part-timers have the same day, cap and carryover limit as everyone.
+Part-timers have the same day, cap, carryover limit and `advance up to` amount as everyone.
 
-Leave is granted at the end of its pay period, and listed leave can't be taken before it's granted. So under `accrue yearly`, leave can have to be taken on the very day that it's granted.
+Leave is granted at the end of its pay period, and listed leave can't be taken before it's granted, except as an advance. So under `accrue yearly`, leave can have to be taken on the very day that it's granted.
 
 Under `26 times a year` or `52 times a year`, a leave year's extra payday earns nothing, so a whole year's work can earn less than the promise. Someone who works just 2026, with fortnightly paydays from January 1, earns about 19.29 of 20 days. That's a real result of such a handbook, and isn't counted as payroll's shortfall.
 
@@ -75,9 +106,9 @@ Under `26 times a year` or `52 times a year`, a leave year's extra payday earns 
 Nothing is proved about the Python. It proposes entries, and the report's figures come from a ledger in Stet that they're posted to.
 
 **Proved:**
-- In that ledger, leave earned equals leave taken, expired and remaining, exactly, in all and for each grant. No grant is overdrawn, and no entry lowers what was earned. Spent leave counts as taken and forfeited leave as expired, and each comes out of the grant that its entry names.
-- The totals for any date are exactly what Python's entries up to that date come to, and they balance in the same way. Putting them in the report's tables is only tested, and so are the lists of losses and refusals.
-- Each worked example is judged by those totals, for its own dates and in its own unit. It's correct if and only if a whole number is exact, or a decimal is right to its places. Reading the example and printing the verdict are only tested.
+- In that ledger, leave earned equals leave taken, expired and remaining, exactly, in all and for each grant, even while leave is owed. No grant is overdrawn, and no entry lowers what was earned. Spent leave counts as taken and forfeited leave as expired, and each comes out of the grant that its entry names. An advance counts as taken, and is owed until a grant repays it, which isn't counted a second time.
+- The totals for any date are exactly what Python's entries up to that date come to, and they balance in the same way. What's owed and what's available also follow exactly from those entries. Putting them in the report's tables is only tested, and so are the lists of losses, refusals and advances, with their dates of repayment.
+- Each worked example is judged by those figures, for its own dates and in its own unit. It's correct if and only if a whole number is exact, or a decimal is right to its places. Reading the example and printing the verdict are only tested.
 - At the places that are chosen for a figure, it rounds to a whole number only if it's exactly that number. That no fewer places would do is only tested, and so is writing out the digits.
 - When a pay period is split up for Python, each day is counted once, at the working hours in force on it, and never at hours that began later. Turning those days into leave is only tested.
 - Each reading of a rule agrees with the one that's assumed, or else with one that's found to be ambiguous, and none is found that agrees with the assumed one. Every such finding is handed to the report. Amounts agree if and only if they're worth the same hours, under each length of day that's given. Whether two pay cycles or two deadlines agree is only tested, as are recognizing vague wording, calculating by the assumed reading and printing the finding.
@@ -86,14 +117,15 @@ Nothing is proved about the Python. It proposes entries, and the report's figure
 These proofs cover the calls that return, and not one that panics.
 
 **Checked on every run,** with no report if a check fails:
-- The leave that expires soonest is spent first, expired leave isn't spent, a deadline takes leave only on its own date, and no leave is refused while some remains. The ledger is proved to accept just the entries that keep its rules. It takes Python's word for each grant's size and expiry date, for how much leave was asked for, and for what a cap or a carryover limit takes, so those are only tested.
+- The leave that expires soonest is spent first, expired leave isn't spent, a deadline takes leave only on its own date, and no leave is refused while some remains or there's room to advance it. Leave is advanced only when none is held, and never beyond the room. No more is repaid than is owed, and the leave that expires soonest repays first. The ledger is proved to accept just the entries that keep its rules. It takes Python's word for each grant's size and expiry date, for how much leave was asked for, for the limit on advances and when it starts again, and for what a cap or a carryover limit takes, so those are only tested.
+- No day ends with leave both owed and held.
 - No expired leave is left in the closing balance.
 - Reducing a fraction doesn't change its value.
 
-**Only tested:** reading the file, the calendar, the sizes of installments, payroll's rounding, caps, carryover and the report. Generated careers have every schedule and rounding mode, any leave year and deadline, and leavers. They last up to 830 days, and test that:
-- Each day's totals, losses and refusals match a day-by-day model, and so do the printed totals, shortfalls, refusals and verdicts.
+**Only tested:** reading the file, the calendar, the sizes of installments, payroll's rounding, caps, carryover, the installments still to come and the report. Generated careers have every schedule, rounding mode and form of advance, any leave year and deadline, and leavers. They last up to 830 days, and test that:
+- Each day's totals, debt, available leave, losses and refusals match a day-by-day model, and so do the printed totals, shortfalls, advances, refusals and verdicts.
 - A conflicting line is reported with the first difference that the model finds, and the rest of the report follows the assumed reading.
 - A change in hours alters no earlier figure, nor what the earlier days of its pay period earned.
-- Taking the printed "Take by" figures leaves nothing to lose, whether on their dates or as early as the last grant on or before each. Taking any less, beyond their rounding, loses some. A report that ends sooner has the same rows up to its last day.
+- Taking the printed "Take by" figures leaves nothing to lose, whether on their dates or as early as the last grant on or before each. Under a yearly limit on advances, the larger of each row's two is tested only if it overdraws nothing. Taking any less, beyond their rounding, loses some. A report that ends sooner has the same rows up to its last day.
 
 Others are run to the 50-year limit, under a high cap or carryover limit, a long lifetime or an award with a distant date. They test that the report names the first loss and ends where it should, and that going further changes no earlier total, refusal or verdict. Figures near a whole number are compared with a model that adds a place at a time, and each rule that names a month is tried with every month, in any mix of capitals.
