@@ -1,7 +1,7 @@
 # Notes
 
 ## Open questions
-- Under `advance up to 5 days a year`, should the report give one "Take by" figure that's safe in both calculations? Leave that's borrowed beyond a row uses up the year's room. A later absence is then overdrawn, less is repaid, and more is left to lose. Each column allows for its own rounding, as rule 5 needs. But the larger of a row's two figures can't also be safe unless a column lists more than is needed, so it's now safe only if taking it overdraws nothing. The same goes for a row that's taken early, in the leave year before its date, since its rounding is borrowed from that year's room.
+- With `the office is closed at weekends`, what should a row say if taking its leave on the Friday would lose some? Under `accrue yearly` and `carry over at most 5 days`, someone who starts in 2028 is granted 20 days on Sunday 2028-12-31, and has to take 15 that day. On the Friday there are none to take. The ticket asks for the Friday, but rule 5 forbids it, so such a row keeps its weekend date, with no mark. Should it be marked, or should the leave be granted on the Friday?
 
 ## Rules that must always hold
 1. The leave that I earned equals what I took, what expired and what remains, exactly, even when I owe leave.
@@ -15,13 +15,17 @@
 9. A figure that's shown as a whole number is exactly that number.
 10. No leave is advanced beyond the room, and none is refused while there's room.
 11. I never end a day both owing leave and holding some.
+12. Closing the office at weekends changes nothing in my report outside the "Take by" table.
+13. Closing the office at weekends never gives me a later date than I'd get without it.
 
 ## Other rules
 - Paydays are the month's last day, the 15th as well for twice a month, and the leave year's last day for yearly. A leaver gets a last installment on their last day.
 - An installment is prorated by the calendar days of its period and by weekly hours, even above full time. Payroll rounds each installment once, and nothing else.
 - The extra payday that earns nothing is the leave year's 27th or 53rd. A leaver who worked part of its period earns nothing for that either.
 - A day goes in this order: expiry, the carryover limit, the installment, awards, repayment, leave taken, the cap. An example is about the end of its date, so leave still counts on its last day.
-- Leave is charged whole on the date given. Weekends and holidays aren't known, so a "Take by" date may be one.
+- Leave is charged whole on the date given. Holidays aren't known, so a "Take by" date may be one.
+- If the office is closed at weekends, a "Take by" date on a Saturday or a Sunday is given as the Friday before, unless that would break rule 5. Each row keeps its figures, and rows are in order of the dates that they give.
+- Under a yearly limit on advances, taking the larger figure in each row loses nothing, unless one of the career's own absences after the first row's date is then overdrawn.
 - Listed leave can be taken ahead of its "Take by" date. Leave that's taken before the listed leave is granted comes out of other leave, or is advanced.
 - Leave over the cap counts as earned and then expired.
 - Among grants that expire together, the oldest goes first.
