@@ -5,6 +5,7 @@ import ./engine { Arithmetic }
 import ./handbook { Handbook }
 import ./helpers { day, number }
 import ./model { Day, modeled, ticks, ticks_a_day }
+import ./officer { Booking, Column, after_booking, overdraws_own_absence, reviewed, table_rows }
 import ./policy { Policy }
 import ./samples {
   Borrowing, Deadline, Grain, Lifetime, Mode, Offset, Pay, Sample, Step, Terms, Week, YearDay,
@@ -12,50 +13,34 @@ import ./samples {
 }
 import ./wording { Unit }
 
-fn reviewed(sample: Sample, added: [Text] = []) -> Review {
-  Review(handbook.parse("{sample.text()}\n{added.join("\n")}"), sample.last_day())
-}
-
-// Returns the words of each row of the table whose heading begins like this, if there is one.
-fn table_rows(report: Str, heading: Str) -> List<List<Text>> {
-  below = report.cut_text("\n  {heading}").1 else return []
-  lines = below.cut_text("\n\n").0.lines()
-  lines[1..].map(line => line.words().map(word => "{word}"))
-}
-
-type Column = rules | payroll | larger
-
-// Takes each listed figure, up to `early` days ahead of its date, but not before it's granted.
-fn following_advice(sample: Sample, column: Column, early: Int) -> Review {
-  idle = reviewed(sample)
+// Books each listed figure, up to `early` days ahead of its date, but not before it's granted.
+fn bookings_for(idle: Review, rows: [List<Text>], column: Column, early: Int) -> List<Booking> {
   granted = Arithmetic.all.flat_map(
     arithmetic => idle.outcomes[0].account(arithmetic).history.ledger.grants.map(each => each.date)
   )
-  absences = table_rows(write(idle, false), "Take by").map(words => {
-    [exact, payroll] = words.last_items(2).map(word => "{word.trim_prefix("~")}")
-      else panic("a row ends with two figures")
-    size = match column {
-      :rules => exact
-      :payroll => payroll
-      :larger => if number(exact).minus(number(payroll)).sign() > 0 { exact } else { payroll }
-    }
-
-    last = day(words[0])
-    latest_grant = granted.filter(date => date <= last).max() else panic("what's lost was granted")
-    "{max(shifted(last, -early), latest_grant)} takes {size} days"
+  rows.map(words => {
+    listed = Booking(words, column)
+    latest_grant =
+      granted.filter(date => date <= listed.date).max() else panic("what's lost was granted")
+    Booking { ..listed, date: max(shifted(listed.date, -early), latest_grant) }
   })
-
-  reviewed(sample, absences)
 }
 
 fn expect_to_lose_none(sample: Sample, column: Column, early: Int = 0) {
-  advised = following_advice(sample, column, early)
+  idle = reviewed(sample)
+  rows = table_rows(write(idle, false), "Take by")
+  bookings = bookings_for(idle, rows, column, early)
+  advised = after_booking(sample, bookings)
   match column {
     :rules => expect advised.outcomes[0].exact.on(sample.last_day()).expired == number("0")
     :payroll => expect advised.outcomes[0].payroll.on(sample.last_day()).expired == number("0")
     :larger => {
-      // Borrowing the difference can use up a yearly limit. See the question in NOTES.md.
-      if sample.terms.advance is some(:a_year(_)) and advised.outcomes[0].is_overdrawn() { return }
+      // Borrowing the difference can use up the room that a later absence needs, as README.md
+      // warns.
+      is_crowded_out = sample.terms.advance is some(:a_year(_))
+        and rows.first() is some(first)
+        and overdraws_own_absence(advised.outcomes[0], bookings, day(first[0]))
+      if is_crowded_out { return }
       expect write(advised, false).contains("No leave is lost by {sample.last_day()}.")
     }
   }
@@ -83,6 +68,36 @@ test "so does taking them on their last days, under a cap, a carryover limit and
 
   expect write(reviewed(busy(terms)), false).contains("Starts losing leave")
   expect_to_lose_none(busy(terms), each(Column.all))
+}
+
+// The first two rows are at offsets 11 and 39, and the larger figures overdraw in every case.
+test "under a yearly limit, only a later absence that's overdrawn excuses the larger figures" {
+  cases: List<(Step, Bool)> = [
+    (Step { offset: 5, deed: :takes(99) }, false),
+    (Step { offset: 39, deed: :takes(1) }, false),
+    (Step { offset: 39, deed: :takes(99) }, true),
+    (Step { offset: 50, deed: :takes(0) }, false),
+    (Step { offset: 50, deed: :takes(99) }, true),
+  ]
+  (step, is_excused) = each(cases)
+  terms = Terms { pay: :monthly, mode: :up, grain: :half_day, cap: 0, advance: Borrowing.a_year(2) }
+  sample = Sample { terms, steps: [step] }
+  bookings =
+    table_rows(write(reviewed(sample), false), "Take by").map(words => Booking(words, :larger))
+  advised = after_booking(sample, bookings)
+  expect bookings[0].date == sample.date_at(11) and advised.outcomes[0].is_overdrawn()
+  expect overdraws_own_absence(advised.outcomes[0], bookings, bookings[0].date) == is_excused
+  expect_to_lose_none(sample, :larger)
+}
+
+test "the larger figures are otherwise enough, however soon they use up a year's room" (
+  sample: Sample,
+  limit: u8,
+  early: u8,
+) {
+  set_time_limit(120s)
+  terms = Terms { ..sample.terms, advance: Borrowing.a_year(limit), cap: 0 }
+  expect_to_lose_none(Sample { ..sample, terms }, :larger, early)
 }
 
 // No sample's figure needs more places than these.
