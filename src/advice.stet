@@ -4,23 +4,40 @@ import ./account { Account, Loss }
 import ./calendar
 import ./career { Absence, Career }
 import ./engine { Arithmetic }
+import ./fraction { Fraction }
+import ./ledger { Cause }
 import ./policy { Cap, Policy }
 import ./wording { Amount }
 
-// Each loss is what would go if the earlier ones had been taken as leave.
-pub data Advice { exact: List<Loss>, payroll: List<Loss> }
+// The hours that each calculation loses to one cause, if the earlier rows were taken as leave.
+pub data Row {
+  due: Date,  // The last day on which they can be taken.
+  cause: Cause,
+  exact: Fraction = Fraction.whole(0),
+  payroll: Fraction = Fraction.whole(0),
+}
+
+// The rows are in the order that they're due.
+pub data Advice { first_loss: Date?, rows: List<Row> }
 
 pub fn Advice.new(policy: Policy, career: Career, last_day: Date) -> Advice {
-  Advice {
-    exact: to_take(policy, career, last_day, :exact),
-    payroll: to_take(policy, career, last_day, :payroll),
+  var rows = Map<(Date, Cause), Row>(), first_loss: Date? = none
+  for arithmetic in Arithmetic.all {
+    for loss in to_take(policy, career, last_day, arithmetic) {
+      first_loss = min(loss.date, first_loss else loss.date)
+      due = loss.last_day_to_take()
+      edit row = rows.get_or_insert((due, loss.cause), Row { due, cause: loss.cause })
+      match arithmetic {
+        :exact => row.exact = loss.hours
+        :payroll => row.payroll = loss.hours
+      }
+    }
   }
+
+  Advice { first_loss, rows: rows.values().sorted_by(row => row.due) }
 }
 
-// Returns the first "Take by" date in either calculation.
-pub fn Advice.first_due(self) -> Date? {
-  (@exact + @payroll).map(loss => loss.last_day_to_take()).min()
-}
+pub fn Advice.first_due(self) -> Date? { @rows.first()?.due }
 
 fn to_take(policy: Policy, career: Career, last_day: Date, arithmetic: Arithmetic) -> List<Loss> {
   var listed = losses(policy, career, last_day, arithmetic)

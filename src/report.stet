@@ -122,29 +122,14 @@ fn totals_row(outcome: Outcome, label: Str, account: Account) -> List<Text> {
   row(outcome, [label], [closing.earned, closing.taken, closing.expired, closing.remaining])
 }
 
-// The same figure from both calculations.
-data Pair { exact: Fraction = Fraction.whole(0), payroll: Fraction = Fraction.whole(0) }
-
 fn losses(outcome: Outcome, advice: Advice) -> Text {
-  first = (advice.exact + advice.payroll).map(loss => loss.date).min()
-    else return "No leave is lost by {outcome.last_day}."
-
-  var pairs = Map<(Date, Cause), Pair>()
-  for loss in advice.exact {
-    pairs.get_or_insert((loss.last_day_to_take(), loss.cause), Pair {}).exact = loss.hours
-  }
-
-  for loss in advice.payroll {
-    pairs.get_or_insert((loss.last_day_to_take(), loss.cause), Pair {}).payroll = loss.hours
-  }
+  first = advice.first_loss else return "No leave is lost by {outcome.last_day}."
 
   var rows: List<List<Text>> = [["Take by", "Or lose it to", "By the rules", "By payroll"]]
-  for entry in pairs.entry_list().sorted_by(each => each.key.0) {
-    (date, cause) = entry.key
-
+  for listed in advice.rows {
     // These are rounded up, since whoever took any less would lose the rest.
-    amounts = [entry.value.exact, entry.value.payroll]
-    rows.push(row(outcome, ["{date}", reason(cause)], amounts, :ceiling))
+    amounts = [listed.exact, listed.payroll]
+    rows.push(row(outcome, ["{listed.due}", reason(listed.cause)], amounts, :ceiling))
   }
 
   "Starts losing leave on {first}.\n{tabulate(rows, labels: 2)}"
@@ -181,6 +166,9 @@ fn advance_cells(outcome: Outcome, advance: Advance?) -> List<Text> {
   made = advance else return ["0", "-"]
   row(outcome, [], [made.hours]) + [made.repaid.map(date => "{date}") else "unpaid"]
 }
+
+// The same figure from both calculations.
+data Pair { exact: Fraction = Fraction.whole(0), payroll: Fraction = Fraction.whole(0) }
 
 fn refusals(outcome: Outcome) -> Text {
   var pairs = Map<Date, Pair>()
