@@ -15,6 +15,22 @@ pub data Row {
   cause: Cause,
   exact: Fraction = Fraction.whole(0),
   payroll: Fraction = Fraction.whole(0),
+  avoids_weekend: Bool = false,
+}
+
+// Returns the date that the report gives.
+pub fn Row.take_by(self) -> Date {
+  // Nobody is told to take leave after it's lost.
+  claim result <= @due
+
+  // A Saturday or a Sunday moves to the Friday just before it, and no other date moves.
+  claim if @avoids_weekend and @due.weekday() is 6 | 7 {
+    result.weekday() == 5 and time.days_between(result, @due) <= 2
+  } else {
+    result == @due
+  }
+
+  if @avoids_weekend { calendar.weekday_on_or_before(@due) } else { @due }
 }
 
 // The rows are in the order that they're due.

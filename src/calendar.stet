@@ -1,6 +1,8 @@
 // Date arithmetic. Input is kept far enough from the calendar's ends that none of it can fail.
 import time { Date }
 
+const friday = 5
+
 pub type Months = Int where 1 <= it <= 9999
 pub type Years = Int where 0 <= it <= 800
 
@@ -36,6 +38,9 @@ fn MonthDay.in_year(self, year: Int) -> Date {
   first = Date.of(year, @month, 1) else panic("dates are far from the calendar's ends")
   first.with_day(@day)
 }
+
+// Returns the Friday before a Saturday or a Sunday, and any other date as it is.
+pub fn weekday_on_or_before(date: Date) -> Date { add_days(date, min(friday - date.weekday(), 0)) }
 
 pub fn add_days(date: Date, days: Int) -> Date {
   claim time.days_between(date, result) == days

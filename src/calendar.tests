@@ -18,3 +18,9 @@ test "February 29 is the end of February in any year" {
 test "dates near the calendar's ends are refused" {
   expect parse_date(each("0999-12-31", "9001-01-01", "2026-02-29")) is none
 }
+
+test "a weekend's Friday can be in the year before" {
+  expect weekday_on_or_before(day(each("2027-12-31", "2028-01-01", "2028-01-02")))
+    == day("2027-12-31")
+  expect weekday_on_or_before(day("2028-01-03")) == day("2028-01-03")
+}

@@ -5,6 +5,7 @@ import ./calendar
 import ./career { Career }
 import ./outcome { Outcome }
 import ./policy { Policy }
+import ./weekend
 
 // How many leave years past its usual end a career's first loss is looked for in.
 const years_searched = 50
@@ -17,7 +18,8 @@ pub fn follow(policy: Policy, career: Career, requested: Date?) -> (Outcome, Adv
     return follow(policy, career, policy.year_start.after(due))
   }
 
-  (Outcome(policy, career, end), advised)
+  given = if policy.is_closed_at_weekends { weekend.avoided(advised) } else { advised }
+  (Outcome(policy, career, end), given)
 }
 
 // This is never short of the career's last line, and by default it's just past the end of the next

@@ -25,6 +25,7 @@ pub data Policy {
   deadline: (MonthDay, Edge)?,
   lifetime: Months?,
   advance: AdvanceLimit?,
+  is_closed_at_weekends: Bool,
 }
 
 pub const usual_year_start = MonthDay { month: 1, day: 1 }
@@ -55,6 +56,7 @@ pub fn Policy.new(rules: [Rule]) -> Policy {
     deadline: none,
     lifetime: none,
     advance: none,
+    is_closed_at_weekends: false,
   }
 
   for _, each in stated {
@@ -68,6 +70,7 @@ pub fn Policy.new(rules: [Rule]) -> Policy {
       :lifetime(months) => policy.lifetime = months
       :advance(limit, counting) => policy.advance = :up_to(in_hours(limit, day_length), counting)
       :advance_rest_of_year => policy.advance = :rest_of_year
+      :closed_at_weekends => policy.is_closed_at_weekends = true
       :day_length(_) | :full_time(_) | :schedule(_) | :rounding(_, _) => {}
     }
   }

@@ -129,7 +129,7 @@ fn losses(outcome: Outcome, advice: Advice) -> Text {
   for listed in advice.rows {
     // These are rounded up, since whoever took any less would lose the rest.
     amounts = [listed.exact, listed.payroll]
-    rows.push(row(outcome, ["{listed.due}", reason(listed.cause)], amounts, :ceiling))
+    rows.push(row(outcome, ["{listed.take_by()}", reason(listed.cause)], amounts, :ceiling))
   }
 
   "Starts losing leave on {first}.\n{tabulate(rows, labels: 2)}"

@@ -37,6 +37,7 @@ pub type Rule =
   | lifetime(Months)
   | advance(Amount, Counting)
   | advance_rest_of_year
+  | closed_at_weekends
 
 // The matter that a rule settles. A handbook should settle each in one way at most.
 pub type Topic =
@@ -51,6 +52,7 @@ pub type Topic =
   | deadline
   | lifetime
   | advance
+  | weekends
 
 pub fn Rule.topic(self) -> Topic {
   match self {
@@ -65,6 +67,7 @@ pub fn Rule.topic(self) -> Topic {
     :deadline(_, _) => :deadline
     :lifetime(_) => :lifetime
     :advance(_, _) | :advance_rest_of_year => :advance
+    :closed_at_weekends => :weekends
   }
 }
 
@@ -146,6 +149,7 @@ fn parse(text: Str) -> Rule {
     ["advance", "up", "to", size, unit, "a", "year"] =>
       :advance(wording.amount(size, unit), :advanced)
     ["advance", "the", "rest", "of", "the", "leave", "year"] => :advance_rest_of_year
+    ["the", "office", "is", "closed", "at", "weekends"] => :closed_at_weekends
     else => fail unknown(text)
   }
 }
@@ -180,7 +184,7 @@ fn months(word: Str) -> Months {
   fail Mistake { message: "'{word}' isn't a whole number of months from 1 to 9999" }
 }
 
-// One for each kind of rule. No two begin with the same word.
+// One for each kind of rule. No two begin with the same two words.
 const samples: List<Text> = [
   "promise 25 days a year after 5 years",
   "a day is 8 hours",
@@ -193,10 +197,16 @@ const samples: List<Text> = [
   "carried leave expires at the end of March 31",
   "leave lasts 18 months",
   "advance up to 5 days at a time",
+  "the office is closed at weekends",
 ]
 
 fn unknown(text: Str) -> Mistake {
-  sample = samples.first_where(other => other.cut(' ').0 == text.cut(' ').0)
+  sample = samples.first_where(other => begin_alike(other, text, 2))
+    else samples.first_where(other => begin_alike(other, text, 1))
     else return Mistake { message: "this isn't a rule, a career's heading or a dated event" }
   Mistake { message: "expected a rule such as '{sample}'" }
+}
+
+fn begin_alike(one: Str, another: Str, words: Size) -> Bool {
+  one.words().list().first_items(words) == another.words().list().first_items(words)
 }

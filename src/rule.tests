@@ -59,6 +59,15 @@ test "a line that isn't understood says what was expected" {
     ..,
   }
 
+  expect rules("the office is closed on Mondays") fails Mistake {
+    message: "expected a rule such as 'the office is closed at weekends'",
+    ..,
+  }
+
+  expect rules(
+    each("the leave year begins in May", "the year starts on May 1", "the")
+  ) fails Mistake { message: "expected a rule such as 'the leave year starts on April 1'", .. }
+
   expect rules("promise 4 weeks a year") fails Mistake {
     message: "'weeks' should be days or hours",
     ..,
