@@ -6,13 +6,14 @@ import ./career { Career, Measure }
 import ./engine { Arithmetic, Engine, Journal }
 import ./fraction { Fraction }
 import ./history { History }
-import ./ledger { Breach, Cause }
+import ./ledger { Breach, Cause, Grant }
 import ./policy { Policy }
 import ./timeline
 
 pub data Totals { earned: Fraction, taken: Fraction, expired: Fraction, remaining: Fraction }
 
-pub data Loss { date: Date, cause: Cause, hours: Fraction }
+// `granted` is the date of the newest grant that it came out of.
+pub data Loss { date: Date, cause: Cause, hours: Fraction, granted: Date }
 
 // Leave that was asked for and wasn't there.
 pub data Refusal { date: Date, hours: Fraction }
@@ -54,7 +55,7 @@ fn checked(journal: Journal, last_day: Date) -> Account {
   if posted.ledger.has_overdue_leave(last_day) { fail Breach.wrong_expiry }
   Account {
     history: posted,
-    losses: losses_in(journal),
+    losses: losses_in(journal, posted.ledger.grants),
     refusals: refusals_in(journal),
     advances: advances_in(journal),
     denominator: journal.denominator,
@@ -137,18 +138,19 @@ pub fn Loss.last_day_to_take(self) -> Date {
 }
 
 // Adds up each day's forfeits by their cause.
-fn losses_in(journal: Journal) -> List<Loss> {
-  var lost = Map<(Date, Cause), Integer>()
+fn losses_in(journal: Journal, grants: [Grant]) -> List<Loss> {
+  var lost = Map<(Date, Cause), (Integer, Size)>()
   for entry in journal.entries {
-    :forfeit(_, amount, cause) = entry.movement else continue
-    edit total = lost.get_or_insert((entry.date, cause), Integer.from_int(0))
-    total = total.add(amount)
+    :forfeit(grant, amount, cause) = entry.movement else continue
+    edit so_far = lost.get_or_insert((entry.date, cause), (Integer.from_int(0), grant))
+    so_far = (so_far.0.add(amount), max(so_far.1, grant))
   }
 
-  lost.map(((date, cause), total) => Loss {
+  lost.map(((date, cause), (total, newest)) => Loss {
     date,
     cause,
     hours: Fraction(total, journal.denominator),
+    granted: grants[newest].date,
   })
 }
 

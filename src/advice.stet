@@ -13,6 +13,7 @@ import ./wording { Amount }
 pub data Row {
   due: Date,  // The last day on which they can be taken.
   cause: Cause,
+  granted: Date,  // When the newest of them were granted.
   exact: Fraction = Fraction.whole(0),
   payroll: Fraction = Fraction.whole(0),
   avoids_weekend: Bool = false,
@@ -33,6 +34,11 @@ pub fn Row.take_by(self) -> Date {
   if @avoids_weekend { calendar.weekday_on_or_before(@due) } else { @due }
 }
 
+pub fn Row.is_moved(self) -> Bool { @take_by() < @due }
+
+// Says whether some of its leave isn't granted until after the date that it gives.
+pub fn Row.is_ahead_of_grant(self) -> Bool { @is_moved() and @take_by() < @granted }
+
 // The rows are in the order that they're due.
 pub data Advice { first_loss: Date?, rows: List<Row> }
 
@@ -42,7 +48,9 @@ pub fn Advice.new(policy: Policy, career: Career, last_day: Date) -> Advice {
     for loss in to_take(policy, career, last_day, arithmetic) {
       first_loss = min(loss.date, first_loss else loss.date)
       due = loss.last_day_to_take()
-      edit row = rows.get_or_insert((due, loss.cause), Row { due, cause: loss.cause })
+      edit row =
+        rows.get_or_insert((due, loss.cause), Row { due, cause: loss.cause, granted: loss.granted })
+      row.granted = max(row.granted, loss.granted)
       match arithmetic {
         :exact => row.exact = loss.hours
         :payroll => row.payroll = loss.hours
@@ -56,56 +64,70 @@ pub fn Advice.new(policy: Policy, career: Career, last_day: Date) -> Advice {
 pub fn Advice.first_due(self) -> Date? { @rows.first()?.due }
 
 fn to_take(policy: Policy, career: Career, last_day: Date, arithmetic: Arithmetic) -> List<Loss> {
-  var listed = losses(policy, career, last_day, arithmetic)
-
-  // A figure is printed rounded up, so taking it can borrow a sliver. Under a yearly limit that
-  // leaves less room for a later absence, and so less to repay and more to lose.
+  var listed = due_by(after_taking(policy, career, [], last_day, arithmetic), last_day)
   first = listed.first() else return listed
-  may_crowd_out = policy.advance is some(:up_to(_, :advanced))
-    and career.absences.any(absence => absence.date > first.last_day_to_take())
-  if not may_crowd_out { return listed }
+  if not may_crowd_out(policy, career, first.last_day_to_take()) { return listed }
 
   // Each round settles at least the first date on which anything is still lost.
   loop {
-    missed = losses(policy, after_taking(policy, career, listed), last_day, arithmetic)
+    taken = listed.map(loss => Absence {
+      date: loss.last_day_to_take(),
+      amount: as_printed(policy, loss.hours),
+    })
+
+    missed = due_by(after_taking(policy, career, taken, last_day, arithmetic), last_day)
     if missed.is_empty() { return listed }
     listed = topped_up(policy, listed, missed)
   }
 }
 
-fn as_printed(policy: Policy, loss: Loss) -> Amount {
-  Amount { size: policy.in_unit(loss.hours, policy.unit).rounded_up(), unit: policy.unit }
+// A figure is printed rounded up, so taking it can borrow a sliver. Under a yearly limit that
+// leaves less room for a later absence, and so less to repay and more to lose.
+pub fn may_crowd_out(policy: Policy, career: Career, taken_on: Date) -> Bool {
+  policy.limits_advances_yearly() and career.absences.last() is some(last) and last.date > taken_on
 }
 
-fn after_taking(policy: Policy, career: Career, listed: [Loss]) -> Career {
-  taken =
-    listed.map(loss => Absence { date: loss.last_day_to_take(), amount: as_printed(policy, loss) })
-  Career { ..career, absences: (career.absences + taken).sorted_by(absence => absence.date) }
+pub fn as_printed(policy: Policy, hours: Fraction) -> Amount {
+  Amount { size: policy.in_unit(hours, policy.unit).rounded_up(), unit: policy.unit }
 }
 
 fn topped_up(policy: Policy, listed: [Loss], missed: [Loss]) -> List<Loss> {
   var rows = Map.of(listed, loss => ((loss.date, loss.cause), loss))
   for loss in missed {
     key = (loss.date, loss.cause)
-    hours = match rows.get(key) {
-      some(row) => policy.hours(as_printed(policy, row)).plus(loss.hours)
-      none => loss.hours
+    rows[key] = match rows.get(key) {
+      some(row) => Loss {
+        ..loss,
+        hours: policy.hours(as_printed(policy, row.hours)).plus(loss.hours),
+        granted: max(row.granted, loss.granted),
+      }
+      none => loss
     }
-
-    rows[key] = Loss { ..loss, hours }
   }
 
   // The causes are declared in the order that they apply on a day.
   rows.values().sorted_by(loss => (loss.date, Int(loss.cause)))
 }
 
-fn losses(policy: Policy, career: Career, last_day: Date, arithmetic: Arithmetic) -> List<Loss> {
+// Follows the career with these absences on top of its own.
+pub fn after_taking(
+  policy: Policy,
+  career: Career,
+  taken: [Absence],
+  last_day: Date,
+  arithmetic: Arithmetic,
+) -> Account {
+  absences = (career.absences + copy taken).sorted_by(absence => absence.date)
+
   // Taking leave spends what expires soonest, whichever leave the cap would have taken. Expiry
   // and the carryover limit go in that order already.
   cap = policy.cap.map(stated => Cap { ..stated, loses: :soonest_expiring })
 
   // Leave that's due on the last day may be lost the next morning, unless the career has ended.
   through = career.leaving else calendar.add_days(last_day, 1)
-  Account(Policy { ..policy, cap }, career, through, arithmetic).losses
-    .filter(loss => loss.last_day_to_take() <= last_day)
+  Account(Policy { ..policy, cap }, Career { ..career, absences }, through, arithmetic)
+}
+
+pub fn due_by(followed: Account, last_day: Date) -> List<Loss> {
+  followed.losses.filter(loss => loss.last_day_to_take() <= last_day)
 }

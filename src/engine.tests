@@ -1,8 +1,10 @@
 // Tries the whole calculation, from a handbook's words to its figures, on generated careers.
-import ./account { Account, Loss, Refusal }
+import time { Date }
+import ./account { Account, Refusal }
 import ./career { Absence }
 import ./fraction { Fraction }
 import ./handbook
+import ./ledger { Cause }
 import ./model { modeled, ticks }
 import ./samples {
   Borrowing, Deadline, Grain, Mode, Offset, Pay, Quarters, Sample, Step, Terms, Week, borrower,
@@ -14,7 +16,7 @@ fn in_hours(count: Int) -> Fraction { Fraction.whole(count).over(Fraction.whole(
 
 fn expect_to_match_model(sample: Sample, arithmetic: Arithmetic) {
   actual = sample.account(arithmetic)
-  var losses = List<Loss>(), refusals = List<Refusal>()
+  var losses = List<(Date, Cause, Fraction)>(), refusals = List<Refusal>()
   for offset, expected in modeled(sample, arithmetic) {
     date = sample.date_at(offset)
     totals = actual.on(date)
@@ -22,16 +24,14 @@ fn expect_to_match_model(sample: Sample, arithmetic: Arithmetic) {
       == [totals.earned, totals.taken, totals.expired, totals.remaining]
     expect actual.figure(date, :owed) == in_hours(expected.owed)
     expect actual.figure(date, :available) == in_hours(expected.available)
-    for (cause, count) in expected.lost {
-      losses.push(Loss { date, cause, hours: in_hours(count) })
-    }
+    for (cause, count) in expected.lost { losses.push((date, cause, in_hours(count))) }
 
     if expected.refused > 0 {
       refusals.push(Refusal { date, hours: in_hours(expected.refused) })
     }
   }
 
-  expect actual.losses == losses
+  expect actual.losses.map(loss => (loss.date, loss.cause, loss.hours)) == losses
   expect actual.refusals == refusals
 }
 

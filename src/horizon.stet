@@ -18,7 +18,12 @@ pub fn follow(policy: Policy, career: Career, requested: Date?) -> (Outcome, Adv
     return follow(policy, career, policy.year_start.after(due))
   }
 
-  given = if policy.is_closed_at_weekends { weekend.avoided(advised) } else { advised }
+  given = if policy.is_closed_at_weekends {
+    weekend.avoided(policy, career, advised, end)
+  } else {
+    advised
+  }
+
   (Outcome(policy, career, end), given)
 }
 

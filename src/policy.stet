@@ -93,6 +93,8 @@ pub fn Policy.can_forfeit(self) -> Bool {
   @cap is not none or @carryover is not none or @deadline is not none or @lifetime is not none
 }
 
+pub fn Policy.limits_advances_yearly(self) -> Bool { @advance is some(:up_to(_, :advanced)) }
+
 // Returns the first day on which leave that was granted on this date can't be taken.
 pub fn Policy.expiry(self, granted: Date) -> Date? {
   var ends = List<Date>()

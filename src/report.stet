@@ -126,7 +126,7 @@ fn losses(outcome: Outcome, advice: Advice) -> Text {
   first = advice.first_loss else return "No leave is lost by {outcome.last_day}."
 
   var rows: List<List<Text>> = [["Take by", "Or lose it to", "By the rules", "By payroll"]]
-  for listed in advice.rows {
+  for listed in advice.rows.sorted_by(each => each.take_by()) {
     // These are rounded up, since whoever took any less would lose the rest.
     amounts = [listed.exact, listed.payroll]
     rows.push(row(outcome, ["{listed.take_by()}", reason(listed.cause)], amounts, :ceiling))

@@ -1,0 +1,160 @@
+// Compares the reports of an office that's closed at weekends with those of one that's open.
+import ./handbook
+import ./helpers { career_of, day, full_timer, number, policy_with }
+import ./horizon
+import ./officer { Booking, Column, after_booking, overdraws_own_absence, reviewed, table_rows }
+import ./report
+import ./review { Review }
+import ./samples { Borrowing, Deed, Offset, Sample, Step, Terms, shifted }
+
+const closed = "the office is closed at weekends"
+
+fn dates_given(rules: Str, events: Str, through: Str) -> List<Text> {
+  (_, advised) = horizon.follow(policy_with("{closed}\n{rules}"), career_of(events), day(through))
+  advised.rows.map(row => "{row.take_by()}")
+}
+
+test "leave that's granted on the Sunday when it's due needs leave or room on the Friday" {
+  (rule, event, expected) = each(
+    ("", "", "2028-12-31"),
+    ("", "2028-06-01 receives 5 days", "2028-12-31"),
+    ("advance up to 14 days at a time", "", "2028-12-31"),
+    ("advance up to 15 days at a time", "", "2028-12-29"),
+    ("advance up to 15 days a year", "", "2028-12-29"),
+    ("advance the rest of the leave year", "", "2028-12-29"),
+  )
+  rules = "accrue yearly\ncarry over at most 5 days\n{rule}"
+  expect dates_given(rules, "2028-01-01 works 40 hours a week\n{event}", "2029-01-01")
+    == ["{expected}"]
+}
+
+test "other leave can't stand in for an award that lasts just the weekend" {
+  events = "{full_timer}\n2026-06-06 receives 1 day to use through 2026-06-07"
+  expect dates_given("", events, "2026-12-31") == ["2026-06-07"]
+}
+
+test "no date is before the career's start" {
+  events = "2026-06-06 works 40 hours a week\n2026-06-06 receives 1 day to use through 2026-06-07"
+  expect dates_given("advance up to 5 days at a time", events, "2026-12-31") == ["2026-06-07"]
+}
+
+test "of two rows that compete for a Friday's leave, the one that fits gets it" {
+  rules = "accrue yearly\ncarry over at most 5 days\ncap the balance at"
+  events = "2028-01-01 works 40 hours a week\n2028-01-01 receives 5 days"
+  expect dates_given("{rules} 22 days", events, "2029-01-01") == ["2028-12-29", "2028-12-31"]
+  expect dates_given("{rules} 8 days", events, "2029-01-01") == ["2028-12-31", "2028-12-29"]
+}
+
+test "a row that keeps its date leaves the year's room to a later one" {
+  events = """
+    2026-01-01 works 0 hours a week
+    2026-06-06 receives 9 days to use through 2026-06-07
+    2026-06-13 receives 1 day to use through 2026-06-14
+    """
+  expect dates_given("advance up to 5 days a year", events, "2026-12-31")
+    == ["2026-06-07", "2026-06-12"]
+}
+
+fn closed_report(sample: Sample, through: Date?) -> Text {
+  report.write(Review(handbook.parse("{closed}\n{sample.text()}"), through), true)
+}
+
+fn without_rows(text: Str) -> Text {
+  (above, below) = text.cut_text("\n  Take by")
+  "{above}{(below else "").cut_text("\n\n").1 else ""}"
+}
+
+fn on_weekday(row: [Text]) -> List<Text> {
+  var date = day(row[0])
+  while time.days_between(day("2000-01-01"), date) % 7 < 2 { date = shifted(date, -1) }
+  ["{date}"] + copy row[1..]
+}
+
+// Leave is crowded out if it's lost in the one way that the larger figures are allowed to lose it.
+type Result = kept | crowded_out | lost
+
+fn following(sample: Sample, rows: [List<Text>], column: Column) -> Result {
+  bookings = rows.map(words => Booking(words, column))
+  if bookings.any(each => each.date < sample.date_at(0)) { return :lost }
+  advised = after_booking(sample, bookings)
+  is_lost = advised.advice[0].rows.any(row => match column {
+    :rules => row.exact.sign() > 0
+    :payroll => row.payroll.sign() > 0
+    :larger => true
+  })
+
+  if not is_lost { return :kept }
+  is_excused = column is :larger
+    and sample.terms.advance is some(:a_year(_))
+    and overdraws_own_absence(advised.outcomes[0], bookings, bookings[0].date)
+  if is_excused { :crowded_out } else { :lost }
+}
+
+fn expect_sound_fridays(sample: Sample) {
+  (open, shut) = (report.write(reviewed(sample), true), closed_report(sample, sample.last_day()))
+  expect without_rows(shut) == without_rows(open)
+
+  (due, given) = (table_rows(open, "Take by"), table_rows(shut, "Take by"))
+  fridays = due.map(row => on_weekday(row))
+  expect given.map(row => on_weekday(row)).sorted() == fridays.sorted()
+  expect given.all(row => row == on_weekday(row) or due.has(row))
+  expect given.map(row => day(row[0])).is_sorted()
+
+  for column in Column.all { expect following(sample, given, column) is not :lost }
+  if given != fridays {
+    expect Column.all.any(column => following(sample, fridays, column) is not :kept)
+  }
+}
+
+test "only weekend dates change, each to its Friday unless that loses leave" (sample: Sample) {
+  set_time_limit(120s)
+  expect_sound_fridays(sample)
+}
+
+type Weeks = Int where 0 <= it <= 5
+type PastFriday = Int where 0 <= it <= 3
+type FewHours = u8 where it <= 12
+
+// A few weeks in which everything happens from a Friday to a Monday, and little leave is held.
+data Crowded {
+  terms: Terms,
+  new_year: (Weeks, PastFriday),
+  payday: PastFriday,
+  cap: FewHours?,
+  carryover: FewHours?,
+  yearly_limit: FewHours?,
+  absences: List<(Weeks, PastFriday, FewHours)>,
+  awards: List<(Weeks, PastFriday, FewHours, (Weeks, PastFriday)?)>,
+}
+
+fn offset_of(week: Weeks, past_friday: PastFriday) -> Offset { 7 * week + past_friday }
+
+// The career starts on Friday, January 23.
+fn Crowded.sample(self) -> Sample {
+  terms = Terms {
+    ..@terms,
+    year_start: 22 + 7 * @new_year.0 + @new_year.1,
+    payday_shift: u8(7 + @payday - @new_year.1),
+    cap: @cap,
+    carryover: @carryover,
+    advance: @yearly_limit.map(hours => Borrowing.a_year(hours)) else @terms.advance,
+  }
+
+  absences = @absences.map(((week, past_friday, hours)) => {
+    Step { offset: offset_of(week, past_friday), deed: :takes(hours) }
+  })
+
+  awards = @awards.map(((week, past_friday, hours, lasts)) => {
+    deed: Deed = :receives(hours, lasts.map(((weeks, days)) => u8(7 * weeks + days)))
+    Step { offset: offset_of(week, past_friday), deed }
+  })
+
+  Sample { terms, start_shift: 3, leaves: 100, steps: absences + awards }
+}
+
+test "that holds when grants, absences and a new year crowd around the weekends" (
+  crowded: Crowded,
+) {
+  set_time_limit(120s)
+  expect_sound_fridays(crowded.sample())
+}
