@@ -9,6 +9,10 @@ import ./ledger { Cause }
 import ./policy { Cap, Policy }
 import ./wording { Amount }
 
+// How many years past a career's end a loss is looked for in. Most are near, and the short look
+// costs a tenth as much.
+pub const years_searched = [5, 50]
+
 // The hours that each calculation loses to one cause, if the earlier rows were taken as leave.
 pub data Row {
   due: Date,  // The last day on which they can be taken.

@@ -7,9 +7,6 @@ import ./outcome { Outcome }
 import ./policy { Policy }
 import ./weekend
 
-// How many leave years past its usual end a career's first loss is looked for in.
-const years_searched = 50
-
 pub fn follow(policy: Policy, career: Career, requested: Date?) -> (Outcome, Advice) {
   end = usual_end(policy, career, requested)
   advised = Advice(policy, career, end)
@@ -39,8 +36,7 @@ fn usual_end(policy: Policy, career: Career, requested: Date?) -> Date {
 fn first_due_later(policy: Policy, career: Career, first_day: Date) -> Date? {
   if not policy.can_forfeit() and career.awards.all(award => award.last_day is none) { return none }
 
-  // Most first losses are near, and a short look costs a tenth as much.
-  for years in [5, years_searched] {
+  for years in advice.years_searched {
     var next_year = first_day
     for _ in 0..years { next_year = policy.year_start.after(next_year) }
     due = Advice(policy, career, calendar.add_days(next_year, -1)).first_due() else continue

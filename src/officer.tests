@@ -7,8 +7,8 @@ import ./outcome { Outcome }
 import ./review { Review }
 import ./samples { Sample }
 
-pub fn reviewed(sample: Sample, added: [Text] = []) -> Review {
-  Review(handbook.parse("{sample.text()}\n{added.join("\n")}"), sample.last_day())
+pub fn reviewed(sample: Sample, added: [Text] = [], through: Date? = none) -> Review {
+  Review(handbook.parse("{sample.text()}\n{added.join("\n")}"), through else sample.last_day())
 }
 
 // Returns the words of each row of the table whose heading begins like this, if there is one.
@@ -35,8 +35,8 @@ pub fn Booking.new(row: [Text], column: Column) -> Booking {
   Booking { date: day(row[0]), days }
 }
 
-pub fn after_booking(sample: Sample, bookings: [Booking]) -> Review {
-  reviewed(sample, bookings.map(each => "{each.date} takes {each.days} days"))
+pub fn after_booking(sample: Sample, bookings: [Booking], through: Date? = none) -> Review {
+  reviewed(sample, bookings.map(each => "{each.date} takes {each.days} days"), through)
 }
 
 // Says whether one of the career's own absences after this date is overdrawn. On a day that has

@@ -24,6 +24,7 @@ pub fn avoided(policy: Policy, career: Career, advised: Advice, last_day: Date) 
   })
 
   var plan = Plan { policy, career, rows, last_day }
+  plan.look_ahead()
   plan.settle()
   Advice {
     ..advised,
@@ -38,6 +39,31 @@ data Plan { policy: Policy, career: Career, rows: List<Row>, last_day: Date }
 
 // Which of each row's figures is taken: the calculation's own, or the larger of the two.
 type Figure = own | larger
+
+// A Friday can cost leave after the report's end, so this adds later rows, on their own dates.
+fn Plan.look_ahead(edit self) {
+  report_end = @last_day
+  for years in advice.years_searched {
+    if @shows_every_cost() { return }
+    end = calendar.add_months(report_end, 12 * years)
+    @rows += Advice(@policy, @career, end).rows.filter(row => row.due > @last_day)
+    @last_day = end
+  }
+}
+
+// Spending the wrong leave shows by an award's own date. Taking an absence's room shows by the next
+// row that isn't an award's.
+fn Plan.shows_every_cost(self) -> Bool {
+  if @career.leaving is not none { return true }
+  doubtful = @rows.first_where(row => @may_cost_leave(row)) else return true
+  last_award = @career.awards.filter_map(award => award.last_day).max() else @career.start
+  if last_award > @last_day { return false }
+  if not advice.may_crowd_out(@policy, @career, doubtful.take_by()) { return true }
+
+  later = @rows.filter(row => row.due > max(last_award, @career.last_mentioned))
+  not @policy.can_forfeit()
+    or (later.any(row => row.exact.sign() > 0) and later.any(row => row.payroll.sign() > 0))
+}
 
 // Puts rows back at their weekends until nothing is lost, as nothing is if they're all put back.
 fn Plan.settle(edit self) {
@@ -55,12 +81,24 @@ fn Plan.may_cost_leave(self, row: Row) -> Bool {
 
 // Returns the positions of the rows to put back next.
 fn Plan.culprits(self) -> List<Size> {
-  var found = List<Size>()
-  for arithmetic in Arithmetic.all {
-    found += @blamed(arithmetic, :own)
+  var found = @blamed_in_any_column()
 
-    // Taking more can only do harm by using up a year's room.
-    if @policy.limits_advances_yearly() { found += @blamed(arithmetic, :larger) }
+  // A report that ends on a Saturday lacks the Sunday's rows, so the Saturday's can't rely on them.
+  ahead = Set.of(
+    @rows
+      .filter(row => row.is_ahead_of_grant() and row.due >= @career.last_mentioned)
+      .map(row => row.due)
+  )
+  alone = @rows.map(row => {
+    if ahead.has(calendar.add_days(row.due, -1)) {
+      Row { ..row, avoids_weekend: false }
+    } else {
+      row
+    }
+  })
+
+  if alone.count(row => row.is_moved()) < @rows.count(row => row.is_moved()) {
+    found += Plan { ..self, rows: alone }.blamed_in_any_column()
   }
 
   // Rows compete for their Friday's leave and their year's room, so one may do without another.
@@ -69,6 +107,18 @@ fn Plan.culprits(self) -> List<Size> {
     friday = @rows[at].take_by()
     if @policy.limits_advances_yearly() { @policy.year_start.on_or_before(friday) } else { friday }
   })
+
+  found
+}
+
+fn Plan.blamed_in_any_column(self) -> List<Size> {
+  var found = List<Size>()
+  for arithmetic in Arithmetic.all {
+    found += @blamed(arithmetic, :own)
+
+    // Taking more can only do harm by using up a year's room.
+    if @policy.limits_advances_yearly() { found += @blamed(arithmetic, :larger) }
+  }
 
   found
 }

@@ -55,8 +55,41 @@ test "a row that keeps its date leaves the year's room to a later one" {
     == ["2026-06-07", "2026-06-12"]
 }
 
-fn closed_report(sample: Sample, through: Date?) -> Text {
-  report.write(Review(handbook.parse("{closed}\n{sample.text()}"), through), true)
+// On the Friday she'd spend leave that never expires, and be left with more of the award.
+test "a Friday isn't given if it would cost an award, even after the report's end" {
+  cap = "cap the balance at 9 days, losing the newest leave"
+  events = """
+    {full_timer}
+    2026-06-01 works 0 hours a week
+    2026-06-06 receives 2 days to use through {each("2026-06-17", "2040-06-13")}
+    """
+  through = each("2026-06-06", "2041-01-01")
+  expect dates_given(cap, events, through)[0] == "2026-06-06"
+  expect dates_given(cap, "{events}\n2026-06-08 takes 2 days", through) == ["2026-06-05"]
+}
+
+test "nor if it would take a later absence's room, and so leave more to lose years later" {
+  rules = "advance up to 5 days a year\ncap the balance at 150 days, losing the newest leave"
+  events = "{full_timer}\n2026-01-03 receives 153 days\n2026-01-05 takes"
+  through = each("2026-01-05", "2041-01-01")
+  expect dates_given(rules, "{events} 155 days", through)[0] == "2026-01-03"
+  expect dates_given(rules, "{events} 152 days", through)[0] == "2026-01-02"
+}
+
+// Taking both rows on the Friday would work, but a report that ends on the Saturday has just one.
+test "a Saturday's row doesn't count on the Sunday's being taken early" {
+  events = """
+    {full_timer}
+    2026-01-01 receives 3 days to use through 2026-01-04
+    2026-01-03 receives 1 day to use through 2026-01-03
+    """
+  rule = "advance up to 5 days at a time"
+  expect dates_given(rule, events, "2026-01-03") == ["2026-01-03"]
+  expect dates_given(rule, events, "2026-01-04") == ["2026-01-03", "2026-01-02"]
+}
+
+fn closed_report(sample: Sample) -> Text {
+  report.write(Review(handbook.parse("{closed}\n{sample.text()}"), sample.last_day()), true)
 }
 
 fn without_rows(text: Str) -> Text {
@@ -73,10 +106,10 @@ fn on_weekday(row: [Text]) -> List<Text> {
 // Leave is crowded out if it's lost in the one way that the larger figures are allowed to lose it.
 type Result = kept | crowded_out | lost
 
-fn following(sample: Sample, rows: [List<Text>], column: Column) -> Result {
+fn following(sample: Sample, rows: [List<Text>], column: Column, through: Date? = none) -> Result {
   bookings = rows.map(words => Booking(words, column))
   if bookings.any(each => each.date < sample.date_at(0)) { return :lost }
-  advised = after_booking(sample, bookings)
+  advised = after_booking(sample, bookings, through)
   is_lost = advised.advice[0].rows.any(row => match column {
     :rules => row.exact.sign() > 0
     :payroll => row.payroll.sign() > 0
@@ -90,8 +123,25 @@ fn following(sample: Sample, rows: [List<Text>], column: Column) -> Result {
   if is_excused { :crowded_out } else { :lost }
 }
 
+fn fridays_lose_leave(sample: Sample, due: [List<Text>]) -> Bool {
+  fridays = due.map(row => on_weekday(row))
+  if Column.all.any(column => following(sample, fridays, column) is not :kept) { return true }
+  if sample.leaves is not none { return false }
+
+  // Someone who stays can be followed further, or just to a Saturday, without the Sunday's rows.
+  far = shifted(sample.last_day(), 50 * 366)
+  later = copy table_rows(report.write(reviewed(sample, [], far), false), "Take by")[due.size..]
+  saturdays_alone = due.map(row => {
+    if due.any(other => shifted(day(other[0]), 1) == day(row[0])) { row } else { on_weekday(row) }
+  })
+
+  [fridays, saturdays_alone].any(rows => {
+    Column.all.any(column => following(sample, rows + later, column, far) is not :kept)
+  })
+}
+
 fn expect_sound_fridays(sample: Sample) {
-  (open, shut) = (report.write(reviewed(sample), true), closed_report(sample, sample.last_day()))
+  (open, shut) = (report.write(reviewed(sample), true), closed_report(sample))
   expect without_rows(shut) == without_rows(open)
 
   (due, given) = (table_rows(open, "Take by"), table_rows(shut, "Take by"))
@@ -101,13 +151,31 @@ fn expect_sound_fridays(sample: Sample) {
   expect given.map(row => day(row[0])).is_sorted()
 
   for column in Column.all { expect following(sample, given, column) is not :lost }
-  if given != fridays {
-    expect Column.all.any(column => following(sample, fridays, column) is not :kept)
-  }
+  if given != fridays { expect fridays_lose_leave(sample, due) }
 }
 
 test "only weekend dates change, each to its Friday unless that loses leave" (sample: Sample) {
   set_time_limit(120s)
+  expect_sound_fridays(sample)
+}
+
+test "that holds for an award on a report's last Saturday, which is lost after it or on it" {
+  idle = Step { offset: 700, deed: :works(0) }
+  sample = each(
+    Sample {
+      terms: Terms { pay: :monthly, cap: 99 },
+      steps: [idle, Step { offset: 823, deed: :receives(8, 9) }],
+    },
+    Sample {
+      terms: Terms { pay: :monthly, lifetime: 1, advance: Borrowing.at_a_time(40) },
+      steps: [
+        idle,
+        Step { offset: 822, deed: :receives(20, 2) },
+        Step { offset: 823, deed: :receives(8, 0) },
+      ],
+    },
+  )
+  expect table_rows(closed_report(sample), "Take by").any(row => row[0] == "2028-04-22")
   expect_sound_fridays(sample)
 }
 
@@ -157,4 +225,26 @@ test "that holds when grants, absences and a new year crowd around the weekends"
 ) {
   set_time_limit(120s)
   expect_sound_fridays(crowded.sample())
+}
+
+test "following a career further changes none of its dates" (crowded: Crowded, offset: u8) {
+  set_time_limit(120s)
+  stayer = Sample { ..crowded.sample(), leaves: none }
+  last_day = stayer.date_at(max(Int(offset), stayer.steps.map(step => step.offset).max() else 0))
+  book = handbook.parse("{closed}\n{stayer.text()}")
+  expect Review(book, last_day).advice[0].rows
+    == Review(book, stayer.date_at(400)).advice[0].rows.filter(row => row.due <= last_day)
+}
+
+test "closing the office doesn't change where a career ends, or what an ambiguity does" (
+  sample: Sample,
+) {
+  set_time_limit(120s)
+  text = sample.text()
+    .replace("career Ann", "carry over at most 70 days\nadvance up to 1 day\ncareer Ann")
+  reports = ["# {closed}", "{closed}"].map(line => {
+    without_rows(report.write(Review(handbook.parse("{line}\n{text}"), none), true))
+  })
+
+  expect reports[0] == reports[1]
 }
