@@ -46,6 +46,7 @@ It's a text file with the rules first and then the careers, as in [examples/hand
 | `carried leave expires at the end of March 31` | `at the start of` |
 | `leave lasts 18 months` | |
 | `advance up to 5 days at a time` | `up to 5 days a year`; `the rest of the leave year` |
+| `the office is closed at weekends` | |
 
 A rule is ambiguous if its wording has several readings, or if two lines settle one matter differently. If the handbook is vague, enter it as it stands: `payroll rounds to 0.01 hours`, `cap the balance at 30 days`, `carried leave expires on March 31`, `advance up to 5 days` or `accrue fortnightly from 2027-01-08`. If it contradicts itself, enter both lines. The report lists each reading, the first date on which it changes one of each career's four totals, and the examples that depend on it. It assumes each rule's first reading, and tries the others one at a time, not in combination. A reading is worded so that you can paste it into the handbook, with a capital for its month.
 
@@ -89,6 +90,15 @@ An advance counts as taken on its date, and makes Remaining negative. Later inst
 
 "Repaid on" is the day when the last of it is repaid, `unpaid` if some is owed at the career's end, or `-` if that calculation advanced nothing. A line below says what a leaver owes. With `--grants`, a repayment is Taken in its grant's row, and a closing debt has a last row, `owed`.
 
+## Weekends
+With `the office is closed at weekends`, a "Take by" date on a Saturday or a Sunday is given as the Friday before, even in an earlier month or leave year. Rows keep their figures and aren't merged, so several can share a Friday. Nothing else in the report changes. "Starts losing leave on" gives the day of the loss, and where a career ends, and which rows it has, go by the dates before they're moved. Holidays aren't known.
+
+**A row keeps its weekend date if taking it on the Friday would lose leave,** then or later. So a weekend date that's still in the table needs your attention. It happens when:
+- The leave isn't granted until that weekend, and the Friday hasn't enough other leave or room to advance it. That's usual under `accrue yearly`, when the leave year ends at a weekend.
+- The Friday would spend leave that lasts longer, and leave the weekend's grant to expire.
+- Under `advance up to 5 days a year`, the Friday would use room that's needed later, or the larger figures would leave it none.
+- The career starts at that weekend.
+
 ## How the rules are applied
 These have one meaning here, and aren't reported as ambiguous:
 - The carryover limit takes the leave that expires soonest.
@@ -112,6 +122,7 @@ Nothing is proved about the Python. It proposes entries, and the report's figure
 - At the places that are chosen for a figure, it rounds to a whole number only if it's exactly that number. That no fewer places would do is only tested, and so is writing out the digits.
 - When a pay period is split up for Python, each day is counted once, at the working hours in force on it, and never at hours that began later. Turning those days into leave is only tested.
 - Each reading of a rule agrees with the one that's assumed, or else with one that's found to be ambiguous, and none is found that agrees with the assumed one. Every such finding is handed to the report. Amounts agree if and only if they're worth the same hours, under each length of day that's given. Whether two pay cycles or two deadlines agree is only tested, as are recognizing vague wording, calculating by the assumed reading and printing the finding.
+- Moving dates off weekends adds, drops and merges no "Take by" row, and changes neither a row's figures nor the day of the first loss. A row's date is never later than the day when it's due, and a date that moves goes from a Saturday or a Sunday to the Friday just before. Which rows keep a weekend date is only tested, as are printing the rows and that the rule changes nothing else in the report.
 - A handbook counts as faulty if and only if it has an ambiguous rule, an incorrect example, or a listed refusal of leave in either calculation. Turning that into the exit code is only tested.
 
 These proofs cover the calls that return, and not one that panics.
@@ -126,6 +137,7 @@ These proofs cover the calls that return, and not one that panics.
 - Each day's totals, debt, available leave, losses and refusals match a day-by-day model, and so do the printed totals, shortfalls, advances, refusals and verdicts.
 - A conflicting line is reported with the first difference that the model finds, and the rest of the report follows the assumed reading.
 - A change in hours alters no earlier figure, nor what the earlier days of its pay period earned.
-- Taking the printed "Take by" figures leaves nothing to lose, whether on their dates or as early as the last grant on or before each. Under a yearly limit on advances, the larger of each row's two is tested only if it overdraws nothing. Taking any less, beyond their rounding, loses some. A report that ends sooner has the same rows up to its last day.
+- Taking the printed "Take by" figures leaves nothing to lose, whether on their dates or as early as the last grant on or before each. Under a yearly limit on advances, the larger of each row's two is tested unless one of the career's own absences, after the first row's date, is then overdrawn. Taking any less, beyond their rounding, loses some. A report that ends sooner has the same rows up to its last day.
+- Closing the office at weekends changes nothing outside the "Take by" table, and in it only moves weekend dates to their Fridays. Taking the rows on the dates given leaves nothing to lose, with the same exception for the larger figures. A weekend date is kept only if giving every Friday would lose leave, in that report or in a longer or shorter one. Following a career further changes none of its dates.
 
 Others are run to the 50-year limit, under a high cap or carryover limit, a long lifetime or an award with a distant date. They test that the report names the first loss and ends where it should, and that going further changes no earlier total, refusal or verdict. Figures near a whole number are compared with a model that adds a place at a time, and each rule that names a month is tried with every month, in any mix of capitals.
