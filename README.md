@@ -113,16 +113,16 @@ Leave is granted at the end of its pay period, and listed leave can't be taken b
 Under `26 times a year` or `52 times a year`, a leave year's extra payday earns nothing, so a whole year's work can earn less than the promise. Someone who works just 2026, with fortnightly paydays from January 1, earns about 19.29 of 20 days. That's a real result of such a handbook, and isn't counted as payroll's shortfall.
 
 ## What's proved, checked and tested
-Nothing is proved about the Python. It proposes entries, and the report's figures come from a ledger in Stet that they're posted to.
+Nothing is proved about the Python. It works out each grant, absence and loss, and sends them as entries to a ledger in Stet. The report's figures come from that ledger. That the "Take by" rows have the right amounts and deadlines, so that taking them loses nothing, is only tested.
 
 **Proved:**
 - In that ledger, leave earned equals leave taken, expired and remaining, exactly, in all and for each grant, even while leave is owed. No grant is overdrawn, and no entry lowers what was earned. Spent leave counts as taken and forfeited leave as expired, and each comes out of the grant that its entry names. An advance counts as taken, and is owed until a grant repays it, which isn't counted a second time.
 - The totals for any date are exactly what Python's entries up to that date come to, and they balance in the same way. What's owed and what's available also follow exactly from those entries. Putting them in the report's tables is only tested, and so are the lists of losses, refusals and advances, with their dates of repayment.
-- Each worked example is judged by those figures, for its own dates and in its own unit. It's correct if and only if a whole number is exact, or a decimal is right to its places. Reading the example and printing the verdict are only tested.
-- At the places that are chosen for a figure, it rounds to a whole number only if it's exactly that number. That no fewer places would do is only tested, and so is writing out the digits.
-- When a pay period is split up for Python, each day is counted once, at the working hours in force on it, and never at hours that began later. Turning those days into leave is only tested.
-- Each reading of a rule agrees with the one that's assumed, or else with one that's found to be ambiguous, and none is found that agrees with the assumed one. Every such finding is handed to the report. Amounts agree if and only if they're worth the same hours, under each length of day that's given. Whether two pay cycles or two deadlines agree is only tested, as are recognizing vague wording, calculating by the assumed reading and printing the finding.
-- Moving dates off weekends adds, drops and merges no "Take by" row, and changes neither a row's figures nor the day of the first loss. A row's date is never later than the day when it's due, and a date that moves goes from a Saturday or a Sunday to the Friday just before. Which rows keep a weekend date is only tested, as are printing the rows and that the rule changes nothing else in the report.
+- Each worked example is judged by those figures, for its own dates and in its own unit. The verdict goes by the rules' figure, and not payroll's. An example is correct if and only if a whole number is exact, or a decimal is right to its places. Reading the example and printing the verdict are only tested.
+- A figure gets enough decimal places that it rounds to a whole number only if it's exactly that number. That no fewer places would do is only tested, and so is writing out the digits.
+- Within a pay period, each day is counted once, at the working hours in force on it, and never at hours that began later. Which days a period covers, whether it earns leave, and how much, are only tested.
+- A rule is found ambiguous if and only if one of its readings disagrees with the assumed one. Each different reading is handed to the report. Amounts agree if and only if they're worth the same hours, under each length of day that's given. Whether two pay cycles or two deadlines agree is only tested, as are recognizing vague wording, calculating by the assumed reading and printing the finding.
+- Moving dates off weekends adds, drops and merges no "Take by" row, and changes neither a row's figures nor the day of the first loss. A date either stays, or moves from a Saturday or a Sunday to the Friday just before, so it's never later. Which weekend dates move, if any, is only tested, as are printing the rows and that the rule changes nothing else in the report.
 - A handbook counts as faulty if and only if it has an ambiguous rule, an incorrect example, or a listed refusal of leave in either calculation. Turning that into the exit code is only tested.
 
 These proofs cover the calls that return, and not one that panics.
@@ -138,6 +138,6 @@ These proofs cover the calls that return, and not one that panics.
 - A conflicting line is reported with the first difference that the model finds, and the rest of the report follows the assumed reading.
 - A change in hours alters no earlier figure, nor what the earlier days of its pay period earned.
 - Taking the printed "Take by" figures leaves nothing to lose, whether on their dates or as early as the last grant on or before each. Under a yearly limit on advances, the larger of each row's two is tested unless one of the career's own absences, after the first row's date, is then overdrawn. Taking any less, beyond their rounding, loses some. A report that ends sooner has the same rows up to its last day.
-- Closing the office at weekends changes nothing outside the "Take by" table, and in it only moves weekend dates to their Fridays. Taking the rows on the dates given leaves nothing to lose, with the same exception for the larger figures. A weekend date is kept only if giving every Friday would lose leave, in that report or in a longer or shorter one. Following a career further changes none of its dates.
+- Closing the office at weekends changes nothing outside the "Take by" table, and in it only moves weekend dates to their Fridays. Taking the rows on the dates given leaves nothing to lose, with the same exception for the larger figures. A table keeps weekend dates only if moving all of them together would lose leave, in that report or in a longer or shorter one. That isn't tested row by row, and a row can keep its weekend date though its own Friday is safe. Following a career further changes none of its dates.
 
 Others are run to the 50-year limit, under a high cap or carryover limit, a long lifetime or an award with a distant date. They test that the report names the first loss and ends where it should, and that going further changes no earlier total, refusal or verdict. Figures near a whole number are compared with a model that adds a place at a time, and each rule that names a month is tried with every month, in any mix of capitals.
