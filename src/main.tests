@@ -1210,3 +1210,41 @@ test "the office can't be closed on other days" with scenarios {
     }
   })
 }
+
+test "a page break ends a comment, and counts in line numbers" with scenarios {
+  input = """
+    promise 20 days a year
+    a day is 8 hours
+    full time is 40 hours a week
+    accrue monthly  # section 7\u{c}carry over at most 5 days
+    payroll rounds down to 0.01 hours
+    career Ann
+    2028-01-01 works 40 hours a week  # page 2\u{c}2029-01-01 example: remaining 20 days
+    """
+  expected = """
+    Ann, 2028-01-01 to 2031-01-01, in days
+
+      Leave year from  By the rules  By payroll  Shortfall  Accumulated
+      2028-01-01                 20      19.995      0.005        0.005
+      2029-01-01                 20      19.995      0.005         0.01
+      2030-01-01                 20      19.995      0.005        0.015
+
+      On 2031-01-01  Earned  Taken  Expired  Remaining
+      By the rules       60      0       55          5
+      By payroll     59.985      0   54.985          5
+
+      Starts losing leave on 2029-01-01.
+      Take by     Or lose it to        By the rules  By payroll
+      2028-12-31  the carryover limit            15      14.995
+      2029-12-31  the carryover limit            20      19.995
+      2030-12-31  the carryover limit            20      19.995
+
+      INCORRECT: line 9, remaining 20 days, as of 2029-01-01.
+        The rules give 5, and payroll gives 5.
+
+    0 ambiguous rules, 1 incorrect example, 0 overdrawn careers.
+    """
+  with_tool(() => {
+    expect run_command("-", input: input) == CommandResult { exit_code: 1, stdout: "{expected}\n" }
+  })
+}
