@@ -1,3 +1,4 @@
+import unicode
 import ./career { HoursChange }
 import ./helpers { day, number }
 
@@ -32,6 +33,7 @@ table Break           | text: Str {
   windows             | "\r\n"
   carriage_return     | "\r"
   vertical_tab        | "\u{b}"
+  form_feed           | "\u{c}"
   next_line           | "\u{85}"
   line_separator      | "\u{2028}"
   paragraph_separator | "\u{2029}"
@@ -47,6 +49,35 @@ test "a handbook reads the same, however each of its lines ends" (endings: [Endi
   }
 
   expect parse(text) == parse(sample)
+}
+
+// Unicode's mandatory line breaks are all of its white space, apart from the tab and the spaces.
+fn unicode_breaks() -> List<Char> {
+  var marks = List<Char>()
+  for code in 0..=0xffff {
+    mark = Char.of(u32(code)) else continue
+    if mark.is_space() and mark != '\t' and unicode.category(mark) is not :space_separator {
+      marks.push(mark)
+    }
+  }
+
+  marks
+}
+
+type Parsed = read_as(Handbook) | refused(Mistake)
+
+fn parsed(text: Str) -> Parsed {
+  Parsed.read_as(parse(text)) catch e { :refused(e) }
+}
+
+test "each of Unicode's line breaks ends a line wherever it stands, even in a comment" {
+  mark = each(unicode_breaks())
+  for at in 0..=sample.size {
+    (before, after) = (sample[..at], sample[at..])
+    for comment in ["", "# See page 4"] {
+      expect parsed("{before}{comment}{mark} {after}") == parsed("{before}\n {after}")
+    }
+  }
 }
 
 test "an impossible event is refused by its line" {
