@@ -17,6 +17,7 @@
 11. I never end a day both owing leave and holding some.
 12. Closing the office at weekends changes nothing in my report outside the "Take by" table.
 13. Closing the office at weekends never gives me a later date than I'd get without it.
+14. A comment never hides anything beyond its own line.
 
 ## Other rules
 - Paydays are the month's last day, the 15th as well for twice a month, and the leave year's last day for yearly. A leaver gets a last installment on their last day.
@@ -43,5 +44,5 @@
 - The report is in the unit of the basic promise. A negative shortfall means that payroll gives too much.
 - An example that the rules bear out is correct even if payroll differs, and payroll's figure is shown.
 - Two lines agree if they come to the same thing, as 5 days and 40 hours do, or two paydays of one cycle, or the end of March 31 and the start of April 1. They have to do so under every length of day and start of the leave year that the handbook gives. Two `advance` lines also need the same form, even if both allow nothing.
-- A line also ends at a lone carriage return, a vertical tab, or one of Unicode's line or paragraph breaks, and each counts in line numbers.
+- A line also ends at a lone carriage return, a vertical tab, a form feed, or one of Unicode's line or paragraph breaks, and each counts in line numbers.
 - Dates are in the years 1000 to 9000, service steps up to 800 years and lifetimes up to 9,999 months, so that every date stays on the calendar. A number has at most 5,000 digits.

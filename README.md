@@ -31,7 +31,7 @@ A figure that begins with `~` was rounded for display, and the rest are exact. A
 The exit code is 1 for an ambiguous rule, an incorrect example or a career that takes more leave than it has or can borrow. It's 2 if the input can't be used, 3 if the calculation failed its check or the report couldn't be written, and otherwise 0.
 
 ## Writing a handbook
-It's a text file with the rules first and then the careers, as in [examples/handbook.txt](examples/handbook.txt). `#` begins a comment. Any amount of leave can be in `days` or `hours`. The first five rules are required.
+It's a text file with the rules first and then the careers, as in [examples/handbook.txt](examples/handbook.txt). `#` begins a comment, which ends with its line. A page break ends a line too. Any amount of leave can be in `days` or `hours`. The first five rules are required.
 
 | Rule | Other forms |
 |-|-|

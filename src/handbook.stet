@@ -48,7 +48,7 @@ pub fn parse(text: Str) -> Handbook {
 }
 
 // CR LF comes first, so that it counts as one.
-const line_breaks: List<Text> = ["\r\n", "\r", "\u{b}", "\u{85}", "\u{2028}", "\u{2029}"]
+const line_breaks: List<Text> = ["\r\n", "\r", "\u{b}", "\u{c}", "\u{85}", "\u{2028}", "\u{2029}"]
 
 // Word processors add a byte-order mark, no-break spaces and line breaks of their own, which their
 // users can't tell from plain text.
