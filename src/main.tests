@@ -1248,3 +1248,147 @@ test "a page break ends a comment, and counts in line numbers" with scenarios {
     expect run_command("-", input: input) == CommandResult { exit_code: 1, stdout: "{expected}\n" }
   })
 }
+
+test "a cap takes the award that expires soonest, whichever line is first" with scenarios {
+  input = """
+    promise 20 days a year
+    a day is 8 hours
+    full time is 40 hours a week
+    accrue twice a month
+    payroll rounds down to 0.01 hours
+    cap the balance at 30 days, losing the newest leave
+    career Ann
+    2027-01-01 works 40 hours a week
+    2027-01-01 receives 5 days to use through 2027-03-31
+    2027-01-01 receives 28 days
+    2027-04-01 example: remaining 28 days
+    career Bo
+    2027-01-01 works 40 hours a week
+    2027-01-01 receives 28 days
+    2027-01-01 receives 5 days to use through 2027-03-31
+    2027-04-01 example: remaining 28 days
+    """
+  expected = """
+    Ann, 2027-01-01 to 2027-04-01, in days
+
+      Leave year from  By the rules  By payroll  Shortfall  Accumulated
+      2027-01-01                 38      37.995      0.005        0.005
+
+      On 2027-04-01  Earned  Taken  Expired  Remaining
+      By the rules       38      0       10         28
+      By payroll     37.995      0    9.995         28
+
+      Starts losing leave on 2027-01-01.
+      Take by     Or lose it to  By the rules  By payroll
+      2027-01-01  the cap                   3           3
+      2027-01-15  the cap             ~0.8334      0.8325
+      2027-01-31  the cap             ~0.8334      0.8325
+      2027-02-15  the cap             ~0.8334      0.8325
+      2027-02-28  the cap             ~0.8334      0.8325
+      2027-03-15  the cap             ~0.8334      0.8325
+      2027-03-31  the cap             ~0.8334      0.8325
+
+      Correct: line 11, remaining 28 days, as of 2027-04-01.
+
+    Bo, 2027-01-01 to 2027-04-01, in days
+
+      Leave year from  By the rules  By payroll  Shortfall  Accumulated
+      2027-01-01                 38      37.995      0.005        0.005
+
+      On 2027-04-01  Earned  Taken  Expired  Remaining
+      By the rules       38      0       10         28
+      By payroll     37.995      0    9.995         28
+
+      Starts losing leave on 2027-01-01.
+      Take by     Or lose it to  By the rules  By payroll
+      2027-01-01  the cap                   3           3
+      2027-01-15  the cap             ~0.8334      0.8325
+      2027-01-31  the cap             ~0.8334      0.8325
+      2027-02-15  the cap             ~0.8334      0.8325
+      2027-02-28  the cap             ~0.8334      0.8325
+      2027-03-15  the cap             ~0.8334      0.8325
+      2027-03-31  the cap             ~0.8334      0.8325
+
+      Correct: line 16, remaining 28 days, as of 2027-04-01.
+
+    0 ambiguous rules, 0 incorrect examples, 0 overdrawn careers.
+    """
+  with_tool(() => {
+    expect run_command("- --through 2027-04-01", input: input)
+      == CommandResult { stdout: "{expected}\n" }
+  })
+}
+
+test "awards are newer than their day's installment, and --grants keeps their order"
+    with scenarios {
+  input = """
+    {basic_rules}
+    cap the balance at 30 days, losing the newest leave
+    career Ann
+    2027-01-01 works 40 hours a week
+    2027-01-31 receives 2 days to use through 2027-02-10
+    2027-01-31 receives 27 days
+    2027-01-31 receives 4 days to use through 2027-02-20
+    career Bo
+    2027-01-01 works 40 hours a week
+    2027-01-31 receives 30 days
+    """
+  expected = """
+    Ann, 2027-01-01 to 2027-02-21, in days
+
+      Leave year from  By the rules  By payroll  Shortfall  Accumulated
+      2027-01-01           ~34.6667    ~34.6663    ~0.0004      ~0.0004
+
+      On 2027-02-21    Earned  Taken  Expired  Remaining
+      By the rules   ~34.6667      0        6   ~28.6667
+      By payroll     ~34.6663      0        6   ~28.6663
+
+      Starts losing leave on 2027-01-31.
+      Take by     Or lose it to    By the rules  By payroll
+      2027-01-31  the cap               ~4.6667     ~4.6663
+      2027-02-20  its expiry date       ~1.3334     ~1.3338
+
+      Each grant, by the rules:
+      Granted     Last day     Earned  Taken  Expired  Remaining
+      2027-01-31  none        ~1.6667      0        0    ~1.6667
+      2027-01-31  2027-02-10        2      0        2          0
+      2027-01-31  none             27      0        0         27
+      2027-01-31  2027-02-20        4      0        4          0
+
+      Each grant, by payroll:
+      Granted     Last day     Earned  Taken  Expired  Remaining
+      2027-01-31  none        ~1.6663      0        0    ~1.6663
+      2027-01-31  2027-02-10        2      0        2          0
+      2027-01-31  none             27      0        0         27
+      2027-01-31  2027-02-20        4      0        4          0
+
+    Bo, 2027-01-01 to 2027-02-21, in days
+
+      Leave year from  By the rules  By payroll  Shortfall  Accumulated
+      2027-01-01           ~31.6667    ~31.6663    ~0.0004      ~0.0004
+
+      On 2027-02-21    Earned  Taken  Expired  Remaining
+      By the rules   ~31.6667      0  ~1.6667         30
+      By payroll     ~31.6663      0  ~1.6663         30
+
+      Starts losing leave on 2027-01-31.
+      Take by     Or lose it to  By the rules  By payroll
+      2027-01-31  the cap             ~1.6667     ~1.6663
+
+      Each grant, by the rules:
+      Granted     Last day   Earned  Taken  Expired  Remaining
+      2027-01-31  none      ~1.6667      0        0    ~1.6667
+      2027-01-31  none           30      0  ~1.6667   ~28.3333
+
+      Each grant, by payroll:
+      Granted     Last day   Earned  Taken  Expired  Remaining
+      2027-01-31  none      ~1.6663      0        0    ~1.6663
+      2027-01-31  none           30      0  ~1.6663   ~28.3338
+
+    0 ambiguous rules, 0 incorrect examples, 0 overdrawn careers.
+    """
+  with_tool(() => {
+    expect run_command("- --through 2027-02-21 --grants", input: input)
+      == CommandResult { stdout: "{expected}\n" }
+  })
+}
