@@ -7,8 +7,8 @@ import ./handbook
 import ./ledger { Cause }
 import ./model { modeled, ticks }
 import ./samples {
-  Borrowing, Deadline, Grain, Mode, Offset, Pay, Quarters, Sample, Step, Terms, Week, borrower,
-  busy,
+  Borrowing, Bunched, Deadline, Grain, Mode, Offset, Pay, Quarters, Sample, Step, Terms, Week,
+  borrower, busy,
 }
 import ./wording { Amount }
 
@@ -38,6 +38,14 @@ fn expect_to_match_model(sample: Sample, arithmetic: Arithmetic) {
 test "every day's figures match a plain model" (sample: Sample, arithmetic: Arithmetic) {
   set_time_limit(120s)
   expect_to_match_model(sample, arithmetic)
+}
+
+test "so do those of a career whose awards share their dates" (
+  bunched: Bunched,
+  arithmetic: Arithmetic,
+) {
+  set_time_limit(120s)
+  expect_to_match_model(bunched.sample(), arithmetic)
 }
 
 test "each way of rounding matches the model" {

@@ -19,7 +19,7 @@ pub data Day {
   cleared: List<Date>,  // The dates of the advances whose last part was repaid.
 }
 
-data Pot { last_day: Date, left: Int }
+data Pot { last_day: Date, left: Int, awarded: Date? }
 data Loan { date: Date, left: Int }
 
 data Model {
@@ -35,15 +35,26 @@ fn Model.balance(self) -> Int { @pots.sum(pot => pot.left) }
 
 fn Model.debt(self) -> Int { @loans.sum(loan => loan.left) }
 
-fn Model.give(edit self, amount: Int, last_day: Date) {
-  @pots.push(Pot { last_day, left: amount })
+fn Model.give(edit self, amount: Int, last_day: Date, awarded: Date? = none) {
+  @pots.push(Pot { last_day, left: amount, awarded })
   @earned += amount
+}
+
+// Among one date's awards it's the one that expires soonest, and then the later line's.
+fn Model.newest_pot(self) -> Int {
+  var newest = @pots.size - 1
+  date = @pots[newest].awarded else return newest
+  for at, pot in reverse @pots {
+    if pot.awarded == date and pot.last_day < @pots[newest].last_day { newest = at }
+  }
+
+  newest
 }
 
 fn Model.remove(edit self, wanted: Int, newest: Bool = false) -> Int {
   var removed = 0
   while removed < wanted and @pots.find_min_by(pot => pot.last_day) is some(soonest) {
-    at = if newest { @pots.size - 1 } else { soonest }
+    at = if newest { @newest_pot() } else { soonest }
     part = min(wanted - removed, @pots[at].left)
     removed += part
     @pots[at].left -= part
@@ -206,6 +217,7 @@ pub fn modeled(sample: Sample, arithmetic: Arithmetic) -> List<Day> {
         :receives(hours, lasts) => model.give(
           Int(hours) * ticks,
           lasts.map(count => shifted(date, count)) else last_day_of_grant(terms, date),
+          awarded: date,
         )
         :takes(hours) => wanted += Int(hours) * ticks
         :works(_) => {}

@@ -1,5 +1,6 @@
 // Reads generated careers' reports back, as the officer would.
 import big { Integer }
+import random
 import ./career { Measure }
 import ./engine { Arithmetic }
 import ./handbook { Handbook }
@@ -8,8 +9,8 @@ import ./model { Day, modeled, ticks, ticks_a_day }
 import ./officer { Booking, Column, after_booking, overdraws_own_absence, reviewed, table_rows }
 import ./policy { Policy }
 import ./samples {
-  Borrowing, Deadline, Grain, Lifetime, Mode, Offset, Pay, Sample, Step, Terms, Week, YearDay,
-  borrower, busy, shifted,
+  Borrowing, Bunched, Deadline, Grain, Lifetime, Mode, Offset, Pay, Sample, Step, Terms, Week,
+  YearDay, borrower, busy, shifted,
 }
 import ./wording { Unit }
 
@@ -382,6 +383,31 @@ test "each example is quoted as it's written, and is correct just if the model g
   expect report.count("But payroll gives")
     == cases.count(each => each.verdict.contains("But payroll"))
   expect report.contains(", {cases.count(each => not each.is_correct)} incorrect example")
+}
+
+// The examples keep their places, since the report gives their line numbers.
+fn expect_same_report_in_any_order(sample: Sample, seed: u8) {
+  text = sample.text()
+  (rules, some(events)) = text.cut_text("career Ann\n") else panic("a sample has a career")
+  examples = Measure.all.map(measure => "{sample.last_day()} example: {measure.name} 0 days")
+  var shuffled = events.lines(), rng = random.new(seed)
+  rng.shuffle(edit shuffled)
+  reports = [events.lines(), events.lines().reversed(), shuffled].map(lines => {
+    book = handbook.parse("{rules}career Ann\n{lines.join("\n")}\n{examples.join("\n")}")
+    write(Review(book, sample.last_day()), false)
+  })
+
+  expect reports[0] == reports[1] and reports[0] == reports[2]
+}
+
+test "the order of a career's lines changes nothing in its report" (
+  sample: Sample,
+  bunched: Bunched,
+  seed: u8,
+) {
+  set_time_limit(120s)
+  expect_same_report_in_any_order(sample, seed)
+  expect_same_report_in_any_order(bunched.sample(), seed)
 }
 
 test "the printed refusals are the model's" (sample: Sample) {

@@ -197,3 +197,26 @@ pub fn borrower(terms: Terms) -> Sample {
   ]
   Sample { terms, steps }
 }
+
+type FewDays = u8 where it <= 2
+type Fortnights = u8 where it <= 3
+type AwardHours = u8 where 1 <= it <= 20
+
+// A career under a cap that loses the newest leave. Its awards and absences share the three days
+// around its first month's end.
+pub data Bunched {
+  terms: Terms,
+  cap: AwardHours,
+  awards: [(FewDays, AwardHours, Fortnights?); 6],
+  absences: List<(FewDays, AwardHours)>,
+}
+
+pub fn Bunched.sample(self) -> Sample {
+  awards = @awards.map(((days, hours, lasts)) => {
+    Step { offset: 10 + days, deed: :receives(hours, lasts.map(count => u8(14 * count))) }
+  })
+
+  absences = @absences.map(((days, hours)) => Step { offset: 10 + days, deed: :takes(hours) })
+  terms = Terms { ..@terms, cap: @cap, cap_takes_newest: true }
+  Sample { terms, leaves: 70, steps: awards + absences }
+}
