@@ -102,6 +102,7 @@ With `the office is closed at weekends`, a "Take by" date on a Saturday or a Sun
 ## How the rules are applied
 These have one meaning here, and aren't reported as ambiguous:
 - The carryover limit takes the leave that expires soonest.
+- For a cap that loses the newest leave, an award is newer than that day's installment. Among one date's awards, the cap takes first what expires soonest, and of those that expire together, the later line's.
 - `after 5 years` means from the fifth anniversary of the career's start.
 - `leave lasts` includes its last day. Under `leave lasts 18 months`, leave granted on 2026-01-31 can be taken through 2027-07-31.
 - An award's own date doesn't save it from the carryover limit.
@@ -136,6 +137,7 @@ These proofs cover the calls that return, and not one that panics.
 **Only tested:** reading the file, the calendar, the sizes of installments, payroll's rounding, caps, carryover, the installments still to come and the report. Generated careers have every schedule, rounding mode and form of advance, any leave year and deadline, and leavers. They last up to 830 days, and test that:
 - Each day's totals, debt, available leave, losses and refusals match a day-by-day model, and so do the printed totals, shortfalls, advances, refusals and verdicts.
 - A conflicting line is reported with the first difference that the model finds, and the rest of the report follows the assumed reading.
+- Shuffling a career's events changes nothing in its report, apart from the `--grants` tables.
 - A change in hours alters no earlier figure, nor what the earlier days of its pay period earned.
 - Taking the printed "Take by" figures leaves nothing to lose, whether on their dates or as early as the last grant on or before each. Under a yearly limit on advances, the larger of each row's two is tested unless one of the career's own absences, after the first row's date, is then overdrawn. Taking any less, beyond their rounding, loses some. A report that ends sooner has the same rows up to its last day.
 - Closing the office at weekends changes nothing outside the "Take by" table, and in it only moves weekend dates to their Fridays. Taking the rows on the dates given leaves nothing to lose, with the same exception for the larger figures. A table keeps weekend dates only if moving all of them together would lose leave, in that report or in a longer or shorter one. That isn't tested row by row, and a row can keep its weekend date though its own Friday is safe. Following a career further changes none of its dates.

@@ -52,7 +52,7 @@ def apply(event, policy, numbers, books):
             if policy.advance == AdvanceLimit.rest_of_year:
                 books.allow(event.date, books.limit - installment, Counting.owed)
         case Action.award(hours, expires):
-            books.earn(event.date, numbers.of(hours), expires)
+            books.earn(event.date, numbers.of(hours), expires, awarded=event.date)
         case Action.absence(hours):
             books.repay(event.date)
             books.spend(event.date, numbers.of(hours))
@@ -106,6 +106,7 @@ class Grant:
     expires: date
     index: int
     remaining: Fraction | Decimal = field(compare=False)
+    awarded: date | None = field(compare=False)  # None for an installment.
 
 
 class Books:
@@ -119,10 +120,10 @@ class Books:
         self.advanced = 0  # Since the limit was set.
         self.records = []
 
-    def earn(self, day, amount, expires):
+    def earn(self, day, amount, expires, awarded=None):
         if amount == 0:
             return
-        grant = Grant(expires or date.max, len(self.grants), amount)
+        grant = Grant(expires or date.max, len(self.grants), amount, awarded)
         self.grants.append(grant)
         heapq.heappush(self.by_expiry, grant)
         self.balance += amount
@@ -162,8 +163,13 @@ class Books:
 
     def trim(self, day, limit, loses, cause):
         if self.balance > limit:
-            grants = reversed(self.grants) if loses == CapLoss.newest else self.soonest_first()
+            grants = self.newest_first() if loses == CapLoss.newest else self.soonest_first()
             self.draw(day, self.balance - limit, grants, Movement.forfeit, cause=cause)
+
+    def newest_first(self):
+        """Among one date's awards, yields what expires soonest first, and then the later line's."""
+        for awarded, grants in groupby(reversed(self.grants), lambda grant: grant.awarded):
+            yield from sorted(grants, key=lambda grant: grant.expires) if awarded else grants
 
     def soonest_first(self):
         """Yields the grant that expires soonest, until the caller has used it up."""
