@@ -1392,3 +1392,86 @@ test "awards are newer than their day's installment, and --grants keeps their or
       == CommandResult { stdout: "{expected}\n" }
   })
 }
+
+test "a fully worded line is assumed ahead of a vague one above it" with scenarios {
+  input = """
+    promise 20 days a year
+    a day is 8 hours
+    full time is 40 hours a week
+    accrue twice a month
+    payroll rounds to 0.01 hours
+    payroll rounds down to 0.01 hours
+    career Ann
+    2027-01-01 works 40 hours a week
+    """
+  expected = """
+    AMBIGUOUS: line 6. Write just one of these.
+      payroll rounds down to 0.01 hours
+        This report assumes this reading.
+      payroll rounds half up to 0.01 hours  # from line 5
+        Ann first differs on 2027-01-15 by payroll: earned 6.67 hours instead of 6.66.
+      payroll rounds half even to 0.01 hours  # from line 5
+        Ann first differs on 2027-01-15 by payroll: earned 6.67 hours instead of 6.66.
+      payroll rounds up to 0.01 hours  # from line 5
+        Ann first differs on 2027-01-15 by payroll: earned 6.67 hours instead of 6.66.
+
+    Ann, 2027-01-01 to 2027-12-31, in days
+
+      Leave year from  By the rules  By payroll  Shortfall  Accumulated
+      2027-01-01                 20       19.98       0.02         0.02
+
+      On 2027-12-31  Earned  Taken  Expired  Remaining
+      By the rules       20      0        0         20
+      By payroll      19.98      0        0      19.98
+
+      No leave is lost by 2027-12-31.
+
+    1 ambiguous rule, 0 incorrect examples, 0 overdrawn careers.
+    """
+  with_tool(() => {
+    expect run_command("- --through 2027-12-31", input: input)
+      == CommandResult { exit_code: 1, stdout: "{expected}\n" }
+  })
+}
+
+test "an example is judged by the fully worded line" with scenarios {
+  input = """
+    {basic_rules}
+    carried leave expires on March 31
+    carried leave expires at the start of March 31
+    career Ann
+    2027-01-01 works 40 hours a week
+    2028-03-31 example: remaining 5 days
+    """
+  expected = """
+    AMBIGUOUS: line 7. Write just one of these.
+      carried leave expires at the start of March 31
+        This report assumes this reading.
+      carried leave expires at the end of March 31  # from line 6
+        Ann first differs on 2028-03-31: expired 0 hours instead of 160.
+        The example on line 10 would be incorrect.
+
+    Ann, 2027-01-01 to 2028-03-31, in days
+
+      Leave year from  By the rules  By payroll  Shortfall  Accumulated
+      2027-01-01                 20      19.995      0.005        0.005
+      2028-01-01                  5     ~4.9988    ~0.0013      ~0.0063
+
+      On 2028-03-31    Earned  Taken  Expired  Remaining
+      By the rules         25      0       20          5
+      By payroll     ~24.9938      0   19.995    ~4.9988
+
+      Starts losing leave on 2028-03-31.
+      Take by     Or lose it to    By the rules  By payroll
+      2028-03-30  its expiry date            20      19.995
+
+      Correct: line 10, remaining 5 days, as of 2028-03-31.
+        But payroll gives ~4.9988.
+
+    1 ambiguous rule, 0 incorrect examples, 0 overdrawn careers.
+    """
+  with_tool(() => {
+    expect run_command("- --through 2028-03-31", input: input)
+      == CommandResult { exit_code: 1, stdout: "{expected}\n" }
+  })
+}
