@@ -4,7 +4,7 @@ import random
 import ./career { Measure }
 import ./engine { Arithmetic }
 import ./handbook { Handbook }
-import ./helpers { day, number }
+import ./helpers { basic_rules, day, full_timer, number }
 import ./model { Day, modeled, ticks, ticks_a_day }
 import ./officer { Booking, Column, after_booking, overdraws_own_absence, reviewed, table_rows }
 import ./policy { Policy }
@@ -541,6 +541,73 @@ test "a conflicting line is reported with its first effect, and changes nothing 
   }
 
   expect report.contains(write(reviewed(assumed), true).cut_text("0 ambiguous rules").0)
+}
+
+// Each matter that can be left vague. An @ stands for a figure, and a * for one of the choices.
+table Matter | vague: Str                       | full: Str                                 | choices: Str {
+  rounding   | "payroll rounds to @ hours"      | "payroll rounds * to @ hours"             | "half up/half even/down/up"
+  cap        | "cap the balance at @ days"      | "cap the balance at @ days, losing the *" | "newest leave/leave that expires soonest"
+  deadline   | "carried leave expires on May @" | "carried leave expires at the * of May @" | "end/start"
+  schedule   | "accrue weekly from 2026-01-0@"  | "accrue weekly from 2026-01-0@, *"        | "on every payday/52 times a year"
+  advance    | "advance up to @ days"           | "advance up to @ days *"                  | "at a time/a year"
+}
+
+type OneOrTwo = Int where 1 <= it <= 2
+
+// A line is vague if it makes no choice.
+data Worded { matter: Matter, figure: OneOrTwo, choice: u8? }
+
+fn Worded.meanings(self) -> List<Text> {
+  all = @matter.choices.split('/').map(choice => {
+    @matter.full.replace("*", choice).replace("@", "{@figure}").replace(",", "")
+  })
+
+  if @choice is some(index) { [all[Int(index) % all.size]] } else { all }
+}
+
+fn Worded.line(self) -> Text {
+  if @choice is none { @matter.vague.replace("@", "{@figure}") } else { @meanings()[0] }
+}
+
+// These rules begin on line 4. Commas are left out, since they don't matter in a reading.
+fn report_under(rules: [Text]) -> Text {
+  events = "{full_timer}\n2026-01-05 takes 3 days\n2026-02-05 takes 3 days"
+  text = "{basic_rules.lines()[..3].join("\n")}\n{rules.join("\n")}\ncareer Ann\n{events}"
+  write(Review(handbook.parse(text), day("2027-06-01")), true).replace(",", "")
+}
+
+test "a matter's first fully worded line is assumed, and its other readings follow in order" (
+  drawn: List<Worded>,
+) {
+  set_time_limit(120s)
+  lines =
+    drawn + [Matter.rounding, :schedule].map(matter => Worded { matter, figure: 1, choice: none })
+  report = report_under(lines.map(each => each.line()))
+  findings = report.split_text("\n\n").map(block => {
+    block.lines().filter(line => not line.starts_with("    ")).join("\n")
+  })
+
+  var settled = List<Text>()
+  for matter in Matter.all {
+    assumed = lines.find_where(each => each.matter == matter and each.choice is not none)
+      else lines.find_where(each => each.matter == matter)
+      else continue
+    settled.push(lines[assumed].meanings()[0])
+    var seen: List<Text> = [lines[assumed].meanings()[0]]
+    var expected = "AMBIGUOUS: line {assumed + 4}. Write just one of these.\n  {seen[0]}"
+    for at, each in lines {
+      if each.matter != matter { continue }
+      for meaning in each.meanings() {
+        if seen.has(meaning) { continue }
+        seen.push(meaning)
+        expected.add("\n  {meaning}{if at == assumed { "" } else { "  # from line {at + 4}" }}")
+      }
+    }
+
+    expect findings.has(expected) == (seen.size > 1)
+  }
+
+  expect report.contains(report_under(settled).cut_text("0 ambiguous rules").0)
 }
 
 type Hours = Int where 0 <= it <= 1500
