@@ -48,7 +48,7 @@ It's a text file with the rules first and then the careers, as in [examples/hand
 | `advance up to 5 days at a time` | `up to 5 days a year`; `the rest of the leave year` |
 | `the office is closed at weekends` | |
 
-A rule is ambiguous if its wording has several readings, or if two lines settle one matter differently. If the handbook is vague, enter it as it stands: `payroll rounds to 0.01 hours`, `cap the balance at 30 days`, `carried leave expires on March 31`, `advance up to 5 days` or `accrue fortnightly from 2027-01-08`. If it contradicts itself, enter both lines. The report lists each reading, the first date on which it changes one of each career's four totals, and the examples that depend on it. It assumes each rule's first reading, and tries the others one at a time, not in combination. A reading is worded so that you can paste it into the handbook, with a capital for its month.
+A rule is ambiguous if its wording has several readings, or if two lines settle one matter differently. If the handbook is vague, enter it as it stands: `payroll rounds to 0.01 hours`, `cap the balance at 30 days`, `carried leave expires on March 31`, `advance up to 5 days` or `accrue fortnightly from 2027-01-08`. If it contradicts itself, enter both lines. The report lists each reading, the first date on which it changes one of each career's four totals, and the examples that depend on it. It assumes the matter's first fully worded line, even if that fits no reading of a vague one, or else the first vague line's first reading. That line heads the finding. The other readings follow in the handbook's order, each just once, and are tried one at a time, not in combination. A reading is worded so that you can paste it into the handbook, with a capital for its month.
 
 Below a heading such as `career Ann`, these lines can come in any order:
 
@@ -122,7 +122,7 @@ Nothing is proved about the Python. It works out each grant, absence and loss, a
 - Each worked example is judged by those figures, for its own dates and in its own unit. The verdict goes by the rules' figure, and not payroll's. An example is correct if and only if a whole number is exact, or a decimal is right to its places. Reading the example and printing the verdict are only tested.
 - A figure gets enough decimal places that it rounds to a whole number only if it's exactly that number. That no fewer places would do is only tested, and so is writing out the digits.
 - Within a pay period, each day is counted once, at the working hours in force on it, and never at hours that began later. Which days a period covers, whether it earns leave, and how much, are only tested.
-- A rule is found ambiguous if and only if one of its readings disagrees with the assumed one. Each different reading is handed to the report. Amounts agree if and only if they're worth the same hours, under each length of day that's given. Whether two pay cycles or two deadlines agree is only tested, as are recognizing vague wording, calculating by the assumed reading and printing the finding.
+- A rule is found ambiguous if and only if one of its readings disagrees with the assumed one. Each different reading is handed to the report. A finding assumes a reading that's marked as vague only if all on that matter are. Amounts agree if and only if they're worth the same hours, under each length of day that's given. Whether two pay cycles or two deadlines agree is only tested, as are recognizing vague wording, calculating by the assumed reading and printing the finding.
 - Moving dates off weekends adds, drops and merges no "Take by" row, and changes neither a row's figures nor the day of the first loss. A date either stays, or moves from a Saturday or a Sunday to the Friday just before, so it's never later. Which weekend dates move, if any, is only tested, as are printing the rows and that the rule changes nothing else in the report.
 - A handbook counts as faulty if and only if it has an ambiguous rule, an incorrect example, or a listed refusal of leave in either calculation. Turning that into the exit code is only tested.
 

@@ -61,7 +61,7 @@ test "two advance lines agree only if their forms and hours do" {
   )
   expect others(["a day is 8 hours", one, one, another, another]) == [another]
   expect others(["a day is 8 hours", "advance up to 5 days", "advance up to 40 hours a year"])
-    == ["advance up to 5 days a year"]
+    == ["advance up to 5 days at a time"]
 }
 
 // Here a line's meaning is what it does to a career, whatever `agree` says.

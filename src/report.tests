@@ -552,10 +552,11 @@ table Matter | vague: Str                       | full: Str                     
   advance    | "advance up to @ days"           | "advance up to @ days *"                  | "at a time/a year"
 }
 
-type OneOrTwo = Int where 1 <= it <= 2
+// They aren't next to each other, since the end of one day agrees with the start of the next.
+type OneOrThree = Int where 1 <= it <= 3 and it != 2
 
 // A line is vague if it makes no choice.
-data Worded { matter: Matter, figure: OneOrTwo, choice: u8? }
+data Worded { matter: Matter, figure: OneOrThree, choice: u8? }
 
 fn Worded.meanings(self) -> List<Text> {
   all = @matter.choices.split('/').map(choice => {

@@ -72,12 +72,21 @@ pub fn Rule.topic(self) -> Topic {
 }
 
 // One way to read a line. `wording` says it in a way that has no other reading.
-pub data Reading { line: Int, wording: Text, rule: Rule }
+pub data Reading {
+  line: Int,
+  wording: Text,
+  rule: Rule,
+  is_vague: Bool,  // Whether its line has other readings.
+}
 
 // Returns every reading of a line, with the most usual first.
 pub fn readings(line: Int, text: Str) -> List<Reading> {
-  precise_wordings(wording.normalize(text)).map(precise => {
-    Reading { line, wording: with_capital_months(precise), rule: parse(wording.normalize(precise)) }
+  wordings = precise_wordings(wording.normalize(text))
+  wordings.map(precise => Reading {
+    line,
+    wording: with_capital_months(precise),
+    rule: parse(wording.normalize(precise)),
+    is_vague: wordings.size > 1,
   })
 }
 

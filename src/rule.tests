@@ -49,7 +49,9 @@ test "a reading can be pasted into the handbook, however its line was typed" (ca
   for (line, expected) in cases {
     found = readings(1, "{typed(line, capitals)} {typed(date, capitals)}")
     expect found.map(reading => reading.wording) == expected
-    for reading in found { expect readings(1, reading.wording) == [reading] }
+    for reading in found {
+      expect readings(1, reading.wording) == [Reading { ..reading, is_vague: false }]
+    }
   }
 }
 
