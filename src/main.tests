@@ -1475,3 +1475,43 @@ test "an example is judged by the fully worded line" with scenarios {
       == CommandResult { exit_code: 1, stdout: "{expected}\n" }
   })
 }
+
+test "a reading's two figures get the places that tell them apart" with scenarios {
+  input = """
+    promise 20 days a year
+    a day is 8 hours
+    full time is 40 hours a week
+    accrue twice a month
+    payroll rounds to 0.00001 hours
+    career Ann
+    2027-01-01 works 40 hours a week
+    """
+  expected = """
+    AMBIGUOUS: line 5. Write just one of these.
+      payroll rounds half up to 0.00001 hours
+        This report assumes this reading.
+      payroll rounds half even to 0.00001 hours
+        No sample career's totals would change.
+      payroll rounds down to 0.00001 hours
+        Ann first differs on 2027-01-15 by payroll: earned 6.66666 hours instead of 6.66667.
+      payroll rounds up to 0.00001 hours
+        No sample career's totals would change.
+
+    Ann, 2027-01-01 to 2027-12-31, in days
+
+      Leave year from  By the rules  By payroll  Shortfall  Accumulated
+      2027-01-01                 20    20.00001   -0.00001     -0.00001
+
+      On 2027-12-31    Earned  Taken  Expired  Remaining
+      By the rules         20      0        0         20
+      By payroll     20.00001      0        0   20.00001
+
+      No leave is lost by 2027-12-31.
+
+    1 ambiguous rule, 0 incorrect examples, 0 overdrawn careers.
+    """
+  with_tool(() => {
+    expect run_command("- --through 2027-12-31", input: input)
+      == CommandResult { exit_code: 1, stdout: "{expected}\n" }
+  })
+}
