@@ -2,6 +2,7 @@
 import big { Integer }
 import random
 import ./career { Measure }
+import ./effect { Difference }
 import ./engine { Arithmetic }
 import ./handbook { Handbook }
 import ./helpers { basic_rules, day, full_timer, number }
@@ -227,6 +228,15 @@ fn shown(count: Int, size: Int, places: Int = 4, rounding: Round = :half_up) -> 
   "{mark}{sign}{written(units.abs(), places).without_trailing_zeros()}"
 }
 
+fn contrasted(other: Int, assumed: Int, size: Int, places: Int = 4) -> Text {
+  (ours, theirs) = (shown(other, size, places), shown(assumed, size, places))
+  if ours.trim_prefix("~") == theirs.trim_prefix("~") {
+    return contrasted(other, assumed, size, places + 1)
+  }
+
+  "{ours} hours instead of {theirs}"
+}
+
 type Zeros = Int where 0 <= it <= 10
 type Divisor = Int where 1 <= it <= 99
 
@@ -241,6 +251,43 @@ test "a figure near a whole number gets just the places that tell it apart" (
   rounding: Round = if rounds_up { :ceiling } else { :half_up }
   figure = Fraction(Integer.from_int(count), Integer.from_int(size))
   expect figure.decimal(places, rounding) == shown(count, size, places, rounding)
+}
+
+fn expect_told_apart(other: Int, assumed: Int, size: Int) {
+  difference = Difference {
+    career: "Ann",
+    date: day("2026-01-01"),
+    arithmetic: :exact,
+    measure: :earned,
+    assumed: Fraction.whole(assumed).over(Fraction.whole(size)),
+    other: Fraction.whole(other).over(Fraction.whole(size)),
+  }
+
+  expect consequences(Effect { differences: [difference] })
+    == ["Ann first differs on 2026-01-01: earned {contrasted(other, assumed, size)}."]
+}
+
+// Both are close to one decimal, which can be a whole number, or a half of some place.
+test "a reading's figures never have the same digits, nor more places than that takes" (
+  decimal: (u16, Places),
+  gaps: (i8, i8, Divisor, Places),
+) {
+  scale = gaps.2 * 10.pow(gaps.3)
+  center = Int(decimal.0) * scale
+  (other, assumed) = ((center + gaps.0).abs(), (center + gaps.1).abs())
+  if other != assumed { expect_told_apart(other, assumed, scale * 10.pow(decimal.1)) }
+}
+
+test "that holds on and around a whole number, and a half or a whole of any place" {
+  size = 3 * 10.pow(12)
+  center = each(0, 2) * size + each(0, 1, 5, 95) * size / 10.pow(each(1..=10))
+  near =
+    [-3000, -15, -1, 0, 1, 3, 14, 15, 3000].map(gap => center + gap).filter(count => count >= 0)
+  for other in near {
+    for assumed in near {
+      if other != assumed { expect_told_apart(other, assumed, size) }
+    }
+  }
 }
 
 // Each kind of figure that the report has comes within a sliver of a whole number here.
@@ -509,7 +556,7 @@ fn modeled_consequence(assumed: Sample, other: Sample) -> Text {
         (before, after) = (total_at(ours, offset, measure), total_at(theirs, offset, measure))
         if before == after { continue }
         source = if arithmetic is :payroll { " by payroll" } else { "" }
-        change = "{measure.name} {shown(after, ticks)} hours instead of {shown(before, ticks)}"
+        change = "{measure.name} {contrasted(after, before, ticks)}"
         return "Ann first differs on {assumed.date_at(offset)}{source}: {change}."
       }
     }
