@@ -19,6 +19,7 @@
 13. Closing the office at weekends never gives me a later date than I'd get without it.
 14. A comment never hides anything beyond its own line.
 15. The order of a career's lines changes none of its totals, "Take by" rows or verdicts.
+16. A reading is never said to give a figure instead of one with the same digits.
 
 ## Other rules
 - Paydays are the month's last day, the 15th as well for twice a month, and the leave year's last day for yearly. A leaver gets a last installment on their last day.

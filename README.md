@@ -26,7 +26,7 @@ Each "Take by" row is on top of those above it, and assumes that they were taken
 
 Under `advance up to 5 days a year`, what's advanced in that way can leave a later absence short of room, and so leave more to lose. Each column allows for its own rounding, if its rows are taken in the leave years of their dates. If you take the larger figures and that overdraws, enter them in the career and run it again.
 
-A figure that begins with `~` was rounded for display, and the rest are exact. A figure has up to four places, or more if it's about an example that does. One that would then pass for a whole number gets the fewest extra places that show it isn't, as in `~4.99999`.
+A figure that begins with `~` was rounded for display, and the rest are exact. A figure has up to four places, or more if it's about an example that does. One that would then pass for a whole number gets the fewest extra places that show it isn't, as in `~4.99999`. If a reading would give a figure instead of one with the same digits, both get the fewest extra places that tell them apart, as in `6.66666 hours instead of 6.66667`. Trailing zeros are left off there too.
 
 The exit code is 1 for an ambiguous rule, an incorrect example or a career that takes more leave than it has or can borrow. It's 2 if the input can't be used, 3 if the calculation failed its check or the report couldn't be written, and otherwise 0.
 
@@ -121,6 +121,7 @@ Nothing is proved about the Python. It works out each grant, absence and loss, a
 - The totals for any date are exactly what Python's entries up to that date come to, and they balance in the same way. What's owed and what's available also follow exactly from those entries. Putting them in the report's tables is only tested, and so are the lists of losses, refusals and advances, with their dates of repayment.
 - Each worked example is judged by those figures, for its own dates and in its own unit. The verdict goes by the rules' figure, and not payroll's. An example is correct if and only if a whole number is exact, or a decimal is right to its places. Reading the example and printing the verdict are only tested.
 - A figure gets enough decimal places that it rounds to a whole number only if it's exactly that number. That no fewer places would do is only tested, and so is writing out the digits.
+- Two different figures can be told apart at the places that are chosen for them. That no fewer would do is only tested, and so is using them in a finding.
 - Within a pay period, each day is counted once, at the working hours in force on it, and never at hours that began later. Which days a period covers, whether it earns leave, and how much, are only tested.
 - A rule is found ambiguous if and only if one of its readings disagrees with the assumed one. Each different reading is handed to the report. A finding assumes a reading that's marked as vague only if all on that matter are. Amounts agree if and only if they're worth the same hours, under each length of day that's given. Whether two pay cycles or two deadlines agree is only tested, as are recognizing vague wording, calculating by the assumed reading and printing the finding.
 - Moving dates off weekends adds, drops and merges no "Take by" row, and changes neither a row's figures nor the day of the first loss. A date either stays, or moves from a Saturday or a Sunday to the Friday just before, so it's never later. Which weekend dates move, if any, is only tested, as are printing the rows and that the rule changes nothing else in the report.
@@ -142,4 +143,4 @@ These proofs cover the calls that return, and not one that panics.
 - Taking the printed "Take by" figures leaves nothing to lose, whether on their dates or as early as the last grant on or before each. Under a yearly limit on advances, the larger of each row's two is tested unless one of the career's own absences, after the first row's date, is then overdrawn. Taking any less, beyond their rounding, loses some. A report that ends sooner has the same rows up to its last day.
 - Closing the office at weekends changes nothing outside the "Take by" table, and in it only moves weekend dates to their Fridays. Taking the rows on the dates given leaves nothing to lose, with the same exception for the larger figures. A table keeps weekend dates only if moving all of them together would lose leave, in that report or in a longer or shorter one. That isn't tested row by row, and a row can keep its weekend date though its own Friday is safe. Following a career further changes none of its dates.
 
-Others are run to the 50-year limit, under a high cap or carryover limit, a long lifetime or an award with a distant date. They test that the report names the first loss and ends where it should, and that going further changes no earlier total, refusal or verdict. Figures near a whole number are compared with a model that adds a place at a time, and each rule that names a month is tried with every month, in any mix of capitals.
+Others are run to the 50-year limit, under a high cap or carryover limit, a long lifetime or an award with a distant date. They test that the report names the first loss and ends where it should, and that going further changes no earlier total, refusal or verdict. Figures near a whole number, or near each other, are compared with a model that adds a place at a time, and each rule that names a month is tried with every month, in any mix of capitals.

@@ -115,6 +115,31 @@ pub fn Fraction.decimal(self, places: Size = shown_places, rounding: Round = :ha
   mark + @fixed(needed, rounding).without_trailing_zeros()
 }
 
+// Returns the usual places, and the fewest more that make `decimal` write the two with different
+// digits.
+pub fn Fraction.places_to_tell_from(self, other: Fraction) -> Size {
+  require not @has_same_value(other)
+  claim @decimal(result).trim_prefix("~") != other.decimal(result).trim_prefix("~")
+
+  if not @looks_like(other, shown_places) { return shown_places }
+
+  // The gap can begin with thousands of zeros. A place among them shows it only if a half of that
+  // place lies between the two, and then the larger has nothing but zeros after that half's 5.
+  gap = @minus(other)
+  var places: Size = max(shown_places, leading_zeros(gap.numerator, gap.denominator))
+  larger = if gap.sign() == @sign() { self } else { other }
+  digits = larger.fixed(places, :down).without_trailing_zeros()
+  halved = (digits.cut('.').1 else "").size - 1
+  if halved > shown_places and not @looks_like(other, halved) { return halved }
+  while @looks_like(other, places) { places += 1 }
+
+  places
+}
+
+fn Fraction.looks_like(self, other: Fraction, places: Size) -> Bool {
+  @decimal(places).trim_prefix("~") == other.decimal(places).trim_prefix("~")
+}
+
 // Returns the figure that `decimal` writes when it rounds up.
 pub fn Fraction.rounded_up(self) -> Fraction {
   places = @places_to_show(shown_places, :ceiling)
@@ -131,9 +156,8 @@ fn Fraction.places_to_show(self, usual: Size, rounding: Round) -> Size {
   whole = @mistaken_for(usual, rounding) else return usual
 
   // The gap can begin with thousands of zeros, and no place among them would show it.
-  gap = @numerator.sub(whole.mul(@denominator)).abs()
-  zeros = @denominator.decimal().size - gap.decimal().size - 1
-  var places: Size = max(usual, zeros)
+  gap = @numerator.sub(whole.mul(@denominator))
+  var places: Size = max(usual, leading_zeros(gap, @denominator))
   while @mistaken_for(places, rounding) is not none { places += 1 }
 
   places
@@ -164,6 +188,11 @@ fn Fraction.scaled(self, places: Size, rounding: Round) -> Integer {
 
   @numerator.mul(power_of_ten(places)).div_rounded(@denominator, rounding)
     else panic("no denominator is zero")
+}
+
+// Their ratio has at least this many zeros after the point, before any other digit.
+fn leading_zeros(numerator: Integer, denominator: Integer) -> Int {
+  denominator.decimal().size - numerator.abs().decimal().size - 1
 }
 
 fn power_of_ten(exponent: Size) -> Integer { Integer.from_int(10).pow(exponent) }

@@ -72,7 +72,9 @@ fn consequences(effect: Effect) -> List<Text> {
   var lines = effect.differences.map(difference => {
     name = printf.replace_control_chars(difference.career)
     source = if difference.arithmetic is :payroll { " by payroll" } else { "" }
-    change = "{difference.other.decimal()} hours instead of {difference.assumed.decimal()}"
+    (other, assumed) = (difference.other, difference.assumed)
+    places = other.places_to_tell_from(assumed)
+    change = "{other.decimal(places)} hours instead of {assumed.decimal(places)}"
     "{name} first differs on {difference.date}{source}: {difference.measure.name} {change}."
   })
 

@@ -53,6 +53,13 @@ grep -qF 'Correct: line 8' out
 "$PROGRAM" sliver --grants --through 2076-01-01 > out
 grep -qF " 19.$(printf '%05000d' 5 | tr 0 9)  ~0.$(printf '%04999d' 1) " out
 
+sed 's/rounds down/rounds/' sliver > vague
+code=0
+"$PROGRAM" vague > out || code=$?
+test "$code" = 1
+threes=$(printf '%04998d' 0 | tr 0 3)
+grep -qF "earned 13.${threes}4 hours instead of 13.${threes}3." out
+
 # The search for a first loss goes past the last date that a handbook can give.
 {
   rules 20 'weekly from 2000-01-07, on every payday'
