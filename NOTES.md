@@ -1,7 +1,7 @@
 # Notes
 
 ## Open questions
-- With `the office is closed at weekends`, what should a row say if taking its leave on the Friday would lose some? Under `accrue yearly` and `carry over at most 5 days`, someone who starts in 2028 is granted 20 days on Sunday 2028-12-31, and has to take 15 that day. On the Friday there are none to take. The ticket asks for the Friday, but rule 5 forbids it, so such a row keeps its weekend date, with no mark. Should it be marked, or should the leave be granted on the Friday?
+None.
 
 ## Rules that must always hold
 1. The leave that I earned equals what I took, what expired and what remains, exactly, even when I owe leave.

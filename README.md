@@ -93,7 +93,7 @@ An advance counts as taken on its date, and makes Remaining negative. Later inst
 ## Weekends
 With `the office is closed at weekends`, a "Take by" date on a Saturday or a Sunday is given as the Friday before, even in an earlier month or leave year. Rows keep their figures and aren't merged, so several can share a Friday. Nothing else in the report changes. "Starts losing leave on" gives the day of the loss, and where a career ends, and which rows it has, go by the dates before they're moved. Holidays aren't known.
 
-**A row keeps its weekend date if taking it on the Friday would lose leave,** then or later. So a weekend date that's still in the table needs your attention. It happens when:
+**A row keeps its weekend date if taking it on the Friday would lose leave,** then or later. Leave isn't granted early, so such a row needs your attention, and is marked, as in `2028-12-31 (Sunday)` or `2033-12-31 (Saturday)`. It happens when:
 - The leave isn't granted until that weekend, and the Friday hasn't enough other leave or room to advance it. That's usual under `accrue yearly`, when the leave year ends at a weekend.
 - The Friday would spend leave that lasts longer, and leave the weekend's grant to expire.
 - Under `advance up to 5 days a year`, the Friday would use room that's needed later, or the larger figures would leave it none.

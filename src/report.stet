@@ -131,10 +131,20 @@ fn losses(outcome: Outcome, advice: Advice) -> Text {
   for listed in advice.rows.sorted_by(each => each.take_by()) {
     // These are rounded up, since whoever took any less would lose the rest.
     amounts = [listed.exact, listed.payroll]
-    rows.push(row(outcome, ["{listed.take_by()}", reason(listed.cause)], amounts, :ceiling))
+    rows.push(
+      row(outcome, [marked(outcome, listed.take_by()), reason(listed.cause)], amounts, :ceiling)
+    )
   }
 
   "Starts losing leave on {first}.\n{tabulate(rows, labels: 2)}"
+}
+
+fn marked(outcome: Outcome, date: Date) -> Text {
+  match (outcome.policy.is_closed_at_weekends, date.weekday()) {
+    (true, 6) => "{date} (Saturday)"
+    (true, 7) => "{date} (Sunday)"
+    else => "{date}"
+  }
 }
 
 table reason(cause: Cause) -> Str {

@@ -103,6 +103,18 @@ fn on_weekday(row: [Text]) -> List<Text> {
   ["{date}"] + copy row[1..]
 }
 
+// Checks that a row names its day just if that's at a weekend, and leaves the name out.
+fn unmarked(row: [Text]) -> List<Text> {
+  marks: List<Text> = match time.days_between(day("2000-01-01"), day(row[0])) % 7 {
+    0 => ["(Saturday)"]
+    1 => ["(Sunday)"]
+    else => []
+  }
+
+  expect row[1..].first_items(marks.size) == marks
+  [row[0]] + copy row[1 + marks.size..]
+}
+
 // Leave is crowded out if it's lost in the one way that the larger figures are allowed to lose it.
 type Result = kept | crowded_out | lost
 
@@ -144,7 +156,9 @@ fn expect_sound_fridays(sample: Sample) {
   (open, shut) = (report.write(reviewed(sample), true), closed_report(sample))
   expect without_rows(shut) == without_rows(open)
 
-  (due, given) = (table_rows(open, "Take by"), table_rows(shut, "Take by"))
+  expect not open.contains("(")
+  due = table_rows(open, "Take by")
+  given = table_rows(shut, "Take by").map(row => unmarked(row))
   fridays = due.map(row => on_weekday(row))
   expect given.map(row => on_weekday(row)).sorted() == fridays.sorted()
   expect given.all(row => row == on_weekday(row) or due.has(row))

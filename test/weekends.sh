@@ -19,9 +19,9 @@ END
 test "$(grep -c 'the carryover limit' out)" = 8001
 
 # December 31 is a Sunday in both years.
-grep -q '^  2028-12-31  the carryover limit' out
-grep -q '^  8028-12-29  the carryover limit' out
+grep -q '^  2028-12-31 (Sunday)    the carryover limit' out
+grep -q '^  8028-12-29             the carryover limit' out
 
-awk '/ the carryover limit / { print $1, "takes", $5, "days" }' out >> handbook
+awk '/ the carryover limit / { print $1, "takes", $(NF - 1), "days" }' out >> handbook
 "$PROGRAM" handbook --through 9000-12-31 > out
 grep -qF 'No leave is lost by 9000-12-31.' out
