@@ -1515,3 +1515,94 @@ test "a reading's two figures get the places that tell them apart" with scenario
       == CommandResult { exit_code: 1, stdout: "{expected}\n" }
   })
 }
+
+test "a row gets its Friday if another, which keeps its Sunday, spends its leave" with scenarios {
+  input = """
+    {basic_rules}
+    carry over at most 0 days
+    the office is closed at weekends
+    career Ann
+    2028-01-01 works 40 hours a week
+    2028-12-30 receives 1 day to use through 2028-12-31
+    career Bo
+    2033-01-01 works 40 hours a week
+    """
+  expected = """
+    Ann, 2028-01-01 to 2030-01-01, in days
+
+      Leave year from  By the rules  By payroll  Shortfall  Accumulated
+      2028-01-01                 21      20.995      0.005        0.005
+      2029-01-01                 20      19.995      0.005         0.01
+
+      On 2030-01-01  Earned  Taken  Expired  Remaining
+      By the rules       41      0       41          0
+      By payroll      40.99      0    40.99          0
+
+      Starts losing leave on 2029-01-01.
+      Take by              Or lose it to        By the rules  By payroll
+      2028-12-29           its expiry date                 1           1
+      2028-12-31 (Sunday)  the carryover limit            20      19.995
+      2029-12-31           the carryover limit            20      19.995
+
+    Bo, 2033-01-01 to 2035-01-01, in days
+
+      Leave year from  By the rules  By payroll  Shortfall  Accumulated
+      2033-01-01                 20      19.995      0.005        0.005
+      2034-01-01                 20      19.995      0.005         0.01
+
+      On 2035-01-01  Earned  Taken  Expired  Remaining
+      By the rules       40      0       40          0
+      By payroll      39.99      0    39.99          0
+
+      Starts losing leave on 2034-01-01.
+      Take by                Or lose it to        By the rules  By payroll
+      2033-12-31 (Saturday)  the carryover limit            20      19.995
+      2034-12-31 (Sunday)    the carryover limit            20      19.995
+
+    0 ambiguous rules, 0 incorrect examples, 0 overdrawn careers.
+    """
+  with_tool(() => {
+    expect run_command("-", input: input) == CommandResult { stdout: "{expected}\n" }
+  })
+}
+
+test "a row that keeps its weekend date doesn't cost a later year's row its Friday" with scenarios {
+  input = """
+    promise 20 days a year
+    a day is 8 hours
+    full time is 40 hours a week
+    accrue yearly
+    payroll rounds down to 0.01 hours
+    carry over at most 10 days
+    advance up to 10 days a year
+    the office is closed at weekends
+    career Ann
+    2027-10-01 works 40 hours a week
+    2027-10-09 receives 1 day to use through 2027-10-10
+    2027-11-01 takes 10 days
+    """
+  expected = """
+    Ann, 2027-10-01 to 2029-01-01, in days
+
+      Leave year from  By the rules  By payroll  Shortfall  Accumulated
+      2027-01-01            ~6.0411        6.04    ~0.0011      ~0.0011
+      2028-01-01                 20          20          0      ~0.0011
+
+      On 2029-01-01    Earned  Taken  Expired  Remaining
+      By the rules   ~26.0411     10  ~6.0411         10
+      By payroll        26.04     10     6.04         10
+
+      Starts losing leave on 2027-10-11.
+      Take by              Or lose it to        By the rules  By payroll
+      2027-10-10 (Sunday)  its expiry date                 1           1
+      2028-12-29           the carryover limit       ~5.0411        5.04
+
+      Advanced on  By the rules   Repaid on  By payroll   Repaid on
+      2027-11-01             10  2028-12-31          10  2028-12-31
+
+    0 ambiguous rules, 0 incorrect examples, 0 overdrawn careers.
+    """
+  with_tool(() => {
+    expect run_command("-", input: input) == CommandResult { stdout: "{expected}\n" }
+  })
+}
