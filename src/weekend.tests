@@ -88,8 +88,12 @@ test "a Saturday's row doesn't count on the Sunday's being taken early" {
   expect dates_given(rule, events, "2026-01-04") == ["2026-01-03", "2026-01-02"]
 }
 
+fn closed_review(sample: Sample, through: Date) -> Review {
+  Review(handbook.parse("{closed}\n{sample.text()}"), through)
+}
+
 fn closed_report(sample: Sample) -> Text {
-  report.write(Review(handbook.parse("{closed}\n{sample.text()}"), sample.last_day()), true)
+  report.write(closed_review(sample, sample.last_day()), true)
 }
 
 fn without_rows(text: Str) -> Text {
@@ -135,19 +139,19 @@ fn following(sample: Sample, rows: [List<Text>], column: Column, through: Date? 
   if is_excused { :crowded_out } else { :lost }
 }
 
-fn fridays_lose_leave(sample: Sample, due: [List<Text>]) -> Bool {
-  fridays = due.map(row => on_weekday(row))
-  if Column.all.any(column => following(sample, fridays, column) is not :kept) { return true }
+// `moved` has the rows of `due`, in the same order, with some on their Fridays.
+fn loses_leave(sample: Sample, due: [List<Text>], moved: List<List<Text>>) -> Bool {
+  if Column.all.any(column => following(sample, moved, column) is not :kept) { return true }
   if sample.leaves is not none { return false }
 
   // Someone who stays can be followed further, or just to a Saturday, without the Sunday's rows.
   far = shifted(sample.last_day(), 50 * 366)
   later = copy table_rows(report.write(reviewed(sample, [], far), false), "Take by")[due.size..]
-  saturdays_alone = due.map(row => {
-    if due.any(other => shifted(day(other[0]), 1) == day(row[0])) { row } else { on_weekday(row) }
+  saturdays_alone = List.filled_by(due.size, at => {
+    if due.any(other => shifted(day(other[0]), 1) == day(due[at][0])) { due[at] } else { moved[at] }
   })
 
-  [fridays, saturdays_alone].any(rows => {
+  [moved, saturdays_alone].any(rows => {
     Column.all.any(column => following(sample, rows + later, column, far) is not :kept)
   })
 }
@@ -165,7 +169,19 @@ fn expect_sound_fridays(sample: Sample) {
   expect given.map(row => day(row[0])).is_sorted()
 
   for column in Column.all { expect following(sample, given, column) is not :lost }
-  if given != fridays { expect fridays_lose_leave(sample, due) }
+  if given == fridays { return }
+  expect loses_leave(sample, due, fridays)
+
+  // Each row that keeps its date would lose leave if it alone were moved.
+  rows = closed_review(sample, sample.last_day()).advice[0].rows
+  dated = List.filled_by(due.size, at => if rows[at].is_moved() { fridays[at] } else { due[at] })
+  expect dated.sorted() == given.sorted()
+  for at, row in dated {
+    if row == fridays[at] { continue }
+    var moved = copy dated
+    moved[at] = fridays[at]
+    expect loses_leave(sample, due, moved)
+  }
 }
 
 test "only weekend dates change, each to its Friday unless that loses leave" (sample: Sample) {
@@ -239,6 +255,18 @@ test "that holds when grants, absences and a new year crowd around the weekends"
 ) {
   set_time_limit(120s)
   expect_sound_fridays(crowded.sample())
+}
+
+// The leave year ends on a Sunday, and each award is made on a Saturday and lasts a few days.
+test "that holds when one Friday's loss could be blamed on another" (
+  crowded: Crowded,
+  carryover: FewHours,
+  awards: [(Weeks, FewHours, PastFriday); 3],
+) {
+  set_time_limit(120s)
+  var busier = Crowded { ..crowded, new_year: (awards[0].0, 3), carryover }
+  for (week, hours, days) in awards { busier.awards.push((week, 1, hours, (0, days))) }
+  expect_sound_fridays(busier.sample())
 }
 
 test "following a career further changes none of its dates" (crowded: Crowded, offset: u8) {
