@@ -8,7 +8,7 @@ import ./fraction { Fraction }
 import ./history { History }
 import ./ledger { Breach, Cause, Grant }
 import ./policy { Policy }
-import ./timeline
+import ./timeline { Event }
 
 pub data Totals { earned: Fraction, taken: Fraction, expired: Fraction, remaining: Fraction }
 
@@ -35,7 +35,16 @@ pub fn Account.new(
   last_day: Date,
   arithmetic: Arithmetic,
 ) -> Account {
-  checked(Engine.follow(policy, timeline.events(policy, career, last_day), arithmetic), last_day)
+  Account.of(policy, timeline.events(policy, career, last_day), last_day, arithmetic)
+}
+
+pub fn Account.of(
+  policy: Policy,
+  events: [Event],
+  last_day: Date,
+  arithmetic: Arithmetic,
+) -> Account {
+  checked(Engine.follow(policy, events, arithmetic), last_day)
 }
 
 fn checked(journal: Journal, last_day: Date) -> Account {

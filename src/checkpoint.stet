@@ -1,0 +1,67 @@
+// Follows a career on from a date, so that trying an absence doesn't mean starting it again.
+import time { Date }
+import ./account { Account }
+import ./calendar
+import ./career { Absence, Career }
+import ./engine { Arithmetic }
+import ./policy { Policy }
+import ./timeline { Action, Event }
+
+// A career at the end of `date`.
+pub type Checkpoint {
+  pub readonly date: Date,
+  policy: Policy,
+  arithmetic: Arithmetic,
+  events: List<Event>,
+  opening: List<Action> = [],  // These bring empty books to where the career stands.
+}
+
+// It begins on the eve of the career, and can go as far as `last_day`.
+pub fn Checkpoint.new(
+  policy: Policy,
+  career: Career,
+  last_day: Date,
+  arithmetic: Arithmetic,
+) -> Checkpoint {
+  events = timeline.events(policy, career, last_day)
+  Checkpoint { date: calendar.add_days(career.start, -1), policy, arithmetic, events }
+}
+
+// Follows the days up to `last_day`, with the absences that fall on them on top of the career's
+// own. The account has those days' losses, but its totals aren't the whole career's.
+pub fn Checkpoint.after_taking(self, taken: [Absence], last_day: Date) -> Account {
+  require @date <= last_day
+
+  first = @events.partition_point(event => event.date <= @date)
+  end = @events.partition_point(event => event.date <= last_day)
+  var events = @opening.map(action => Event { date: @date, action }) + copy @events[first..end]
+  for absence in taken {
+    if @date < absence.date <= last_day {
+      events.push(Event { date: absence.date, action: :absence(@policy.hours(absence.amount)) })
+    }
+  }
+
+  events.push(Event { date: last_day, action: :close })
+  events.sort_by(event => event.date)
+  Account.of(@policy, events, last_day, @arithmetic)
+}
+
+pub fn Checkpoint.move_to(edit self, taken: [Absence], date: Date) {
+  @opening = reopening(@after_taking(taken, date))
+  @date = date
+}
+
+fn reopening(closed: Account) -> List<Action> {
+  books = closed.history.ledger
+  debt = closed.closing_debt()
+  var actions: List<Action> = [:allow(debt, :owed), :absence(debt)]
+  for grant in books.grants {
+    if grant.remaining.sign() > 0 {
+      actions.push(:award(closed.hours(grant.remaining), grant.expires))
+    }
+  }
+
+  limit = if books.counting is :owed { books.unused.add(books.owed) } else { books.unused }
+  actions.push(:allow(closed.hours(limit), books.counting))
+  actions
+}
