@@ -93,7 +93,7 @@ An advance counts as taken on its date, and makes Remaining negative. Later inst
 ## Weekends
 With `the office is closed at weekends`, a "Take by" date on a Saturday or a Sunday is given as the Friday before, even in an earlier month or leave year. Rows keep their figures and aren't merged, so several can share a Friday. Nothing else in the report changes. "Starts losing leave on" gives the day of the loss, and where a career ends, and which rows it has, go by the dates before they're moved. Holidays aren't known.
 
-**A row keeps its weekend date if taking it on the Friday would lose leave,** then or later. Leave isn't granted early, so such a row needs your attention, and is marked, as in `2028-12-31 (Sunday)` or `2033-12-31 (Saturday)`. It happens when:
+**A row keeps its weekend date if taking it on the Friday would lose leave,** then or later, with the other rows on the dates given. A loss in a longer or a shorter report counts too. Leave isn't granted early, so such a row needs your attention, and is marked, as in `2028-12-31 (Sunday)` or `2033-12-31 (Saturday)`. It happens when:
 - The leave isn't granted until that weekend, and the Friday hasn't enough other leave or room to advance it. That's usual under `accrue yearly`, when the leave year ends at a weekend.
 - The Friday would spend leave that lasts longer, and leave the weekend's grant to expire.
 - Under `advance up to 5 days a year`, the Friday would use room that's needed later, or the larger figures would leave it none.
@@ -141,6 +141,6 @@ These proofs cover the calls that return, and not one that panics.
 - Shuffling a career's events changes nothing in its report, apart from the `--grants` tables.
 - A change in hours alters no earlier figure, nor what the earlier days of its pay period earned.
 - Taking the printed "Take by" figures leaves nothing to lose, whether on their dates or as early as the last grant on or before each. Under a yearly limit on advances, the larger of each row's two is tested unless one of the career's own absences, after the first row's date, is then overdrawn. Taking any less, beyond their rounding, loses some. A report that ends sooner has the same rows up to its last day.
-- Closing the office at weekends changes nothing outside the "Take by" table, and in it only moves weekend dates to their Fridays. Taking the rows on the dates given leaves nothing to lose, with the same exception for the larger figures. A table keeps weekend dates only if moving all of them together would lose leave, in that report or in a longer or shorter one. That isn't tested row by row, and a row can keep its weekend date though its own Friday is safe. Following a career further changes none of its dates.
+- Closing the office at weekends changes nothing outside the "Take by" table, and in it only moves weekend dates to their Fridays, or marks them. Taking the rows on the dates given leaves nothing to lose, with the same exception for the larger figures. A row keeps its weekend date only if its Friday is before the career starts, or if moving it alone would lose leave, in that report or in a longer or shorter one. Following a career further changes none of its dates.
 
 Others are run to the 50-year limit, under a high cap or carryover limit, a long lifetime or an award with a distant date. They test that the report names the first loss and ends where it should, and that going further changes no earlier total, refusal or verdict. Figures near a whole number, or near each other, are compared with a model that adds a place at a time, and each rule that names a month is tried with every month, in any mix of capitals.

@@ -122,14 +122,18 @@ pub fn after_taking(
   arithmetic: Arithmetic,
 ) -> Account {
   absences = (career.absences + copy taken).sorted_by(absence => absence.date)
+  Account(as_if_taken(policy), Career { ..career, absences }, lost_by(career, last_day), arithmetic)
+}
 
-  // Taking leave spends what expires soonest, whichever leave the cap would have taken. Expiry
-  // and the carryover limit go in that order already.
-  cap = policy.cap.map(stated => Cap { ..stated, loses: :soonest_expiring })
+// Taking leave spends what expires soonest, whichever leave the cap would have taken. Expiry and
+// the carryover limit go in that order already.
+pub fn as_if_taken(policy: Policy) -> Policy {
+  Policy { ..policy, cap: policy.cap.map(stated => Cap { ..stated, loses: :soonest_expiring }) }
+}
 
-  // Leave that's due on the last day may be lost the next morning, unless the career has ended.
-  through = career.leaving else calendar.add_days(last_day, 1)
-  Account(Policy { ..policy, cap }, Career { ..career, absences }, through, arithmetic)
+// Leave that's due on a date may be lost the next morning, unless the career has ended.
+pub fn lost_by(career: Career, due: Date) -> Date {
+  if career.leaving == due { due } else { calendar.add_days(due, 1) }
 }
 
 pub fn due_by(followed: Account, last_day: Date) -> List<Loss> {

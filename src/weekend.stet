@@ -4,6 +4,7 @@ import ./account { Loss }
 import ./advice { Advice, Row }
 import ./calendar
 import ./career { Absence, Career }
+import ./checkpoint { Checkpoint }
 import ./engine { Arithmetic }
 import ./fraction { Fraction }
 import ./policy { Policy }
@@ -18,14 +19,11 @@ pub fn avoided(policy: Policy, career: Career, advised: Advice, last_day: Date) 
       }
   }
 
-  // Nobody can take leave before their career starts.
-  rows = advised.rows.map(row => {
-    Row { ..row, avoids_weekend: calendar.weekday_on_or_before(row.due) >= career.start }
-  })
-
-  var plan = Plan { policy, career, rows, last_day }
+  rows = advised.rows.map(row => on_friday(career, row))
+  var plan = Plan { policy, career, rows, report_end: last_day, last_day }
   plan.look_ahead()
   plan.settle()
+  plan.restore_fridays()
   Advice {
     ..advised,
     rows: List.filled_by(advised.rows.size, at => {
@@ -34,19 +32,30 @@ pub fn avoided(policy: Policy, career: Career, advised: Advice, last_day: Date) 
   }
 }
 
+// Nobody can take leave before their career starts.
+fn on_friday(career: Career, row: Row) -> Row {
+  Row { ..row, avoids_weekend: calendar.weekday_on_or_before(row.due) >= career.start }
+}
+
 // A career in which each row is taken on the date that it gives.
-data Plan { policy: Policy, career: Career, rows: List<Row>, last_day: Date }
+data Plan { policy: Policy, career: Career, rows: List<Row>, report_end: Date, last_day: Date }
 
 // Which of each row's figures is taken: the calculation's own, or the larger of the two.
 type Figure = own | larger
 
-// A Friday can cost leave after the report's end, so this adds later rows, on their own dates.
+type Checkpoints = Map<(Arithmetic, Figure), Checkpoint>
+
+// How many days past a row's own date its Friday is tried for. Most losses come at once, and nearly
+// all by the end of the next leave year.
+const days_tried = [0, 2 * 31, 2 * 366]
+
+// A Friday can cost leave after the report's end, so this adds the rows of a longer report.
 fn Plan.look_ahead(edit self) {
-  report_end = @last_day
   for years in advice.years_searched {
     if @shows_every_cost() { return }
-    end = calendar.add_months(report_end, 12 * years)
-    @rows += Advice(@policy, @career, end).rows.filter(row => row.due > @last_day)
+    end = calendar.add_months(@report_end, 12 * years)
+    later = Advice(@policy, @career, end).rows.filter(row => row.due > @last_day)
+    @rows += later.map(row => on_friday(@career, row))
     @last_day = end
   }
 }
@@ -55,7 +64,9 @@ fn Plan.look_ahead(edit self) {
 // row that isn't an award's.
 fn Plan.shows_every_cost(self) -> Bool {
   if @career.leaving is not none { return true }
-  doubtful = @rows.first_where(row => @may_cost_leave(row)) else return true
+  reported = @rows[..@count_due_by(@report_end)]
+  doubtful = reported.first_where(row => @may_cost_leave(row)) else return true
+  if @may_compete_with_later(reported) { return false }
   last_award = @career.awards.filter_map(award => award.last_day).max() else @career.start
   if last_award > @last_day { return false }
   if not advice.may_crowd_out(@policy, @career, doubtful.take_by()) { return true }
@@ -63,6 +74,20 @@ fn Plan.shows_every_cost(self) -> Bool {
   later = @rows.filter(row => row.due > max(last_award, @career.last_mentioned))
   not @policy.can_forfeit()
     or (later.any(row => row.exact.sign() > 0) and later.any(row => row.payroll.sign() > 0))
+}
+
+// Unless some row asks for leave before it's granted, each has its own leave on its Friday.
+fn Plan.may_compete_with_later(self, reported: [Row]) -> Bool {
+  next_pool = @pool_of(calendar.add_days(@last_day, 1))
+  reported.any(row => row.is_ahead_of_grant())
+    and reported.any(row => @may_cost_leave(row) and @pool_of(row.due) == next_pool)
+}
+
+// Rows compete for their Friday's leave and their year's room. This returns the same date for all
+// that may compete.
+fn Plan.pool_of(self, due: Date) -> Date {
+  friday = calendar.weekday_on_or_before(due)
+  if @policy.limits_advances_yearly() { @policy.year_start.on_or_before(friday) } else { friday }
 }
 
 // Puts rows back at their weekends until nothing is lost, as nothing is if they're all put back.
@@ -81,6 +106,24 @@ fn Plan.may_cost_leave(self, row: Row) -> Bool {
 
 // Returns the positions of the rows to put back next.
 fn Plan.culprits(self) -> List<Size> {
+  var found = @blamed_with_or_without_sundays()
+
+  // The report's rows can't rely on the Fridays of those that it doesn't list.
+  if found.is_empty() and @rows.any(row => row.due > @report_end and row.is_moved()) {
+    rows = @rows.map(row => {
+      Row { ..row, avoids_weekend: row.avoids_weekend and row.due <= @report_end }
+    })
+
+    found = Plan { ..self, rows }.blamed_with_or_without_sundays()
+  }
+
+  // Of the rows that compete, putting back one may be enough.
+  found.sort()
+  found.dedup_by(at => @pool_of(@rows[at].due))
+  found
+}
+
+fn Plan.blamed_with_or_without_sundays(self) -> List<Size> {
   var found = @blamed_in_any_column()
 
   // A report that ends on a Saturday lacks the Sunday's rows, so the Saturday's can't rely on them.
@@ -101,41 +144,34 @@ fn Plan.culprits(self) -> List<Size> {
     found += Plan { ..self, rows: alone }.blamed_in_any_column()
   }
 
-  // Rows compete for their Friday's leave and their year's room, so one may do without another.
-  found.sort()
-  found.dedup_by(at => {
-    friday = @rows[at].take_by()
-    if @policy.limits_advances_yearly() { @policy.year_start.on_or_before(friday) } else { friday }
-  })
-
   found
 }
 
 fn Plan.blamed_in_any_column(self) -> List<Size> {
-  var found = List<Size>()
-  for arithmetic in Arithmetic.all {
-    found += @blamed(arithmetic, :own)
+  @columns().flat_map(((arithmetic, figure)) => @blamed(arithmetic, figure))
+}
 
-    // Taking more can only do harm by using up a year's room.
-    if @policy.limits_advances_yearly() { found += @blamed(arithmetic, :larger) }
-  }
+fn Plan.columns(self) -> List<(Arithmetic, Figure)> {
+  // Taking more can only do harm by using up a year's room.
+  figures = Figure.all.filter(figure => figure is :own or @policy.limits_advances_yearly())
+  figures.flat_map(figure => Arithmetic.all.map(arithmetic => (arithmetic, figure)))
+}
 
-  found
+fn Plan.absences(self, rows: [Row], arithmetic: Arithmetic, figure: Figure) -> List<Absence> {
+  rows.map(row => Absence {
+    date: row.take_by(),
+    amount: advice.as_printed(@policy, hours_of(row, arithmetic, figure)),
+  })
 }
 
 // Follows the plan, and blames each loss on the nearest row that could have caused it.
 fn Plan.blamed(self, arithmetic: Arithmetic, figure: Figure) -> List<Size> {
-  taken = @rows.map(row => Absence {
-    date: row.take_by(),
-    amount: advice.as_printed(@policy, hours_of(row, arithmetic, figure)),
-  })
-
+  taken = @absences(@rows, arithmetic, figure)
   followed = advice.after_taking(@policy, @career, taken, @last_day, arithmetic)
   short_days =
     Set.of(followed.advances.map(each => each.date) + followed.refusals.map(each => each.date))
   advice.due_by(followed, @last_day).filter_map(loss => {
-    due = loss.last_day_to_take()
-    earlier = @rows[..@rows.partition_point(row => row.due <= due)]
+    earlier = @rows[..@count_due_by(loss.last_day_to_take())]
 
     // Any other loss to the larger figures is one that README.md warns of, on any day of the week.
     if figure is :larger { return same_day_row(earlier, loss) }
@@ -146,6 +182,67 @@ fn Plan.blamed(self, arithmetic: Arithmetic, figure: Figure) -> List<Size> {
       else earlier.find_last_where(row => row.is_moved())
       else panic("nothing is lost if each row is taken when it's due")
   })
+}
+
+fn Plan.count_due_by(self, date: Date) -> Size { @rows.partition_point(row => row.due <= date) }
+
+// A row may have been put back for another's loss. Nearly every loss comes soon after its cause, so
+// this checks the whole plan just once, and goes back to check it for each row only if that fails.
+fn Plan.restore_fridays(edit self) {
+  var hasty = copy self
+  while hasty.move_each(checks_whole: false) {}
+
+  if hasty.rows == @rows or hasty.culprits().is_empty() {
+    @rows = hasty.rows
+  } else {
+    while @move_each(checks_whole: true) {}
+  }
+}
+
+// Moves each row in turn to its Friday, unless leave is then lost. Says whether any moved.
+fn Plan.move_each(edit self, checks_whole: Bool) -> Bool {
+  var checkpoints = Checkpoints(), has_moved = false
+  for at in 0..@rows.size {
+    (kept, moved) = (@rows[at], on_friday(@career, @rows[at]))
+    if moved.take_by() == kept.take_by() { continue }
+    @rows[at] = moved
+    if @loses_soon_after(moved, edit checkpoints) or (checks_whole and not @culprits().is_empty()) {
+      @rows[at] = kept
+    } else {
+      has_moved = true
+    }
+  }
+
+  has_moved
+}
+
+// Brings the checkpoints up to the eve of the row's Friday, and follows the plan a little way on.
+fn Plan.loses_soon_after(self, row: Row, edit checkpoints: Checkpoints) -> Bool {
+  for days in days_tried {
+    end = min(calendar.add_days(row.due, days), @last_day)
+
+    // If that's a Friday, the weekend's rows may be taken on it.
+    rows = @rows[..@count_due_by(calendar.add_days(end, 2))]
+    for (arithmetic, figure) in @columns() {
+      edit from = checkpoints.get_or_insert_by((arithmetic, figure), () => {
+        Checkpoint(
+          advice.as_if_taken(@policy),
+          @career,
+          advice.lost_by(@career, @last_day),
+          arithmetic,
+        )
+      })
+
+      taken = @absences(rows[@count_due_by(from.date)..], arithmetic, figure)
+      from.move_to(taken, calendar.add_days(row.take_by(), -1))
+      for loss in advice.due_by(from.after_taking(taken, advice.lost_by(@career, end)), end) {
+        earlier = @rows[..@count_due_by(loss.last_day_to_take())]
+        if figure is :own or same_day_row(earlier, loss) is not none { return true }
+      }
+    }
+  }
+
+  false
 }
 
 // Finds a row that's due with the loss and asks too early, preferring the one that has its cause.

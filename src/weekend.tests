@@ -88,6 +88,66 @@ test "a Saturday's row doesn't count on the Sunday's being taken early" {
   expect dates_given(rule, events, "2026-01-04") == ["2026-01-03", "2026-01-02"]
 }
 
+// The first Friday spends the later award, and only the second Friday would use up the earlier one.
+test "nor does a row count on the Friday of one that's due after the report's end" {
+  events = """
+    2026-06-01 works 0 hours a week
+    2026-06-01 receives 2 days to use through 2026-06-14
+    2026-06-06 receives 2 days to use through 2026-06-12
+    """
+  expect dates_given("cap the balance at 2 days", events, "2026-06-12") == ["2026-06-06"]
+}
+
+// January 25's Friday costs leave on February 8, and that row's would use the next three's room.
+test "a row doesn't get back a Friday whose room a longer report gives to later rows" {
+  set_time_limit(120s)
+  rules = """
+    promise 156 hours a year
+    payroll rounds up to 2 hours
+    accrue weekly from 2026-01-25, on every payday
+    the leave year starts on January 31
+    cap the balance at 2 hours, losing the newest leave
+    advance up to 8 hours a year
+    """
+  events = """
+    2026-01-23 works 40 hours a week
+    2026-01-23 receives 8 hours to use through 2026-02-02
+    2026-01-25 receives 8 hours to use through 2026-03-02
+    2026-01-26 takes 11 hours
+    2026-01-31 receives 5 hours to use through 2026-02-07
+    """
+  expect dates_given(rules, events, each("2026-02-08", "2026-04-08"))[..3]
+    == ["2026-01-23", "2026-01-25", "2026-02-08"]
+}
+
+test "nor does a Saturday's row get the leave that a longer report gives to the Sunday's" {
+  rules = "carry over at most 0 days\ncap the balance at 3 days"
+  events = """
+    2028-12-01 works 0 hours a week
+    2028-12-01 receives 3 days
+    2028-12-30 receives 3 days to use through 2029-01-31
+    """
+  expect dates_given(rules, events, "2028-12-30") == ["2028-12-30"]
+  expect dates_given(rules, events, "2028-12-31") == ["2028-12-30", "2028-12-29"]
+}
+
+test "one row gets its Friday back though another's would cost leave years later" {
+  rules = """
+    accrue yearly
+    carry over at most 10 days
+    advance up to 10 days a year
+    cap the balance at 16 days
+    """
+  events = """
+    2027-10-01 works 40 hours a week
+    2027-10-09 receives 1 day to use through 2027-10-10
+    2027-11-01 takes 10 days
+    2029-01-01 works 0 hours a week
+    2029-06-02 receives 7 days to use through 2040-06-13
+    """
+  expect dates_given(rules, events, "2029-06-30") == ["2027-10-10", "2028-12-29", "2029-06-02"]
+}
+
 fn closed_review(sample: Sample, through: Date) -> Review {
   Review(handbook.parse("{closed}\n{sample.text()}"), through)
 }
