@@ -89,13 +89,15 @@ test "a Saturday's row doesn't count on the Sunday's being taken early" {
 }
 
 // The first Friday spends the later award, and only the second Friday would use up the earlier one.
-test "nor does a row count on the Friday of one that's due after the report's end" {
+test "nor does a row count on the Friday of one that a shorter report doesn't list" {
   events = """
     2026-06-01 works 0 hours a week
     2026-06-01 receives 2 days to use through 2026-06-14
     2026-06-06 receives 2 days to use through 2026-06-12
     """
   expect dates_given("cap the balance at 2 days", events, "2026-06-12") == ["2026-06-06"]
+  expect dates_given("cap the balance at 2 days", events, "2026-06-14")
+    == ["2026-06-06", "2026-06-12"]
 }
 
 // January 25's Friday costs leave on February 8, and that row's would use the next three's room.
