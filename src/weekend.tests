@@ -5,7 +5,7 @@ import ./horizon
 import ./officer { Booking, Column, after_booking, overdraws_own_absence, reviewed, table_rows }
 import ./report
 import ./review { Review }
-import ./samples { Borrowing, Deed, Offset, Sample, Step, Terms, shifted }
+import ./samples { Borrowing, Deed, Offset, Pay, Sample, Step, Terms, shifted }
 
 const closed = "the office is closed at weekends"
 
@@ -331,13 +331,32 @@ test "that holds when one Friday's loss could be blamed on another" (
   expect_sound_fridays(busier.sample())
 }
 
-test "following a career further changes none of its dates" (crowded: Crowded, offset: u8) {
-  set_time_limit(120s)
-  stayer = Sample { ..crowded.sample(), leaves: none }
+fn expect_same_dates(stayer: Sample, offset: u8) {
   last_day = stayer.date_at(max(Int(offset), stayer.steps.map(step => step.offset).max() else 0))
   book = handbook.parse("{closed}\n{stayer.text()}")
   expect Review(book, last_day).advice[0].rows
     == Review(book, stayer.date_at(400)).advice[0].rows.filter(row => row.due <= last_day)
+}
+
+test "following a career further changes none of its dates" (crowded: Crowded, offset: u8) {
+  set_time_limit(120s)
+  expect_same_dates(Sample { ..crowded.sample(), leaves: none }, offset)
+}
+
+// The first award fills the cap on a Friday, and the second comes on the Saturday or the Sunday.
+test "that holds if a weekend's award expires a day or two before an older one" (
+  pay: Pay,
+  cap: FewHours,
+  hours: FewHours,
+  weeks: Weeks,
+) {
+  set_time_limit(120s)
+  (arrives, lasts) = each((1, 6), (1, 7), (2, 5), (2, 6))
+  steps: List<Step> = [
+    Step { offset: 0, deed: :receives(cap, u8(7 * weeks + 9)) },
+    Step { offset: arrives, deed: :receives(hours, u8(7 * weeks + lasts)) },
+  ]
+  expect_same_dates(Sample { terms: Terms { pay, cap }, start_shift: 3, steps }, 0)
 }
 
 test "closing the office doesn't change where a career ends, or what an ambiguity does" (
