@@ -67,13 +67,17 @@ fn Plan.shows_every_cost(self) -> Bool {
   reported = @rows[..@count_due_by(@report_end)]
   doubtful = reported.first_where(row => @may_cost_leave(row)) else return true
   if @may_compete_with_later(reported) { return false }
-  last_award = @career.awards.filter_map(award => award.last_day).max() else @career.start
+  last_award = @last_award_day()
   if last_award > @last_day { return false }
   if not advice.may_crowd_out(@policy, @career, doubtful.take_by()) { return true }
 
   later = @rows.filter(row => row.due > max(last_award, @career.last_mentioned))
   not @policy.can_forfeit()
     or (later.any(row => row.exact.sign() > 0) and later.any(row => row.payroll.sign() > 0))
+}
+
+fn Plan.last_award_day(self) -> Date {
+  @career.awards.filter_map(award => award.last_day).max() else @career.start
 }
 
 // Unless some row asks for leave before it's granted, each has its own leave on its Friday.
@@ -108,19 +112,30 @@ fn Plan.may_cost_leave(self, row: Row) -> Bool {
 fn Plan.culprits(self) -> List<Size> {
   var found = @blamed_with_or_without_sundays()
 
-  // The report's rows can't rely on the Fridays of those that it doesn't list.
-  if found.is_empty() and @rows.any(row => row.due > @report_end and row.is_moved()) {
-    rows = @rows.map(row => {
-      Row { ..row, avoids_weekend: row.avoids_weekend and row.due <= @report_end }
-    })
-
-    found = Plan { ..self, rows }.blamed_with_or_without_sundays()
+  // A report's rows can't rely on the Fridays of those that it doesn't list.
+  for end in @ends_to_check() {
+    if found.is_empty() and @rows.any(row => row.due > end and row.is_moved()) {
+      rows = @rows.map(row => Row { ..row, avoids_weekend: row.avoids_weekend and row.due <= end })
+      found = Plan { ..copy self, rows }.blamed_with_or_without_sundays()
+    }
   }
 
   // Of the rows that compete, putting back one may be enough.
   found.sort()
   found.dedup_by(at => @pool_of(@rows[at].due))
   found
+}
+
+// Besides this report, there's the shortest that lists a row whose Friday may spend the wrong
+// leave.
+fn Plan.ends_to_check(self) -> List<Date> {
+  latest = min(@last_award_day(), @career.last_mentioned)
+  var ends = @rows
+    .filter(row => row.is_ahead_of_grant() and row.granted <= latest)
+    .map(row => max(row.due, @career.last_mentioned))
+  ends.dedup()
+  ends.push_unique(@report_end)
+  ends
 }
 
 fn Plan.blamed_with_or_without_sundays(self) -> List<Size> {

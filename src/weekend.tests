@@ -203,7 +203,7 @@ fn following(sample: Sample, rows: [List<Text>], column: Column, through: Date? 
 
 // `moved` has the rows of `due`, in the same order, with some on their Fridays.
 fn loses_leave(sample: Sample, due: [List<Text>], moved: List<List<Text>>) -> Bool {
-  if Column.all.any(column => following(sample, moved, column) is not :kept) { return true }
+  if is_lost_by(sample, moved, sample.last_day()) { return true }
   if sample.leaves is not none { return false }
 
   // Someone who stays can be followed further, or just to a Saturday, without the Sunday's rows.
@@ -213,9 +213,26 @@ fn loses_leave(sample: Sample, due: [List<Text>], moved: List<List<Text>>) -> Bo
     if due.any(other => shifted(day(other[0]), 1) == day(due[at][0])) { due[at] } else { moved[at] }
   })
 
-  [moved, saturdays_alone].any(rows => {
-    Column.all.any(column => following(sample, rows + later, column, far) is not :kept)
-  })
+  if [moved, saturdays_alone].any(rows => is_lost_by(sample, rows + later, far)) { return true }
+
+  // Any shorter report leaves later rows on their own dates, and a longer one moves some of them.
+  last_line = sample.date_at(sample.steps.map(step => step.offset).max() else 0)
+  for at in 1..due.size {
+    if day(due[at][0]) <= max(last_line, day(due[at - 1][0])) { continue }
+    if is_lost_by(sample, copy moved[..at] + copy due[at..] + later, far) { return true }
+  }
+
+  longer = closed_review(sample, shifted(sample.last_day(), 400)).advice[0].rows
+  var given = moved + later
+  for at in due.size..longer.size {
+    if longer[at].is_moved() { given[at] = on_weekday(given[at]) }
+  }
+
+  is_lost_by(sample, given, far)
+}
+
+fn is_lost_by(sample: Sample, rows: [List<Text>], through: Date) -> Bool {
+  Column.all.any(column => following(sample, rows, column, through) is not :kept)
 }
 
 fn expect_sound_fridays(sample: Sample) {
@@ -268,6 +285,27 @@ test "that holds for an award on a report's last Saturday, which is lost after i
     },
   )
   expect table_rows(closed_report(sample), "Take by").any(row => row[0] == "2028-04-22")
+  expect_sound_fridays(sample)
+}
+
+// In the first case it loses leave only in a shorter report, and in the second in a longer one.
+test "it holds for a Friday that's safe in the report itself" {
+  set_time_limit(120s)
+  idle = Step { offset: 0, deed: :works(0) }
+  (terms, first, second) = each(
+    (
+      Terms { pay: :monthly, cap: 8 },
+      Step { offset: 0, deed: :receives(8, 12) },
+      Step { offset: 4, deed: :receives(8, 6) },
+    ),
+    (
+      Terms { pay: :weekly, payday_shift: 1, cap: 1, carryover: 0, lifetime: 1, year_start: 121 },
+      Step { offset: 800, deed: :receives(1, 200) },
+      Step { offset: 829, deed: :works(1) },
+    ),
+  )
+  sample = Sample { terms, steps: [idle, first, second] }
+  expect closed_report(sample).contains("(Saturday)")
   expect_sound_fridays(sample)
 }
 
