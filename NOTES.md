@@ -30,7 +30,7 @@ None.
 - If the office is closed at weekends, a "Take by" date on a Saturday or a Sunday is given as the Friday before, unless that would break rule 5. Each row keeps its figures, and rows are in order of the dates that they give.
 - If the Fridays would lose leave, the nearest row that could have caused the loss goes back to its weekend, and then the next, until none is lost. Then each of those rows, earliest first, gets its Friday again if moving it alone loses nothing, until no more can. A loss counts in either calculation, and up to 50 years after the report's end.
 - A row doesn't get a Friday whose leave or room a longer report gives to a later row.
-- A Saturday's row has to be safe on the Friday without the Sunday's rows, if a report could end between them. A row for leave that's granted at a weekend, by the career's last line, has to be safe in the shortest report that lists it, with later rows on their own dates.
+- A Saturday's row has to be safe on the Friday without the Sunday's rows, if a report could end between them. A row whose Friday could spend leave that lasts longer has to be safe in the shortest report that lists it, with later rows on their own dates.
 - Under a yearly limit on advances, taking the larger figure in each row loses nothing, unless one of the career's own absences after the first row's date is then overdrawn.
 - Listed leave can be taken ahead of its "Take by" date. Leave that's taken before the listed leave is granted comes out of other leave, or is advanced.
 - Leave over the cap counts as earned and then expired.

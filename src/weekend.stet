@@ -129,13 +129,19 @@ fn Plan.culprits(self) -> List<Size> {
 // Besides this report, there's the shortest that lists a row whose Friday may spend the wrong
 // leave.
 fn Plan.ends_to_check(self) -> List<Date> {
-  latest = min(@last_award_day(), @career.last_mentioned)
+  last_award = @last_award_day()
   var ends = @rows
-    .filter(row => row.is_ahead_of_grant() and row.granted <= latest)
+    .filter(row => row.is_ahead_of_grant() and @may_expire_out_of_turn(row.granted, last_award))
     .map(row => max(row.due, @career.last_mentioned))
   ends.dedup()
   ends.push_unique(@report_end)
   ends
+}
+
+// Leave can expire ahead of older leave only if one of the two is an award with its own date.
+fn Plan.may_expire_out_of_turn(self, granted: Date, last_award: Date) -> Bool {
+  granted <= min(last_award, @career.last_mentioned)
+    or (@policy.expiry(granted) is some(expiry) and expiry <= last_award)
 }
 
 fn Plan.blamed_with_or_without_sundays(self) -> List<Size> {

@@ -100,6 +100,12 @@ test "nor does a row count on the Friday of one that a shorter report doesn't li
     == ["2026-06-06", "2026-06-12"]
 }
 
+test "the same goes for an installment that expires the day before an older award" {
+  rules = "accrue yearly\nleave lasts 6 months\ncap the balance at 20 days"
+  events = "2028-01-01 works 40 hours a week\n2028-01-01 receives 20 days to use through 2029-07-01"
+  expect dates_given(rules, events, each("2029-06-30", "2029-07-01"))[0] == "2028-12-31"
+}
+
 // January 25's Friday costs leave on February 8, and that row's would use the next three's room.
 test "a row doesn't get back a Friday whose room a longer report gives to later rows" {
   set_time_limit(120s)
