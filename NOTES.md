@@ -1,7 +1,7 @@
 # Notes
 
 ## Open questions
-None.
+- Under `advance up to 5 days a year`, two rows' Fridays can need the same room. If the later row gets it, the earlier keeps its weekend date even in a report that ends before the later, so that `--through` changes no date. Should that shorter report give the Friday instead?
 
 ## Rules that must always hold
 1. The leave that I earned equals what I took, what expired and what remains, exactly, even when I owe leave.

@@ -123,7 +123,7 @@ Nothing is proved about the Python. It works out each grant, absence and loss, a
 - A figure gets enough decimal places that it rounds to a whole number only if it's exactly that number. That no fewer places would do is only tested, and so is writing out the digits.
 - Two different figures can be told apart at the places that are chosen for them. That no fewer would do is only tested, and so is using them in a finding.
 - Within a pay period, each day is counted once, at the working hours in force on it, and never at hours that began later. Which days a period covers, whether it earns leave, and how much, are only tested.
-- A rule is found ambiguous if and only if one of its readings disagrees with the assumed one. Each different reading is handed to the report. A finding assumes a reading that's marked as vague only if all on that matter are. Amounts agree if and only if they're worth the same hours, under each length of day that's given. Whether two pay cycles or two deadlines agree is only tested, as are recognizing vague wording, calculating by the assumed reading and printing the finding.
+- A rule is found ambiguous if and only if one of its readings disagrees with the assumed one. Each different reading is handed to the report. A finding assumes a vague line only if its matter has no fully worded one. That it's the first such line is only tested. Amounts agree if and only if they're worth the same hours, under each length of day that's given. Whether two pay cycles or two deadlines agree is only tested, as are recognizing vague wording, calculating by the assumed reading and printing the finding.
 - Moving dates off weekends adds, drops and merges no "Take by" row, and changes neither a row's figures nor the day of the first loss. A date either stays, or moves from a Saturday or a Sunday to the Friday just before, so it's never later. Which weekend dates move, if any, is only tested, as are printing the rows and that the rule changes nothing else in the report.
 - A handbook counts as faulty if and only if it has an ambiguous rule, an incorrect example, or a listed refusal of leave in either calculation. Turning that into the exit code is only tested.
 

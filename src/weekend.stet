@@ -51,22 +51,27 @@ const days_tried = [0, 2 * 31, 2 * 366]
 
 // A Friday can cost leave after the report's end, so this adds the rows of a longer report.
 fn Plan.look_ahead(edit self) {
+  if @career.leaving is not none { return }
   for years in advice.years_searched {
-    if @shows_every_cost() { return }
-    end = calendar.add_months(@report_end, 12 * years)
-    later = Advice(@policy, @career, end).rows.filter(row => row.due > @last_day)
-    @rows += later.map(row => on_friday(@career, row))
-    @last_day = end
+    if @shows_every_cost() { break }
+    @extend_to(calendar.add_months(@report_end, 12 * years))
   }
+
+  // That's far enough for the rest of the leave year, and the weekend that follows it.
+  if @may_compete_with_later() { @extend_to(calendar.add_days(@last_day, 366 + 2)) }
+}
+
+fn Plan.extend_to(edit self, end: Date) {
+  later = Advice(@policy, @career, end).rows.filter(row => row.due > @last_day)
+  @rows += later.map(row => on_friday(@career, row))
+  @last_day = end
 }
 
 // Spending the wrong leave shows by an award's own date. Taking an absence's room shows by the next
 // row that isn't an award's.
 fn Plan.shows_every_cost(self) -> Bool {
-  if @career.leaving is not none { return true }
   reported = @rows[..@count_due_by(@report_end)]
   doubtful = reported.first_where(row => @may_cost_leave(row)) else return true
-  if @may_compete_with_later(reported) { return false }
   last_award = @last_award_day()
   if last_award > @last_day { return false }
   if not advice.may_crowd_out(@policy, @career, doubtful.take_by()) { return true }
@@ -81,7 +86,8 @@ fn Plan.last_award_day(self) -> Date {
 }
 
 // Unless some row asks for leave before it's granted, each has its own leave on its Friday.
-fn Plan.may_compete_with_later(self, reported: [Row]) -> Bool {
+fn Plan.may_compete_with_later(self) -> Bool {
+  reported = @rows[..@count_due_by(@report_end)]
   next_pool = @pool_of(calendar.add_days(@last_day, 1))
   reported.any(row => row.is_ahead_of_grant())
     and reported.any(row => @may_cost_leave(row) and @pool_of(row.due) == next_pool)
