@@ -20,8 +20,8 @@ pub data Row {
   granted: Date,  // When the newest of them were granted.
   exact: Fraction = Fraction.whole(0),
   payroll: Fraction = Fraction.whole(0),
-  avoids_weekend: Bool = false,
-}
+  is_moved: Bool = false,  // Whether it's given the Friday before the weekend when it's due.
+} where not is_moved or due.weekday() is 6 | 7
 
 // Returns the date that the report gives.
 pub fn Row.take_by(self) -> Date {
@@ -29,19 +29,17 @@ pub fn Row.take_by(self) -> Date {
   claim result <= @due
 
   // A Saturday or a Sunday moves to the Friday just before it, and no other date moves.
-  claim if @avoids_weekend and @due.weekday() is 6 | 7 {
+  claim if @is_moved and @due.weekday() is 6 | 7 {
     result.weekday() == 5 and time.days_between(result, @due) <= 2
   } else {
     result == @due
   }
 
-  if @avoids_weekend { calendar.weekday_on_or_before(@due) } else { @due }
+  if @is_moved { calendar.weekday_on_or_before(@due) } else { @due }
 }
 
-pub fn Row.is_moved(self) -> Bool { @take_by() < @due }
-
 // Says whether some of its leave isn't granted until after the date that it gives.
-pub fn Row.is_ahead_of_grant(self) -> Bool { @is_moved() and @take_by() < @granted }
+pub fn Row.is_ahead_of_grant(self) -> Bool { @is_moved and @take_by() < @granted }
 
 // The rows are in the order that they're due.
 pub data Advice { first_loss: Date?, rows: List<Row> }

@@ -15,30 +15,36 @@ pub fn avoided(policy: Policy, career: Career, advised: Advice, last_day: Date) 
     result.first_loss == advised.first_loss
       and result.rows.size == advised.rows.size
       and every at, row in advised.rows {
-        result.rows[at] == Row { ..row, avoids_weekend: result.rows[at].avoids_weekend }
+        result.rows[at] == Row { ..row, is_moved: result.rows[at].is_moved }
       }
   }
 
   rows = advised.rows.map(row => on_friday(career, row))
-  var plan = Plan { policy, career, rows, report_end: last_day, last_day }
+  var plan = Plan { policy, career, rows, reported_through: last_day, followed_through: last_day }
   plan.look_ahead()
   plan.settle()
   plan.restore_fridays()
   Advice {
     ..advised,
     rows: List.filled_by(advised.rows.size, at => {
-      Row { ..advised.rows[at], avoids_weekend: plan.rows[at].avoids_weekend }
+      Row { ..advised.rows[at], is_moved: plan.rows[at].is_moved }
     }),
   }
 }
 
 // Nobody can take leave before their career starts.
 fn on_friday(career: Career, row: Row) -> Row {
-  Row { ..row, avoids_weekend: calendar.weekday_on_or_before(row.due) >= career.start }
+  Row { ..row, is_moved: career.start <= calendar.weekday_on_or_before(row.due) < row.due }
 }
 
 // A career in which each row is taken on the date that it gives.
-data Plan { policy: Policy, career: Career, rows: List<Row>, report_end: Date, last_day: Date }
+data Plan {
+  policy: Policy,
+  career: Career,
+  rows: List<Row>,         // All that are due by `followed_through`, in the order that they're due.
+  reported_through: Date,  // The report's last day.
+  followed_through: Date,  // This is later, if a Friday could cost leave after the report's end.
+}
 
 // Which of each row's figures is taken: the calculation's own, or the larger of the two.
 type Figure = own | larger
@@ -54,26 +60,26 @@ fn Plan.look_ahead(edit self) {
   if @career.leaving is not none { return }
   for years in advice.years_searched {
     if @shows_every_cost() { break }
-    @extend_to(calendar.add_months(@report_end, 12 * years))
+    @extend_to(calendar.add_months(@reported_through, 12 * years))
   }
 
   // That's far enough for the rest of the leave year, and the weekend that follows it.
-  if @may_compete_with_later() { @extend_to(calendar.add_days(@last_day, 366 + 2)) }
+  if @may_compete_with_later() { @extend_to(calendar.add_days(@followed_through, 366 + 2)) }
 }
 
 fn Plan.extend_to(edit self, end: Date) {
-  later = Advice(@policy, @career, end).rows.filter(row => row.due > @last_day)
+  later = Advice(@policy, @career, end).rows.filter(row => row.due > @followed_through)
   @rows += later.map(row => on_friday(@career, row))
-  @last_day = end
+  @followed_through = end
 }
 
 // Spending the wrong leave shows by an award's own date. Taking an absence's room shows by the next
 // row that isn't an award's.
 fn Plan.shows_every_cost(self) -> Bool {
-  reported = @rows[..@count_due_by(@report_end)]
+  reported = @rows[..@count_due_by(@reported_through)]
   doubtful = reported.first_where(row => @may_cost_leave(row)) else return true
   last_award = @last_award_day()
-  if last_award > @last_day { return false }
+  if last_award > @followed_through { return false }
   if not advice.may_crowd_out(@policy, @career, doubtful.take_by()) { return true }
 
   later = @rows.filter(row => row.due > max(last_award, @career.last_mentioned))
@@ -87,8 +93,8 @@ fn Plan.last_award_day(self) -> Date {
 
 // Unless some row asks for leave before it's granted, each has its own leave on its Friday.
 fn Plan.may_compete_with_later(self) -> Bool {
-  reported = @rows[..@count_due_by(@report_end)]
-  next_pool = @pool_of(calendar.add_days(@last_day, 1))
+  reported = @rows[..@count_due_by(@reported_through)]
+  next_pool = @pool_of(calendar.add_days(@followed_through, 1))
   reported.any(row => row.is_ahead_of_grant())
     and reported.any(row => @may_cost_leave(row) and @pool_of(row.due) == next_pool)
 }
@@ -105,13 +111,13 @@ fn Plan.settle(edit self) {
   while @rows.any(row => @may_cost_leave(row)) {
     culprits = @culprits()
     if culprits.is_empty() { return }
-    for at in culprits { @rows[at].avoids_weekend = false }
+    for at in culprits { @rows[at].is_moved = false }
   }
 }
 
 fn Plan.may_cost_leave(self, row: Row) -> Bool {
   row.is_ahead_of_grant()
-    or (row.is_moved() and advice.may_crowd_out(@policy, @career, row.take_by()))
+    or (row.is_moved and advice.may_crowd_out(@policy, @career, row.take_by()))
 }
 
 // Returns the positions of the rows to put back next.
@@ -120,8 +126,8 @@ fn Plan.culprits(self) -> List<Size> {
 
   // A report's rows can't rely on the Fridays of those that it doesn't list.
   for end in @ends_to_check() {
-    if found.is_empty() and @rows.any(row => row.due > end and row.is_moved()) {
-      rows = @rows.map(row => Row { ..row, avoids_weekend: row.avoids_weekend and row.due <= end })
+    if found.is_empty() and @rows.any(row => row.due > end and row.is_moved) {
+      rows = @rows.map(row => Row { ..row, is_moved: row.is_moved and row.due <= end })
       found = Plan { ..copy self, rows }.blamed_with_or_without_sundays()
     }
   }
@@ -140,7 +146,7 @@ fn Plan.ends_to_check(self) -> List<Date> {
     .filter(row => row.is_ahead_of_grant() and @may_expire_out_of_turn(row.granted, last_award))
     .map(row => max(row.due, @career.last_mentioned))
   ends.dedup()
-  ends.push_unique(@report_end)
+  ends.push_unique(@reported_through)
   ends
 }
 
@@ -160,14 +166,10 @@ fn Plan.blamed_with_or_without_sundays(self) -> List<Size> {
       .map(row => row.due)
   )
   alone = @rows.map(row => {
-    if ahead.has(calendar.add_days(row.due, -1)) {
-      Row { ..row, avoids_weekend: false }
-    } else {
-      row
-    }
+    if ahead.has(calendar.add_days(row.due, -1)) { Row { ..row, is_moved: false } } else { row }
   })
 
-  if alone.count(row => row.is_moved()) < @rows.count(row => row.is_moved()) {
+  if alone.count(row => row.is_moved) < @rows.count(row => row.is_moved) {
     found += Plan { ..self, rows: alone }.blamed_in_any_column()
   }
 
@@ -194,10 +196,10 @@ fn Plan.absences(self, rows: [Row], arithmetic: Arithmetic, figure: Figure) -> L
 // Follows the plan, and blames each loss on the nearest row that could have caused it.
 fn Plan.blamed(self, arithmetic: Arithmetic, figure: Figure) -> List<Size> {
   taken = @absences(@rows, arithmetic, figure)
-  followed = advice.after_taking(@policy, @career, taken, @last_day, arithmetic)
+  followed = advice.after_taking(@policy, @career, taken, @followed_through, arithmetic)
   short_days =
     Set.of(followed.advances.map(each => each.date) + followed.refusals.map(each => each.date))
-  advice.due_by(followed, @last_day).filter_map(loss => {
+  advice.due_by(followed, @followed_through).filter_map(loss => {
     earlier = @rows[..@count_due_by(loss.last_day_to_take())]
 
     // Any other loss to the larger figures is one that README.md warns of, on any day of the week.
@@ -206,7 +208,7 @@ fn Plan.blamed(self, arithmetic: Arithmetic, figure: Figure) -> List<Size> {
       else earlier.find_last_where(row => {
         row.is_ahead_of_grant() or (short_days.has(row.take_by()) and @may_cost_leave(row))
       })
-      else earlier.find_last_where(row => row.is_moved())
+      else earlier.find_last_where(row => row.is_moved)
       else panic("nothing is lost if each row is taken when it's due")
   })
 }
@@ -231,7 +233,7 @@ fn Plan.move_each(edit self, checks_whole: Bool) -> Bool {
   var checkpoints = Checkpoints(), has_moved = false
   for at in 0..@rows.size {
     (kept, moved) = (@rows[at], on_friday(@career, @rows[at]))
-    if moved.take_by() == kept.take_by() { continue }
+    if moved.is_moved == kept.is_moved { continue }
     @rows[at] = moved
     if @loses_soon_after(moved, edit checkpoints) or (checks_whole and not @culprits().is_empty()) {
       @rows[at] = kept
@@ -246,7 +248,7 @@ fn Plan.move_each(edit self, checks_whole: Bool) -> Bool {
 // Brings the checkpoints up to the eve of the row's Friday, and follows the plan a little way on.
 fn Plan.loses_soon_after(self, row: Row, edit checkpoints: Checkpoints) -> Bool {
   for days in days_tried {
-    end = min(calendar.add_days(row.due, days), @last_day)
+    end = min(calendar.add_days(row.due, days), @followed_through)
 
     // If that's a Friday, the weekend's rows may be taken on it.
     rows = @rows[..@count_due_by(calendar.add_days(end, 2))]
@@ -255,7 +257,7 @@ fn Plan.loses_soon_after(self, row: Row, edit checkpoints: Checkpoints) -> Bool 
         Checkpoint(
           advice.as_if_taken(@policy),
           @career,
-          advice.lost_by(@career, @last_day),
+          advice.lost_by(@career, @followed_through),
           arithmetic,
         )
       })

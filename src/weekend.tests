@@ -231,7 +231,7 @@ fn loses_leave(sample: Sample, due: [List<Text>], moved: List<List<Text>>) -> Bo
   longer = closed_review(sample, shifted(sample.last_day(), 400)).advice[0].rows
   var given = moved + later
   for at in due.size..longer.size {
-    if longer[at].is_moved() { given[at] = on_weekday(given[at]) }
+    if longer[at].is_moved { given[at] = on_weekday(given[at]) }
   }
 
   is_lost_by(sample, given, far)
@@ -259,7 +259,7 @@ fn expect_sound_fridays(sample: Sample) {
 
   // Each row that keeps its date would lose leave if it alone were moved.
   rows = closed_review(sample, sample.last_day()).advice[0].rows
-  dated = List.filled_by(due.size, at => if rows[at].is_moved() { fridays[at] } else { due[at] })
+  dated = List.filled_by(due.size, at => if rows[at].is_moved { fridays[at] } else { due[at] })
   expect dated.sorted() == given.sorted()
   for at, row in dated {
     if row == fridays[at] { continue }
