@@ -1,6 +1,5 @@
 // Gives the Friday for leave that's due at a weekend, unless taking it then would lose some.
 import time { Date }
-import ./account { Loss }
 import ./advice { Advice, Row }
 import ./calendar
 import ./career { Absence, Career }
@@ -8,6 +7,8 @@ import ./checkpoint { Checkpoint }
 import ./engine { Arithmetic }
 import ./fraction { Fraction }
 import ./policy { Policy }
+import ./weekend/look_ahead
+import ./weekend/plan { Plan, on_friday }
 
 pub fn avoided(policy: Policy, career: Career, advised: Advice, last_day: Date) -> Advice {
   // No row is added, dropped or merged, and only its date can change.
@@ -19,31 +20,16 @@ pub fn avoided(policy: Policy, career: Career, advised: Advice, last_day: Date) 
       }
   }
 
-  rows = advised.rows.map(row => on_friday(career, row))
-  var plan = Plan { policy, career, rows, reported_through: last_day, followed_through: last_day }
-  plan.look_ahead()
-  plan.settle()
-  plan.restore_fridays()
+  var plan = Plan(policy, career, advised.rows, last_day)
+  look_ahead.add_later_rows(edit plan)
+  settle(edit plan)
+  restore_fridays(edit plan)
   Advice {
     ..advised,
     rows: List.filled_by(advised.rows.size, at => {
       Row { ..advised.rows[at], is_moved: plan.rows[at].is_moved }
     }),
   }
-}
-
-// Nobody can take leave before their career starts.
-fn on_friday(career: Career, row: Row) -> Row {
-  Row { ..row, is_moved: career.start <= calendar.weekday_on_or_before(row.due) < row.due }
-}
-
-// A career in which each row is taken on the date that it gives.
-data Plan {
-  policy: Policy,
-  career: Career,
-  rows: List<Row>,         // All that are due by `followed_through`, in the order that they're due.
-  reported_through: Date,  // The report's last day.
-  followed_through: Date,  // This is later, if a Friday could cost leave after the report's end.
 }
 
 // Which of each row's figures is taken: the calculation's own, or the larger of the two.
@@ -55,188 +41,133 @@ type Checkpoints = Map<(Arithmetic, Figure), Checkpoint>
 // all by the end of the next leave year.
 const days_tried = [0, 2 * 31, 2 * 366]
 
-// A Friday can cost leave after the report's end, so this adds the rows of a longer report.
-fn Plan.look_ahead(edit self) {
-  if @career.leaving is not none { return }
-  for years in advice.years_searched {
-    if @shows_every_cost() { break }
-    @extend_to(calendar.add_months(@reported_through, 12 * years))
-  }
-
-  // That's far enough for the rest of the leave year, and the weekend that follows it.
-  if @may_compete_with_later() { @extend_to(calendar.add_days(@followed_through, 366 + 2)) }
-}
-
-fn Plan.extend_to(edit self, end: Date) {
-  later = Advice(@policy, @career, end).rows.filter(row => row.due > @followed_through)
-  @rows += later.map(row => on_friday(@career, row))
-  @followed_through = end
-}
-
-// Spending the wrong leave shows by an award's own date. Taking an absence's room shows by the next
-// row that isn't an award's.
-fn Plan.shows_every_cost(self) -> Bool {
-  reported = @rows[..@count_due_by(@reported_through)]
-  doubtful = reported.first_where(row => @may_cost_leave(row)) else return true
-  last_award = @last_award_day()
-  if last_award > @followed_through { return false }
-  if not advice.may_crowd_out(@policy, @career, doubtful.take_by()) { return true }
-
-  later = @rows.filter(row => row.due > max(last_award, @career.last_mentioned))
-  not @policy.can_forfeit()
-    or (later.any(row => row.exact.sign() > 0) and later.any(row => row.payroll.sign() > 0))
-}
-
-fn Plan.last_award_day(self) -> Date {
-  @career.awards.filter_map(award => award.last_day).max() else @career.start
-}
-
-// Unless some row asks for leave before it's granted, each has its own leave on its Friday.
-fn Plan.may_compete_with_later(self) -> Bool {
-  reported = @rows[..@count_due_by(@reported_through)]
-  next_pool = @pool_of(calendar.add_days(@followed_through, 1))
-  reported.any(row => row.is_ahead_of_grant())
-    and reported.any(row => @may_cost_leave(row) and @pool_of(row.due) == next_pool)
-}
-
-// Rows compete for their Friday's leave and their year's room. This returns the same date for all
-// that may compete.
-fn Plan.pool_of(self, due: Date) -> Date {
-  friday = calendar.weekday_on_or_before(due)
-  if @policy.limits_advances_yearly() { @policy.year_start.on_or_before(friday) } else { friday }
-}
-
 // Puts rows back at their weekends until nothing is lost, as nothing is if they're all put back.
-fn Plan.settle(edit self) {
-  while @rows.any(row => @may_cost_leave(row)) {
-    culprits = @culprits()
+fn settle(edit plan: Plan) {
+  while plan.rows.any(row => plan.may_cost_leave(row)) {
+    culprits = culprits(plan)
     if culprits.is_empty() { return }
-    for at in culprits { @rows[at].is_moved = false }
+    for at in culprits { plan.rows[at].is_moved = false }
   }
-}
-
-fn Plan.may_cost_leave(self, row: Row) -> Bool {
-  row.is_ahead_of_grant()
-    or (row.is_moved and advice.may_crowd_out(@policy, @career, row.take_by()))
 }
 
 // Returns the positions of the rows to put back next.
-fn Plan.culprits(self) -> List<Size> {
-  var found = @blamed_with_or_without_sundays()
+fn culprits(plan: Plan) -> List<Size> {
+  var found = blamed_with_or_without_sundays(plan)
 
   // A report's rows can't rely on the Fridays of those that it doesn't list.
-  for end in @ends_to_check() {
-    if found.is_empty() and @rows.any(row => row.due > end and row.is_moved) {
-      rows = @rows.map(row => Row { ..row, is_moved: row.is_moved and row.due <= end })
-      found = Plan { ..copy self, rows }.blamed_with_or_without_sundays()
+  for end in ends_to_check(plan) {
+    if found.is_empty() and plan.rows.any(row => row.due > end and row.is_moved) {
+      rows = plan.rows.map(row => Row { ..row, is_moved: row.is_moved and row.due <= end })
+      found = blamed_with_or_without_sundays(Plan { ..copy plan, rows })
     }
   }
 
   // Of the rows that compete, putting back one may be enough.
   found.sort()
-  found.dedup_by(at => @pool_of(@rows[at].due))
+  found.dedup_by(at => plan.pool_of(plan.rows[at].due))
   found
 }
 
 // Besides this report, there's the shortest that lists a row whose Friday may spend the wrong
 // leave.
-fn Plan.ends_to_check(self) -> List<Date> {
-  last_award = @last_award_day()
-  var ends = @rows
-    .filter(row => row.is_ahead_of_grant() and @may_expire_out_of_turn(row.granted, last_award))
-    .map(row => max(row.due, @career.last_mentioned))
+fn ends_to_check(plan: Plan) -> List<Date> {
+  last_award = plan.last_award_day()
+  var ends = plan.rows
+    .filter(
+      row => row.is_ahead_of_grant() and may_expire_out_of_turn(plan, row.granted, last_award)
+    )
+    .map(row => max(row.due, plan.career.last_mentioned))
   ends.dedup()
-  ends.push_unique(@reported_through)
+  ends.push_unique(plan.reported_through)
   ends
 }
 
 // Leave can expire ahead of older leave only if one of the two is an award with its own date.
-fn Plan.may_expire_out_of_turn(self, granted: Date, last_award: Date) -> Bool {
-  granted <= min(last_award, @career.last_mentioned)
-    or (@policy.expiry(granted) is some(expiry) and expiry <= last_award)
+fn may_expire_out_of_turn(plan: Plan, granted: Date, last_award: Date) -> Bool {
+  granted <= min(last_award, plan.career.last_mentioned)
+    or (plan.policy.expiry(granted) is some(expiry) and expiry <= last_award)
 }
 
-fn Plan.blamed_with_or_without_sundays(self) -> List<Size> {
-  var found = @blamed_in_any_column()
+fn blamed_with_or_without_sundays(plan: Plan) -> List<Size> {
+  var found = blamed_in_any_column(plan)
 
   // A report that ends on a Saturday lacks the Sunday's rows, so the Saturday's can't rely on them.
   ahead = Set.of(
-    @rows
-      .filter(row => row.is_ahead_of_grant() and row.due >= @career.last_mentioned)
+    plan.rows
+      .filter(row => row.is_ahead_of_grant() and row.due >= plan.career.last_mentioned)
       .map(row => row.due)
   )
-  alone = @rows.map(row => {
+  alone = plan.rows.map(row => {
     if ahead.has(calendar.add_days(row.due, -1)) { Row { ..row, is_moved: false } } else { row }
   })
 
-  if alone.count(row => row.is_moved) < @rows.count(row => row.is_moved) {
-    found += Plan { ..self, rows: alone }.blamed_in_any_column()
+  if alone.count(row => row.is_moved) < plan.rows.count(row => row.is_moved) {
+    found += blamed_in_any_column(Plan { ..plan, rows: alone })
   }
 
   found
 }
 
-fn Plan.blamed_in_any_column(self) -> List<Size> {
-  @columns().flat_map(((arithmetic, figure)) => @blamed(arithmetic, figure))
+fn blamed_in_any_column(plan: Plan) -> List<Size> {
+  columns(plan).flat_map(((arithmetic, figure)) => blamed(plan, arithmetic, figure))
 }
 
-fn Plan.columns(self) -> List<(Arithmetic, Figure)> {
+fn columns(plan: Plan) -> List<(Arithmetic, Figure)> {
   // Taking more can only do harm by using up a year's room.
-  figures = Figure.all.filter(figure => figure is :own or @policy.limits_advances_yearly())
+  figures = Figure.all.filter(figure => figure is :own or plan.policy.limits_advances_yearly())
   figures.flat_map(figure => Arithmetic.all.map(arithmetic => (arithmetic, figure)))
 }
 
-fn Plan.absences(self, rows: [Row], arithmetic: Arithmetic, figure: Figure) -> List<Absence> {
+fn absences(plan: Plan, rows: [Row], arithmetic: Arithmetic, figure: Figure) -> List<Absence> {
   rows.map(row => Absence {
     date: row.take_by(),
-    amount: advice.as_printed(@policy, hours_of(row, arithmetic, figure)),
+    amount: advice.as_printed(plan.policy, hours_of(row, arithmetic, figure)),
   })
 }
 
 // Follows the plan, and blames each loss on the nearest row that could have caused it.
-fn Plan.blamed(self, arithmetic: Arithmetic, figure: Figure) -> List<Size> {
-  taken = @absences(@rows, arithmetic, figure)
-  followed = advice.after_taking(@policy, @career, taken, @followed_through, arithmetic)
+fn blamed(plan: Plan, arithmetic: Arithmetic, figure: Figure) -> List<Size> {
+  taken = absences(plan, plan.rows, arithmetic, figure)
+  followed = advice.after_taking(plan.policy, plan.career, taken, plan.followed_through, arithmetic)
   short_days =
     Set.of(followed.advances.map(each => each.date) + followed.refusals.map(each => each.date))
-  advice.due_by(followed, @followed_through).filter_map(loss => {
-    earlier = @rows[..@count_due_by(loss.last_day_to_take())]
+  advice.due_by(followed, plan.followed_through).filter_map(loss => {
+    earlier = plan.rows_due_by(loss.last_day_to_take())
 
     // Any other loss to the larger figures is one that README.md warns of, on any day of the week.
-    if figure is :larger { return same_day_row(earlier, loss) }
-    same_day_row(earlier, loss)
+    if figure is :larger { return plan.early_row_due_with(loss) }
+    plan.early_row_due_with(loss)
       else earlier.find_last_where(row => {
-        row.is_ahead_of_grant() or (short_days.has(row.take_by()) and @may_cost_leave(row))
+        row.is_ahead_of_grant() or (short_days.has(row.take_by()) and plan.may_cost_leave(row))
       })
       else earlier.find_last_where(row => row.is_moved)
       else panic("nothing is lost if each row is taken when it's due")
   })
 }
 
-fn Plan.count_due_by(self, date: Date) -> Size { @rows.partition_point(row => row.due <= date) }
-
 // A row may have been put back for another's loss. Nearly every loss comes soon after its cause, so
 // this checks the whole plan just once, and goes back to check it for each row only if that fails.
-fn Plan.restore_fridays(edit self) {
-  var hasty = copy self
-  while hasty.move_each(checks_whole: false) {}
+fn restore_fridays(edit plan: Plan) {
+  var hasty = copy plan
+  while move_each(edit hasty, checks_whole: false) {}
 
-  if hasty.rows == @rows or hasty.culprits().is_empty() {
-    @rows = hasty.rows
+  if hasty.rows == plan.rows or culprits(hasty).is_empty() {
+    plan.rows = hasty.rows
   } else {
-    while @move_each(checks_whole: true) {}
+    while move_each(edit plan, checks_whole: true) {}
   }
 }
 
 // Moves each row in turn to its Friday, unless leave is then lost. Says whether any moved.
-fn Plan.move_each(edit self, checks_whole: Bool) -> Bool {
+fn move_each(edit plan: Plan, checks_whole: Bool) -> Bool {
   var checkpoints = Checkpoints(), has_moved = false
-  for at in 0..@rows.size {
-    (kept, moved) = (@rows[at], on_friday(@career, @rows[at]))
+  for at in 0..plan.rows.size {
+    (kept, moved) = (plan.rows[at], on_friday(plan.career, plan.rows[at]))
     if moved.is_moved == kept.is_moved { continue }
-    @rows[at] = moved
-    if @loses_soon_after(moved, edit checkpoints) or (checks_whole and not @culprits().is_empty()) {
-      @rows[at] = kept
+    plan.rows[at] = moved
+    if loses_soon_after(plan, moved, edit checkpoints)
+        or (checks_whole and not culprits(plan).is_empty()) {
+      plan.rows[at] = kept
     } else {
       has_moved = true
     }
@@ -246,40 +177,31 @@ fn Plan.move_each(edit self, checks_whole: Bool) -> Bool {
 }
 
 // Brings the checkpoints up to the eve of the row's Friday, and follows the plan a little way on.
-fn Plan.loses_soon_after(self, row: Row, edit checkpoints: Checkpoints) -> Bool {
+fn loses_soon_after(plan: Plan, row: Row, edit checkpoints: Checkpoints) -> Bool {
   for days in days_tried {
-    end = min(calendar.add_days(row.due, days), @followed_through)
+    end = min(calendar.add_days(row.due, days), plan.followed_through)
 
     // If that's a Friday, the weekend's rows may be taken on it.
-    rows = @rows[..@count_due_by(calendar.add_days(end, 2))]
-    for (arithmetic, figure) in @columns() {
+    rows = plan.rows_due_by(calendar.add_days(end, 2))
+    for (arithmetic, figure) in columns(plan) {
       edit from = checkpoints.get_or_insert_by((arithmetic, figure), () => {
         Checkpoint(
-          advice.as_if_taken(@policy),
-          @career,
-          advice.lost_by(@career, @followed_through),
+          advice.as_if_taken(plan.policy),
+          plan.career,
+          advice.lost_by(plan.career, plan.followed_through),
           arithmetic,
         )
       })
 
-      taken = @absences(rows[@count_due_by(from.date)..], arithmetic, figure)
+      taken = absences(plan, rows[plan.rows_due_by(from.date).size..], arithmetic, figure)
       from.move_to(taken, calendar.add_days(row.take_by(), -1))
-      for loss in advice.due_by(from.after_taking(taken, advice.lost_by(@career, end)), end) {
-        earlier = @rows[..@count_due_by(loss.last_day_to_take())]
-        if figure is :own or same_day_row(earlier, loss) is not none { return true }
+      for loss in advice.due_by(from.after_taking(taken, advice.lost_by(plan.career, end)), end) {
+        if figure is :own or plan.early_row_due_with(loss) is not none { return true }
       }
     }
   }
 
   false
-}
-
-// Finds a row that's due with the loss and asks too early, preferring the one that has its cause.
-fn same_day_row(earlier: [Row], loss: Loss) -> Size? {
-  first = earlier.partition_point(row => row.due < loss.last_day_to_take())
-  found = earlier[first..].find_where(row => row.is_ahead_of_grant() and row.cause == loss.cause)
-    else earlier[first..].find_where(row => row.is_ahead_of_grant())
-  found.map(at => first + at)
 }
 
 fn hours_of(row: Row, arithmetic: Arithmetic, figure: Figure) -> Fraction {
