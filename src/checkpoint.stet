@@ -10,9 +10,9 @@ import ./timeline { Action, Event }
 // A career at the end of `date`.
 pub type Checkpoint {
   pub readonly date: Date,
+  pub readonly arithmetic: Arithmetic,
   policy: Policy,
-  arithmetic: Arithmetic,
-  events: List<Event>,
+  events: Frozen<List<Event>>,
   opening: List<Action> = [],  // These bring empty books to where the career stands.
 }
 
@@ -23,7 +23,7 @@ pub fn Checkpoint.new(
   last_day: Date,
   arithmetic: Arithmetic,
 ) -> Checkpoint {
-  events = timeline.events(policy, career, last_day)
+  events = Frozen.of(timeline.events(policy, career, last_day))
   Checkpoint { date: calendar.add_days(career.start, -1), policy, arithmetic, events }
 }
 
