@@ -5,6 +5,7 @@ import ./calendar
 import ./career { Career }
 import ./policy { Policy }
 import ./account { Loss }
+import ./weekend/shorter
 import ./weekend/trial { Trial }
 import ./weekend/look_ahead
 import ./weekend/plan { Plan, on_friday }
@@ -48,62 +49,19 @@ fn settle(edit plan: Plan, trials: [Trial]) {
   }
 }
 
-// Returns the positions of the rows to put back next.
+// Returns the positions of the rows to put back next, or none if the plan loses nothing.
 fn culprits(plan: Plan, trials: [Trial]) -> List<Size> {
-  var found = blamed_with_or_without_sundays(plan, trials)
+  for end in shorter.ends(plan) {
+    var found = shorter.versions(plan, end).flat_map(version => blamed(version, trials))
+    if found.is_empty() { continue }
 
-  // A report's rows can't rely on the Fridays of those that it doesn't list.
-  for end in ends_to_check(plan) {
-    if found.is_empty() and plan.rows.any(row => row.due > end and row.is_moved) {
-      rows = plan.rows.map(row => Row { ..row, is_moved: row.is_moved and row.due <= end })
-      found = blamed_with_or_without_sundays(Plan { ..copy plan, rows }, trials)
-    }
+    // Of the rows that compete, putting back one may be enough.
+    found.sort()
+    found.dedup_by(at => plan.pool_of(plan.rows[at].due))
+    return found
   }
 
-  // Of the rows that compete, putting back one may be enough.
-  found.sort()
-  found.dedup_by(at => plan.pool_of(plan.rows[at].due))
-  found
-}
-
-// Besides this report, there's the shortest that lists a row whose Friday may spend the wrong
-// leave.
-fn ends_to_check(plan: Plan) -> List<Date> {
-  last_award = plan.last_award_day()
-  var ends = plan.rows
-    .filter(
-      row => row.is_ahead_of_grant() and may_expire_out_of_turn(plan, row.granted, last_award)
-    )
-    .map(row => max(row.due, plan.career.last_mentioned))
-  ends.dedup()
-  ends.push_unique(plan.reported_through)
-  ends
-}
-
-// Leave can expire ahead of older leave only if one of the two is an award with its own date.
-fn may_expire_out_of_turn(plan: Plan, granted: Date, last_award: Date) -> Bool {
-  granted <= min(last_award, plan.career.last_mentioned)
-    or (plan.policy.expiry(granted) is some(expiry) and expiry <= last_award)
-}
-
-fn blamed_with_or_without_sundays(plan: Plan, trials: [Trial]) -> List<Size> {
-  var found = blamed(plan, trials)
-
-  // A report that ends on a Saturday lacks the Sunday's rows, so the Saturday's can't rely on them.
-  ahead = Set.of(
-    plan.rows
-      .filter(row => row.is_ahead_of_grant() and row.due >= plan.career.last_mentioned)
-      .map(row => row.due)
-  )
-  alone = plan.rows.map(row => {
-    if ahead.has(calendar.add_days(row.due, -1)) { Row { ..row, is_moved: false } } else { row }
-  })
-
-  if alone.count(row => row.is_moved) < plan.rows.count(row => row.is_moved) {
-    found += blamed(Plan { ..plan, rows: alone }, trials)
-  }
-
-  found
+  []
 }
 
 fn blamed(plan: Plan, trials: [Trial]) -> List<Size> {
