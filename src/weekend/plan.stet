@@ -41,6 +41,8 @@ pub fn Plan.may_cost_leave(self, row: Row) -> Bool {
     or (row.is_moved and advice.may_crowd_out(@policy, @career, row.take_by()))
 }
 
+pub fn Plan.has_doubtful_rows(self) -> Bool { @rows.any(row => @may_cost_leave(row)) }
+
 // Finds a row that's due with the loss and asks for leave before it's granted, preferring the one
 // that has the loss's cause.
 pub fn Plan.early_row_due_with(self, loss: Loss) -> Size? {

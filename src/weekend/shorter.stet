@@ -1,6 +1,5 @@
-// A row has the same date in every report that lists it, whatever `--through` says. So its Friday
-// can't rely on the Friday of a row that a shorter report lacks. This gives the versions of a plan
-// in which such rows are left on their own dates.
+// `--through` mustn't change a row's date, so a row can't rely on the Friday of one that a shorter
+// report lacks. This gives the versions of a plan in which such rows are left on their own dates.
 import time { Date }
 import /src/advice { Row }
 import /src/calendar
