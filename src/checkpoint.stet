@@ -51,6 +51,16 @@ pub fn Checkpoint.move_to(edit self, taken: [Absence], date: Date) {
   @date = date
 }
 
+// The engine always starts with empty books, so this rebuilds them from actions that it knows.
+// Later days go as they would have in the whole career:
+// - The debt is an absence, under a limit that just covers it. Nothing is held yet, so all of it is
+//   advanced. No day ends with leave both owed and held, so no grant below repays it.
+// - The grants are awards, with the same expiry dates and in the same order, so they're spent and
+//   expire as they would have. Only a cap that loses the newest leave tells awards from
+//   installments, and it never reaches these, since they were within the cap already.
+// - The last action sets the limit that leaves the same room as before.
+//
+// What isn't kept is the earlier totals, and the dates of the grants and the advances.
 fn reopening(closed: Account) -> List<Action> {
   books = closed.history.ledger
   debt = closed.closing_debt()
