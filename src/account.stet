@@ -6,7 +6,7 @@ import ./career { Career, Measure }
 import ./engine { Arithmetic, Engine, Journal }
 import ./fraction { Fraction }
 import ./history { History }
-import ./ledger { Breach, Cause, Grant }
+import ./ledger { Breach, Cause, Grant, Movement }
 import ./policy { Policy }
 import ./timeline { Event }
 
@@ -164,41 +164,48 @@ fn losses_in(journal: Journal, grants: [Grant]) -> List<Loss> {
 }
 
 fn refusals_in(journal: Journal) -> List<Refusal> {
-  var refused = Map<Date, Integer>()
-  for entry in journal.entries {
-    :refuse(amount) = entry.movement else continue
-    edit total = refused.get_or_insert(entry.date, Integer.from_int(0))
-    total = total.add(amount)
-  }
-
+  refused = daily_sums(journal, movement => if movement is :refuse(amount) { amount } else { none })
   refused.map((date, total) => Refusal { date, hours: Fraction(total, journal.denominator) })
 }
 
 fn advances_in(journal: Journal) -> List<Advance> {
-  var advanced = Map<Date, Integer>()
+  advanced =
+    daily_sums(journal, movement => if movement is :advance(amount) { amount } else { none })
+  repaid = repayment_dates(journal, advanced)
+  advanced.map((date, total) => Advance {
+    date,
+    hours: Fraction(total, journal.denominator),
+    repaid: repaid.get(date),
+  })
+}
+
+// Adds up the amounts that `amount_of` picks out, for each date that has any.
+fn daily_sums(journal: Journal, amount_of: fn(Movement) -> Integer?) -> Map<Date, Integer> {
+  var sums = Map<Date, Integer>()
   for entry in journal.entries {
-    :advance(amount) = entry.movement else continue
-    edit total = advanced.get_or_insert(entry.date, Integer.from_int(0))
+    amount = amount_of(entry.movement) else continue
+    edit total = sums.get_or_insert(entry.date, Integer.from_int(0))
     total = total.add(amount)
   }
 
-  var advances =
-    advanced.map((date, total) => Advance { date, hours: Fraction(total, journal.denominator) })
+  sums
+}
 
-  // Repayments go toward the oldest advance until they cover it.
-  amounts = advanced.values()
-  var oldest = 0, paid = Integer.from_int(0)
+// Gives the date of each advance that's been repaid in full, with the day when it was. Repayments
+// go toward the oldest advance until they cover it.
+fn repayment_dates(journal: Journal, advanced: Map<Date, Integer>) -> Map<Date, Date> {
+  advances = advanced.entry_list()
+  var repaid = Map<Date, Date>(), paid = Integer.from_int(0)
   for entry in journal.entries {
     :repay(_, amount) = entry.movement else continue
     paid = paid.add(amount)
-    while oldest < amounts.size and paid.compare(amounts[oldest]) >= 0 {
-      paid = paid.sub(amounts[oldest])
-      advances[oldest].repaid = entry.date
-      oldest += 1
+    while advances.get(repaid.size) is some(oldest) and paid.compare(oldest.value) >= 0 {
+      paid = paid.sub(oldest.value)
+      repaid[oldest.key] = entry.date
     }
   }
 
-  advances
+  repaid
 }
 
 spec fn is_sum(whole: Fraction, a: Fraction, b: Fraction, c: Fraction) -> Bool {
