@@ -2,7 +2,7 @@
 import printf
 import time { Date }
 import unicode
-import ./account { Account, Advance }
+import ./account { Account }
 import ./advice { Advice }
 import ./calendar
 import ./effect { Effect }
@@ -24,7 +24,11 @@ pub fn write(review: Review, lists_grants: Bool) -> Text {
       totals(outcome),
       losses(outcome, review.advice[index]),
     ]
-    if outcome.has_advances() { parts.push(advances(outcome)) }
+    if outcome.has_advances() {
+      debt = leavers_debt(outcome).map(line => "\n{line}") else ""
+      parts.push(advances(outcome) + debt)
+    }
+
     if outcome.is_overdrawn() { parts.push(refusals(outcome)) }
     if not outcome.career.examples.is_empty() { parts.push(examples(outcome)) }
     if lists_grants {
@@ -154,50 +158,45 @@ table reason(cause: Cause) -> Str {
 }
 
 fn advances(outcome: Outcome) -> Text {
-  exact = Map.of(outcome.exact.advances, each => (each.date, each))
-  payroll = Map.of(outcome.payroll.advances, each => (each.date, each))
-  var rows: List<List<Text>> = [
-    ["Advanced on", "By the rules", "Repaid on", "By payroll", "Repaid on"],
-  ]
-  for date in Set.of(exact.keys() + payroll.keys()).keys().sorted() {
-    rows.push(
-      ["{date}"]
-        + advance_cells(outcome, exact.get(date))
-        + advance_cells(outcome, payroll.get(date))
-    )
-  }
+  heading: List<Text> = ["Advanced on", "By the rules", "Repaid on", "By payroll", "Repaid on"]
+  rows = side_by_side(outcome, absent: ["0", "-"], account => account.advances.map(each => {
+    repaid = each.repaid.map(date => "{date}") else "unpaid"
+    Dated { date: each.date, cells: [figure(outcome, each.hours), repaid] }
+  }))
 
-  listed = tabulate(rows, labels: 1)
-  debts = [outcome.exact.closing_debt(), outcome.payroll.closing_debt()]
-  if outcome.career.leaving is none or debts.all(debt => debt.sign() == 0) { return listed }
-  figures = row(outcome, [], debts)
-  "{listed}\nLeaves owing {figures[0]} by the rules and {figures[1]} by payroll."
+  tabulate([heading] + rows, labels: 1)
 }
 
-fn advance_cells(outcome: Outcome, advance: Advance?) -> List<Text> {
-  made = advance else return ["0", "-"]
-  row(outcome, [], [made.hours]) + [made.repaid.map(date => "{date}") else "unpaid"]
+fn leavers_debt(outcome: Outcome) -> Text? {
+  (exact, payroll) = (outcome.exact.closing_debt(), outcome.payroll.closing_debt())
+  if outcome.career.leaving is none or (exact.sign() == 0 and payroll.sign() == 0) { return none }
+  "Leaves owing {figure(outcome, exact)} by the rules and {figure(outcome, payroll)} by payroll."
 }
-
-// The same figure from both calculations.
-data Pair { exact: Fraction = Fraction.whole(0), payroll: Fraction = Fraction.whole(0) }
 
 fn refusals(outcome: Outcome) -> Text {
-  var pairs = Map<Date, Pair>()
-  for refusal in outcome.exact.refusals {
-    pairs.get_or_insert(refusal.date, Pair {}).exact = refusal.hours
-  }
+  heading: List<Text> = ["Not covered on", "By the rules", "By payroll"]
+  rows = side_by_side(outcome, absent: ["0"], account => account.refusals.map(each => {
+    Dated { date: each.date, cells: [figure(outcome, each.hours)] }
+  }))
 
-  for refusal in outcome.payroll.refusals {
-    pairs.get_or_insert(refusal.date, Pair {}).payroll = refusal.hours
-  }
+  "OVERDRAWN: takes more leave than the balance holds.\n{tabulate([heading] + rows, labels: 1)}"
+}
 
-  var rows: List<List<Text>> = [["Not covered on", "By the rules", "By payroll"]]
-  for entry in pairs.entry_list().sorted_by(each => each.key) {
-    rows.push(row(outcome, ["{entry.key}"], [entry.value.exact, entry.value.payroll]))
-  }
+// One calculation's part of a row.
+data Dated { date: Date, cells: List<Text> }
 
-  "OVERDRAWN: takes more leave than the balance holds.\n{tabulate(rows, labels: 1)}"
+// Makes a row for each date that either calculation has, with the cells by the rules and then by
+// payroll. A calculation that lacks the date gets the `absent` ones.
+fn side_by_side(
+  outcome: Outcome,
+  absent: [Text],
+  cells_of: fn(Account) -> List<Dated>,
+) -> List<List<Text>> {
+  exact = Map.of(cells_of(outcome.exact), each => (each.date, each.cells))
+  payroll = Map.of(cells_of(outcome.payroll), each => (each.date, each.cells))
+  Set.of(exact.keys() + payroll.keys()).keys().sorted().map(date => {
+    ["{date}"] + (exact.get(date) else copy absent) + (payroll.get(date) else copy absent)
+  })
 }
 
 fn grants(outcome: Outcome, title: Str, account: Account) -> Text {
@@ -246,8 +245,12 @@ fn row(
   amounts: [Fraction],
   rounding: Round = :half_up,
 ) -> List<Text> {
-  policy = outcome.policy
-  labels + amounts.map(hours => policy.in_unit(hours, policy.unit).decimal(rounding: rounding))
+  labels + amounts.map(hours => figure(outcome, hours, rounding))
+}
+
+// Writes the hours in the report's unit.
+fn figure(outcome: Outcome, hours: Fraction, rounding: Round = :half_up) -> Text {
+  outcome.policy.in_unit(hours, outcome.policy.unit).decimal(rounding: rounding)
 }
 
 // The first columns are labels, and the rest are figures.
