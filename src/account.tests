@@ -65,7 +65,7 @@ test "a wrong journal from Python is rejected" {
   lasting = entry("2026-01-31", :earn(one, none))
   brief = entry("2026-02-28", :earn(one, day("2026-04-01")))
   borrowed: List<Entry> = [
-    entry("2026-01-01", :allow(one, :owed)),
+    entry("2026-01-01", :allow(one, :at_a_time)),
     entry("2026-01-01", :advance(one)),
   ]
   cases: List<(List<Entry>, Breach)> = [

@@ -52,7 +52,7 @@ pub fn Basis.agree(self, one: Rule, another: Rule) -> Bool {
     (:cap(ours, loses), :cap(theirs, they_lose)) =>
       loses == they_lose and @same_amount(ours, theirs)
     (:carryover(ours), :carryover(theirs)) => @same_amount(ours, theirs)
-    (:advance(ours, counting), :advance(theirs, their_counting)) =>
+    (:advance(:up_to(ours, counting)), :advance(:up_to(theirs, their_counting))) =>
       counting == their_counting and @same_amount(ours, theirs)
     (:schedule(:cycle(cycle, payday, skips)), :schedule(:cycle(their_cycle, theirs, they_skip))) =>
       (cycle, skips) == (their_cycle, they_skip)
@@ -95,7 +95,7 @@ fn Basis.same_deadline(self, ours: (MonthDay, Edge), theirs: (MonthDay, Edge)) -
 spec fn amount_in(stated: Rule) -> Amount? {
   match stated {
     :promise(amount, _) | :rounding(_, amount) | :cap(amount, _) | :carryover(amount) => amount
-    :advance(amount, _) => amount
+    :advance(:up_to(amount, _)) => amount
     else => none
   }
 }
@@ -106,7 +106,7 @@ spec fn with_amount(stated: Rule, amount: Amount) -> Rule {
     :rounding(mode, _) => :rounding(mode, amount)
     :cap(_, loses) => :cap(amount, loses)
     :carryover(_) => :carryover(amount)
-    :advance(_, counting) => :advance(amount, counting)
+    :advance(:up_to(_, counting)) => :advance(:up_to(amount, counting))
     else => stated
   }
 }

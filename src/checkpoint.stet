@@ -64,14 +64,14 @@ pub fn Checkpoint.move_to(edit self, taken: [Absence], date: Date) {
 fn reopening(closed: Account) -> List<Action> {
   books = closed.history.ledger
   debt = closed.closing_debt()
-  var actions: List<Action> = [:allow(debt, :owed), :absence(debt)]
+  var actions: List<Action> = [:allow(debt, :at_a_time), :absence(debt)]
   for grant in books.grants {
     if grant.remaining.sign() > 0 {
       actions.push(:award(closed.hours(grant.remaining), grant.expires))
     }
   }
 
-  limit = if books.counting is :owed { books.unused.add(books.owed) } else { books.unused }
+  limit = if books.counting is :at_a_time { books.unused.add(books.owed) } else { books.unused }
   actions.push(:allow(closed.hours(limit), books.counting))
   actions
 }

@@ -45,12 +45,12 @@ def apply(event, policy, numbers, books):
         case Action.allow(hours, counting):
             books.allow(event.date, numbers.of(hours), counting)
         case Action.foresee(periods):
-            books.allow(event.date, sum(map(numbers.installment, periods)), Counting.owed)
+            books.allow(event.date, sum(map(numbers.installment, periods)), Counting.at_a_time)
         case Action.payday(period, expires):
             installment = numbers.installment(period)
             books.earn(event.date, installment, expires)
             if policy.advance == AdvanceLimit.rest_of_year:
-                books.allow(event.date, books.limit - installment, Counting.owed)
+                books.allow(event.date, books.limit - installment, Counting.at_a_time)
         case Action.award(hours, expires):
             books.earn(event.date, numbers.of(hours), expires, awarded=event.date)
         case Action.absence(hours):
@@ -116,7 +116,7 @@ class Books:
         self.balance = 0  # What the grants hold.
         self.owed = 0
         self.limit = 0  # On advances.
-        self.counting = Counting.owed
+        self.counting = Counting.at_a_time
         self.advanced = 0  # Since the limit was set.
         self.records = []
 
@@ -140,7 +140,7 @@ class Books:
         self.record(day, Movement.allow, limit, counting=counting)
 
     def advance(self, day, wanted):
-        used = self.owed if self.counting == Counting.owed else self.advanced
+        used = self.owed if self.counting == Counting.at_a_time else self.advanced
         covered = min(wanted, max(self.limit - used, 0))
         if covered > 0:
             self.owed += covered

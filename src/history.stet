@@ -65,18 +65,18 @@ spec fn total_of(entries: [Entry], measure: Measure, date: Date) -> Int {
 spec data Allowance { unused: Int, counting: Counting }
 
 spec fn allowance_after(entries: [Entry]) -> Allowance {
-  last = entries.last() else return Allowance { unused: 0, counting: :owed }
+  last = entries.last() else return Allowance { unused: 0, counting: :at_a_time }
   earlier = entries[..entries.size - 1]
   if last.movement is :allow(limit, counting) {
     owed = earlier.sum(entry => entry.advances() - entry.repays())
     return Allowance {
-      unused: limit.value() - (if counting is :owed { owed } else { 0 }),
+      unused: limit.value() - (if counting is :at_a_time { owed } else { 0 }),
       counting,
     }
   }
 
   before = allowance_after(earlier)
-  restored = if before.counting is :owed { last.repays() } else { 0 }
+  restored = if before.counting is :at_a_time { last.repays() } else { 0 }
   Allowance { unused: before.unused - last.advances() + restored, counting: before.counting }
 }
 

@@ -7,9 +7,10 @@ import time { Date }
 
 pub type Cause = deadline | carryover | cap
 
-// What counts against a limit on advances: what's owed, or all that's been advanced since the limit
-// was set, repaid or not.
-pub type Counting = owed | advanced
+// What counts against a limit on advances.
+pub type Counting =
+  | at_a_time  // What's owed.
+  | a_year     // All that's been advanced, repaid or not, since the limit was set for the year.
 
 // A grant is named by its position among those that were earned.
 pub type Movement =
@@ -112,7 +113,7 @@ pub fn Ledger.new() -> Ledger {
     remaining: zero(),
     owed: zero(),
     unused: zero(),
-    counting: :owed,
+    counting: :at_a_time,
   }
 }
 
@@ -150,13 +151,14 @@ pub fn Ledger.post(edit self, entry: Entry) {
   claim if succeeds {
     if entry.movement is :allow(limit, counting) {
       @counting == counting
-        and @unused.value() == limit.value() - (if counting is :owed { @owed.value() } else { 0 })
+        and @unused.value()
+          == limit.value() - (if counting is :at_a_time { @owed.value() } else { 0 })
     } else {
       @counting == old @counting
         and @unused.value()
           == (old @unused).value()
             - entry.advances()
-            + (if @counting is :owed { entry.repays() } else { 0 })
+            + (if @counting is :at_a_time { entry.repays() } else { 0 })
     }
   }
 
@@ -203,7 +205,7 @@ pub fn Ledger.post(edit self, entry: Entry) {
       if @unused.sign() > 0 { fail Breach.refused_with_room_left }
     }
     :allow(limit, counting) => {
-      @unused = if counting is :owed { limit.sub(@owed) } else { limit }
+      @unused = if counting is :at_a_time { limit.sub(@owed) } else { limit }
       @counting = counting
     }
     :advance(amount) => @advance(amount)
@@ -339,7 +341,7 @@ fn Ledger.repay(edit self, date: Date, index: Size, amount: Integer) {
   @taken = @taken.sub(amount)
   @remaining = @remaining.add(amount)
   @owed = @owed.sub(amount)
-  if @counting is :owed { @unused = @unused.add(amount) }
+  if @counting is :at_a_time { @unused = @unused.add(amount) }
 }
 
 fn Ledger.holds_any(self) -> Bool { @remaining.add(@owed).sign() > 0 }

@@ -54,7 +54,7 @@ fn Ledger.described(self) -> Text {
 }
 
 test "an advance is taken once, and repaying it makes room only under a limit on what's owed" {
-  (counting, room) = each((Counting.owed, 9), (Counting.advanced, 4))
+  (counting, room) = each((Counting.at_a_time, 9), (Counting.a_year, 4))
   var ledger = in_debt(counting)
   expect ledger.described() == "0 6 -6, owes 6, room 4"
   ledger.on("2026-01-31", :earn(amount(5), none))
@@ -64,7 +64,7 @@ test "an advance is taken once, and repaying it makes room only under a limit on
 }
 
 test "a new limit leaves the debt as it is, and the room is never below zero" {
-  (counting, room) = each((Counting.owed, 0), (Counting.advanced, 2))
+  (counting, room) = each((Counting.at_a_time, 0), (Counting.a_year, 2))
   var ledger = in_debt(counting)
   ledger.on("2026-02-01", :allow(amount(2), counting))
   expect ledger.described() == "0 6 -6, owes 6, room {room}"
@@ -81,7 +81,7 @@ test "leave is advanced just as far as there's room" {
 }
 
 test "leave that's held has to repay the debt first, and what expires soonest goes first" {
-  var ledger = in_debt(:owed)
+  var ledger = in_debt(:at_a_time)
   ledger.on("2026-01-31", :earn(amount(1), none))
   expect ledger.on("2026-01-31", :advance(amount(1))) fails :advanced_with_leave_left
   expect ledger.on("2026-01-31", :refuse(amount(1))) fails :refused_with_leave_left

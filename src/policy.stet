@@ -1,16 +1,15 @@
-// One way of reading the whole handbook. Every amount of leave here is in hours, so that it keeps
-// its worth when someone's working week changes.
+// One way of reading the whole handbook. Leave is counted in hours, so that it keeps its worth when
+// someone's working week changes. Each Fraction of leave here is hours, and `hours` converts an
+// Amount.
 import time { Date }
 import ./calendar { MonthDay, Months, Years }
 import ./fraction { Fraction }
-import ./ledger { Counting }
-import ./rule { CapLoss, Edge, Rounding, Rule, Schedule }
+import ./rule { AdvanceLimit, CapLoss, Edge, Rounding, Rule, Schedule }
 import ./wording { Amount, Mistake, Unit }
 
 pub data Tier { after: Years, yearly: Fraction }
 pub data Payroll { rounding: Rounding, step: Fraction }
 pub data Cap { limit: Fraction, loses: CapLoss }
-pub type AdvanceLimit = up_to(hours: Fraction, counting: Counting) | rest_of_year
 
 pub data Policy {
   day_length: Fraction,
@@ -68,8 +67,7 @@ pub fn Policy.new(rules: [Rule]) -> Policy {
       :carryover(limit) => policy.carryover = in_hours(limit, day_length)
       :deadline(day, edge) => policy.deadline = (day, edge)
       :lifetime(months) => policy.lifetime = months
-      :advance(limit, counting) => policy.advance = :up_to(in_hours(limit, day_length), counting)
-      :advance_rest_of_year => policy.advance = :rest_of_year
+      :advance(limit) => policy.advance = limit
       :closed_at_weekends => policy.is_closed_at_weekends = true
       :day_length(_) | :full_time(_) | :schedule(_) | :rounding(_, _) => {}
     }
@@ -93,7 +91,7 @@ pub fn Policy.can_forfeit(self) -> Bool {
   @cap is not none or @carryover is not none or @deadline is not none or @lifetime is not none
 }
 
-pub fn Policy.limits_advances_yearly(self) -> Bool { @advance is some(:up_to(_, :advanced)) }
+pub fn Policy.limits_advances_yearly(self) -> Bool { @advance is some(:up_to(_, :a_year)) }
 
 // Returns the first day on which leave that was granted on this date can't be taken.
 pub fn Policy.expiry(self, granted: Date) -> Date? {

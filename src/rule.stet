@@ -24,6 +24,8 @@ pub type Schedule =
   | twice_monthly
   | cycle(cycle: Cycle, payday: Date, skips_extra_payday: Bool)
 
+pub type AdvanceLimit = up_to(amount: Amount, counting: Counting) | rest_of_year
+
 pub type Rule =
   | promise(yearly: Amount, after: Years)
   | day_length(Fraction)
@@ -35,8 +37,7 @@ pub type Rule =
   | carryover(Amount)
   | deadline(MonthDay, Edge)
   | lifetime(Months)
-  | advance(Amount, Counting)
-  | advance_rest_of_year
+  | advance(AdvanceLimit)
   | closed_at_weekends
 
 // The matter that a rule settles. A handbook should settle each in one way at most.
@@ -66,7 +67,7 @@ pub fn Rule.topic(self) -> Topic {
     :carryover(_) => :carryover
     :deadline(_, _) => :deadline
     :lifetime(_) => :lifetime
-    :advance(_, _) | :advance_rest_of_year => :advance
+    :advance(_) => :advance
     :closed_at_weekends => :weekends
   }
 }
@@ -154,10 +155,10 @@ fn parse(text: Str) -> Rule {
       :deadline(wording.month_day(month, day), :end_of_day)
     ["leave", "lasts", count, "month" | "months"] => :lifetime(months(count))
     ["advance", "up", "to", size, unit, "at", "a", "time"] =>
-      :advance(wording.amount(size, unit), :owed)
+      :advance(:up_to(wording.amount(size, unit), :at_a_time))
     ["advance", "up", "to", size, unit, "a", "year"] =>
-      :advance(wording.amount(size, unit), :advanced)
-    ["advance", "the", "rest", "of", "the", "leave", "year"] => :advance_rest_of_year
+      :advance(:up_to(wording.amount(size, unit), :a_year))
+    ["advance", "the", "rest", "of", "the", "leave", "year"] => :advance(:rest_of_year)
     ["the", "office", "is", "closed", "at", "weekends"] => :closed_at_weekends
     else => fail unknown(text)
   }

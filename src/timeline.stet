@@ -63,11 +63,11 @@ pub fn events(policy: Policy, career: Career, last_day: Date) -> List<Event> {
 fn advance_limits(policy: Policy, career: Career, new_years: [Date]) -> List<Event> {
   match policy.advance {
     none => []
-    some(:up_to(hours, :owed)) => [Event { date: career.start, action: :allow(hours, :owed) }]
-    some(:up_to(hours, :advanced)) => ([career.start] + copy new_years).map(date => Event {
-      date,
-      action: :allow(hours, :advanced),
-    })
+    some(:up_to(amount, counting)) => {
+      renewals = if counting is :a_year { copy new_years } else { [] }
+      action: Action = :allow(policy.hours(amount), counting)
+      ([career.start] + renewals).map(date => Event { date, action })
+    }
     some(:rest_of_year) => {
       // What's foreseen holds until the year ends, or something happens that wasn't foreseen.
       var dates = career.changes.map(change => change.date) + copy new_years
