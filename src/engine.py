@@ -8,9 +8,7 @@ from decimal import Decimal
 from fractions import Fraction
 from itertools import groupby
 
-from stet import (
-    Action, AdvanceLimit, Arithmetic, CapLoss, Cause, Counting, Entry, Journal, Movement, Rounding,
-)
+from stet import Action, Arithmetic, CapLoss, Cause, Counting, Entry, Journal, Movement, Rounding
 
 DECIMAL_ROUNDING = {
     Rounding.half_up: decimal.ROUND_HALF_UP,
@@ -46,11 +44,11 @@ def apply(event, policy, numbers, books):
             books.allow(event.date, numbers.of(hours), counting)
         case Action.foresee(periods):
             books.allow(event.date, sum(map(numbers.installment, periods)), Counting.at_a_time)
-        case Action.payday(period, expires):
+        case Action.payday(period, expires, lowers_limit):
             installment = numbers.installment(period)
             books.earn(event.date, installment, expires)
-            if policy.advance == AdvanceLimit.rest_of_year:
-                books.allow(event.date, books.limit - installment, Counting.at_a_time)
+            if lowers_limit:
+                books.lower_limit(event.date, installment)
         case Action.award(hours, expires):
             books.earn(event.date, numbers.of(hours), expires, awarded=event.date)
         case Action.absence(hours):
@@ -138,6 +136,9 @@ class Books:
     def allow(self, day, limit, counting):
         self.limit, self.counting, self.advanced = limit, counting, 0
         self.record(day, Movement.allow, limit, counting=counting)
+
+    def lower_limit(self, day, amount):
+        self.allow(day, self.limit - amount, self.counting)
 
     def advance(self, day, wanted):
         used = self.owed if self.counting == Counting.at_a_time else self.advanced

@@ -16,8 +16,8 @@ pub data PayPeriod { days: Int, per_year: Int, stints: List<Stint> }
 pub type Action =
   | new_year
   | allow(hours: Fraction, counting: Counting)  // The limit on advances from now on.
-  | foresee(periods: List<PayPeriod>)  // The limit is their installments, until each is paid.
-  | payday(period: PayPeriod, expires: Date?)
+  | foresee(periods: List<PayPeriod>)           // The limit from now on is their installments.
+  | payday(period: PayPeriod, expires: Date?, lowers_limit: Bool)
   | award(hours: Fraction, expires: Date?)
   | absence(hours: Fraction)
   | close  // The last day, by which any overdue leave has to expire.
@@ -40,8 +40,12 @@ pub fn events(policy: Policy, career: Career, last_day: Date) -> List<Event> {
 
   var all = new_years.map(date => Event { date, action: :new_year })
   all += advance_limits(policy, career, new_years)
+
+  // A limit of the rest of the year is the installments that are still to come, so each one comes
+  // off it when it's paid. That saves foreseeing all the others again on every payday.
+  lowers_limit = policy.advance is some(:rest_of_year)
   for (date, worked) in paydays(policy, career, career.start, last_day) {
-    all.push(Event { date, action: :payday(worked, policy.expiry(date)) })
+    all.push(Event { date, action: :payday(worked, policy.expiry(date), lowers_limit) })
   }
 
   for award in career.awards {

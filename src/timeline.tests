@@ -4,7 +4,7 @@ import ./helpers { career_of, day, full_timer, policy_with }
 // yearly hours.
 fn described(rules: Str, lines: Str, last_day: Str) -> List<Text> {
   events(policy_with(rules), career_of(lines), day(last_day)).filter_map(event => {
-    :payday(period, _) = event.action else return none
+    :payday(period, _, _) = event.action else return none
     parts = period.stints.map(stint => {
       days = time.days_between(stint.start, stint.end)
       "{days}/{period.days} {stint.weekly.decimal()} {stint.yearly.decimal()}"
