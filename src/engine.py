@@ -50,7 +50,7 @@ def apply(event, policy, numbers, books):
             if lowers_limit:
                 books.lower_limit(event.date, installment)
         case Action.award(hours, expires):
-            books.earn(event.date, numbers.of(hours), expires, awarded=event.date)
+            books.earn(event.date, numbers.of(hours), expires, is_award=True)
         case Action.absence(hours):
             books.repay(event.date)
             books.spend(event.date, numbers.of(hours))
@@ -104,31 +104,32 @@ class Grant:
     expires: date
     index: int
     remaining: Fraction | Decimal = field(compare=False)
-    awarded: date | None = field(compare=False)  # None for an installment.
+    granted: date = field(compare=False)
+    is_award: bool = field(compare=False)
 
 
 class Books:
     def __init__(self):
         self.grants = []
         self.by_expiry = []  # A heap, which may still hold grants that are used up.
-        self.balance = 0  # What the grants hold.
+        self.held = 0  # What the grants hold. The balance is this, less what's owed.
         self.owed = 0
         self.limit = 0  # On advances.
         self.counting = Counting.at_a_time
         self.advanced = 0  # Since the limit was set.
         self.records = []
 
-    def earn(self, day, amount, expires, awarded=None):
+    def earn(self, day, amount, expires, is_award=False):
         if amount == 0:
             return
-        grant = Grant(expires or date.max, len(self.grants), amount, awarded)
+        grant = Grant(expires or date.max, len(self.grants), amount, day, is_award)
         self.grants.append(grant)
         heapq.heappush(self.by_expiry, grant)
-        self.balance += amount
+        self.held += amount
         self.record(day, Movement.earn, amount, expires=expires)
 
     def spend(self, day, wanted):
-        covered = min(wanted, self.balance)
+        covered = min(wanted, self.held)
         self.draw(day, covered, self.soonest_first(), Movement.spend)
         if covered < wanted:
             self.advance(day, wanted - covered)
@@ -152,7 +153,7 @@ class Books:
 
     def repay(self, day):
         if self.owed > 0:
-            amount = min(self.owed, self.balance)
+            amount = min(self.owed, self.held)
             self.draw(day, amount, self.soonest_first(), Movement.repay)
             self.owed -= amount
 
@@ -163,14 +164,18 @@ class Books:
             self.draw(grant.expires, grant.remaining, [grant], Movement.forfeit, cause=Cause.deadline)
 
     def trim(self, day, limit, loses, cause):
-        if self.balance > limit:
+        if self.held > limit:
             grants = self.newest_first() if loses == CapLoss.newest else self.soonest_first()
-            self.draw(day, self.balance - limit, grants, Movement.forfeit, cause=cause)
+            self.draw(day, self.held - limit, grants, Movement.forfeit, cause=cause)
 
     def newest_first(self):
-        """Among one date's awards, yields what expires soonest first, and then the later line's."""
-        for awarded, grants in groupby(reversed(self.grants), lambda grant: grant.awarded):
-            yield from sorted(grants, key=lambda grant: grant.expires) if awarded else grants
+        """One date's awards are equally new, and newer than its installment.
+
+        Among them, this yields what expires soonest first, and then the later line's.
+        """
+        by_age = groupby(reversed(self.grants), lambda grant: (grant.granted, grant.is_award))
+        for _, equally_new in by_age:
+            yield from sorted(equally_new, key=lambda grant: grant.expires)
 
     def soonest_first(self):
         """Yields the grant that expires soonest, until the caller has used it up."""
@@ -187,7 +192,7 @@ class Books:
             part = min(amount, grant.remaining)
             if part > 0:
                 grant.remaining -= part
-                self.balance -= part
+                self.held -= part
                 amount -= part
                 self.record(day, movement, part, grant=grant.index, **details)
 
