@@ -1,12 +1,13 @@
 import ./helpers { career_of, day, full_timer, number, policy_with }
 import ./ledger { Entry, Movement }
+import ./notation { decimal }
 
 fn follow(rules: Str, events: Str, arithmetic: Arithmetic = :exact) -> Account {
   Account(policy_with(rules), career_of("{full_timer}\n{events}"), day("2027-06-01"), arithmetic)
 }
 
 fn Account.described_losses(self) -> List<Text> {
-  @losses.map(loss => "{loss.last_day_to_take()} {loss.cause.name} {loss.hours.decimal()}")
+  @losses.map(loss => "{loss.last_day_to_take()} {loss.cause.name} {decimal(loss.hours)}")
 }
 
 test "twelve installments make the promise exactly, but not once they're rounded" {
@@ -49,7 +50,7 @@ test "the cap takes the leave that the rule names" {
   (which, first_grant) = each(("newest leave", "0"), ("leave that expires soonest", "~13.3333"))
   account = follow("cap the balance at 26 days, losing the {which}", "")
   expect account.described_losses() == ["2027-04-30 cap ~5.3333", "2027-05-31 cap ~13.3333"]
-  expect account.hours(account.history.ledger.grants[0].expired).decimal() == first_grant
+  expect decimal(account.hours(account.history.ledger.grants[0].expired)) == first_grant
 }
 
 test "leave beyond the balance is refused, and the rest is taken" {

@@ -6,6 +6,7 @@ import ./career { Absence, Career }
 import ./engine { Arithmetic }
 import ./fraction { Fraction }
 import ./ledger { Cause }
+import ./notation
 import ./policy { Cap, Policy }
 import ./wording { Amount }
 
@@ -90,7 +91,7 @@ pub fn may_crowd_out(policy: Policy, career: Career, taken_on: Date) -> Bool {
 }
 
 pub fn as_printed(policy: Policy, hours: Fraction) -> Amount {
-  Amount { size: policy.in_unit(hours, policy.unit).rounded_up(), unit: policy.unit }
+  Amount { size: notation.rounded_up(policy.in_unit(hours, policy.unit)), unit: policy.unit }
 }
 
 fn topped_up(policy: Policy, listed: [Loss], missed: [Loss]) -> List<Loss> {

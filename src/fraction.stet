@@ -5,8 +5,6 @@ import big { Integer, Nat }
 
 pub data Fraction { numerator: Integer, denominator: Integer } where denominator.sign() > 0
 
-pub const shown_places = 4
-
 pub spec fn Fraction.top(self) -> Int { @numerator.value() }
 
 pub spec fn Fraction.bottom(self) -> Int { @denominator.value() }
@@ -108,77 +106,8 @@ pub fn Fraction.fixed(self, places: Size, rounding: Round = :half_up) -> Text {
   if places == 0 { "{sign}{digits}" } else { "{sign}{digits[..point]}.{digits[point..]}" }
 }
 
-// A figure that had to be rounded begins with ~, so that nobody takes it for exact.
-pub fn Fraction.decimal(self, places: Size = shown_places, rounding: Round = :half_up) -> Text {
-  needed = @places_to_show(places, rounding)
-  mark = if @prints_as(self, needed) { "" } else { "~" }
-  mark + @fixed(needed, rounding).without_trailing_zeros()
-}
-
-// Returns the usual places, and the fewest more that make `decimal` write the two with different
-// digits.
-pub fn Fraction.places_to_tell_from(self, other: Fraction) -> Size {
-  require not @has_same_value(other)
-  claim @decimal(result).trim_prefix("~") != other.decimal(result).trim_prefix("~")
-
-  if not @looks_like(other, shown_places) { return shown_places }
-
-  // The gap can begin with thousands of zeros. A place among them shows it only if a half of that
-  // place lies between the two, and then the larger has nothing but zeros after that half's 5.
-  gap = @minus(other)
-  var places: Size = max(shown_places, leading_zeros(gap.numerator, gap.denominator))
-  larger = if gap.sign() == @sign() { self } else { other }
-  digits = larger.fixed(places, :down).without_trailing_zeros()
-  halved = (digits.cut('.').1 else "").size - 1
-  if halved > shown_places and not @looks_like(other, halved) { return halved }
-  while @looks_like(other, places) { places += 1 }
-
-  places
-}
-
-fn Fraction.looks_like(self, other: Fraction, places: Size) -> Bool {
-  @decimal(places).trim_prefix("~") == other.decimal(places).trim_prefix("~")
-}
-
-// Returns the figure that `decimal` writes when it rounds up.
-pub fn Fraction.rounded_up(self) -> Fraction {
-  places = @places_to_show(shown_places, :ceiling)
-  Fraction(@scaled(places, :ceiling), power_of_ten(places))
-}
-
-// Adds the fewest places that keep it from passing for a whole number.
-fn Fraction.places_to_show(self, usual: Size, rounding: Round) -> Size {
-  // At these places, it's rounded to a whole number only if it's exactly that number.
-  claim every whole: Int {
-    if @scaled(result, rounding).value() == whole * big.power(10, result) { @is_ratio(whole, 1) }
-  }
-
-  whole = @mistaken_for(usual, rounding) else return usual
-
-  // The gap can begin with thousands of zeros, and no place among them would show it.
-  gap = @numerator.sub(whole.mul(@denominator))
-  var places: Size = max(usual, leading_zeros(gap, @denominator))
-  while @mistaken_for(places, rounding) is not none { places += 1 }
-
-  places
-}
-
-// Returns the whole number that it's rounded to at these places, unless that's its own value.
-fn Fraction.mistaken_for(self, places: Size, rounding: Round) -> Integer? {
-  claim if result is none {
-    every whole: Int {
-      if @scaled(places, rounding).value() == whole * big.power(10, places) { @is_ratio(whole, 1) }
-    }
-  }
-
-  division =
-    @scaled(places, rounding).div_rem_floor(power_of_ten(places)) else panic("no power is zero")
-  is_exact = division.quotient.mul(@denominator).compare(@numerator) == 0
-  if division.remainder.is_zero() and not is_exact { division.quotient } else { none }
-}
-
 // Returns how many of the last place's units it comes to, such as 167 for 5/3 at two places.
-fn Fraction.scaled(self, places: Size, rounding: Round) -> Integer {
+pub fn Fraction.scaled(self, places: Size, rounding: Round) -> Integer {
   // Rounding up never gives too little, and adds less than one unit.
   claim if rounding is :ceiling {
     0 <= result.value() * @bottom() - @top() * big.power(10, places) < @bottom()
@@ -190,12 +119,7 @@ fn Fraction.scaled(self, places: Size, rounding: Round) -> Integer {
     else panic("no denominator is zero")
 }
 
-// Their ratio has at least this many zeros after the point, before any other digit.
-fn leading_zeros(numerator: Integer, denominator: Integer) -> Int {
-  denominator.decimal().size - numerator.abs().decimal().size - 1
-}
-
-fn power_of_ten(exponent: Size) -> Integer { Integer.from_int(10).pow(exponent) }
+pub fn power_of_ten(exponent: Size) -> Integer { Integer.from_int(10).pow(exponent) }
 
 // The library doesn't prove its gcd, so this checks that nothing is left over.
 fn divided(dividend: Integer, factor: Integer) -> Integer {

@@ -1,4 +1,5 @@
 // Short ways to write values in tests.
+import big { Integer }
 import time { Date }
 import ./career { Career }
 import ./fraction { Fraction }
@@ -9,6 +10,10 @@ import ./rule
 pub fn day(text: Str) -> Date { Date.parse(text) else panic("a test has a bad date") }
 
 pub fn number(text: Str) -> Fraction { Fraction.parse(text) else panic("a test has a bad number") }
+
+pub fn ratio(top: Int, bottom: Int) -> Fraction {
+  Fraction(Integer.from_int(top), Integer.from_int(bottom))
+}
 
 pub const basic_rules = """
   promise 20 days a year

@@ -8,6 +8,7 @@ import ./calendar
 import ./effect { Effect }
 import ./fraction { Fraction }
 import ./ledger { Cause }
+import ./notation { decimal }
 import ./outcome { Outcome }
 import ./review { AmbiguousRule, Review }
 import ./verdict { Verdict }
@@ -77,8 +78,8 @@ fn consequences(effect: Effect) -> List<Text> {
     name = printf.replace_control_chars(difference.career)
     source = if difference.arithmetic is :payroll { " by payroll" } else { "" }
     (other, assumed) = (difference.other, difference.assumed)
-    places = other.places_to_tell_from(assumed)
-    change = "{other.decimal(places)} hours instead of {assumed.decimal(places)}"
+    places = notation.places_to_tell_apart(other, assumed)
+    change = "{decimal(other, places)} hours instead of {decimal(assumed, places)}"
     "{name} first differs on {difference.date}{source}: {difference.measure.name} {change}."
   })
 
@@ -229,8 +230,8 @@ fn example_lines(judged: Verdict) -> Text {
   status = if judged.is_correct() { "Correct" } else { "INCORRECT" }
   heading = "{status}: line {example.line}, {stated}{since}, as of {example.date}."
 
-  places = max(example.places, fraction.shown_places)
-  (exact, payroll) = (judged.exact.decimal(places), judged.payroll.decimal(places))
+  places = max(example.places, notation.usual_places)
+  (exact, payroll) = (decimal(judged.exact, places), decimal(judged.payroll, places))
   match (judged.is_correct(), judged.payroll_agrees()) {
     (true, true) => heading
     (true, false) => "{heading}\n  But payroll gives {payroll}."
@@ -250,7 +251,7 @@ fn row(
 
 // Writes the hours in the report's unit.
 fn figure(outcome: Outcome, hours: Fraction, rounding: Round = :half_up) -> Text {
-  outcome.policy.in_unit(hours, outcome.policy.unit).decimal(rounding: rounding)
+  decimal(outcome.policy.in_unit(hours, outcome.policy.unit), rounding: rounding)
 }
 
 // The first columns are labels, and the rest are figures.

@@ -250,7 +250,7 @@ test "a figure near a whole number gets just the places that tell it apart" (
   count = Int(whole) * size + gap.0
   rounding: Round = if rounds_up { :ceiling } else { :half_up }
   figure = Fraction(Integer.from_int(count), Integer.from_int(size))
-  expect figure.decimal(places, rounding) == shown(count, size, places, rounding)
+  expect decimal(figure, places, rounding) == shown(count, size, places, rounding)
 }
 
 fn expect_told_apart(other: Int, assumed: Int, size: Int) {

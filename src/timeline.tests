@@ -1,4 +1,5 @@
 import ./helpers { career_of, day, full_timer, policy_with }
+import ./notation { decimal }
 
 // Describes each payday as its date, and each stint as its share of the period, weekly hours and
 // yearly hours.
@@ -7,7 +8,7 @@ fn described(rules: Str, lines: Str, last_day: Str) -> List<Text> {
     :payday(period, _, _) = event.action else return none
     parts = period.stints.map(stint => {
       days = time.days_between(stint.start, stint.end)
-      "{days}/{period.days} {stint.weekly.decimal()} {stint.yearly.decimal()}"
+      "{days}/{period.days} {decimal(stint.weekly)} {decimal(stint.yearly)}"
     })
 
     some("{event.date}: {parts.join(", ")}")
