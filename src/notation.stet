@@ -27,13 +27,8 @@ fn places_to_show(figure: Fraction, usual: Size, rounding: Round) -> Size {
   }
 
   whole = mistaken_for(figure, usual, rounding) else return usual
-
-  // The gap can begin with thousands of zeros, and no place among them would show it.
-  gap = figure.numerator.sub(whole.mul(figure.denominator))
-  var places: Size = max(usual, leading_zeros(gap, figure.denominator))
-  while mistaken_for(figure, places, rounding) is not none { places += 1 }
-
-  places
+  gap = Fraction { ..figure, numerator: figure.numerator.sub(whole.mul(figure.denominator)) }
+  fewest_places(gap, usual, places => mistaken_for(figure, places, rounding) is none)
 }
 
 // Returns the whole number that it's rounded to at these places, unless that's its own value.
@@ -60,24 +55,44 @@ pub fn places_to_tell_apart(one: Fraction, other: Fraction) -> Size {
 
   if not look_alike(one, other, usual_places) { return usual_places }
 
-  // The gap can begin with thousands of zeros. A place among them shows it only if a half of that
-  // place lies between the two, and then the larger has nothing but zeros after that half's 5.
+  // They look alike, so they're on the same side of 0.
   gap = one.minus(other)
-  var places: Size = max(usual_places, leading_zeros(gap.numerator, gap.denominator))
   larger = if gap.sign() == one.sign() { one } else { other }
-  digits = larger.fixed(places, :down).without_trailing_zeros()
-  halved = (digits.cut('.').1 else "").size - 1
-  if halved > usual_places and not look_alike(one, other, halved) { return halved }
-  while look_alike(one, other, places) { places += 1 }
-
-  places
+  straddled = places_that_may_straddle(larger, gap)
+  if straddled > usual_places and not look_alike(one, other, straddled) { return straddled }
+  fewest_places(gap, usual_places, places => not look_alike(one, other, places))
 }
 
 fn look_alike(one: Fraction, other: Fraction, places: Size) -> Bool {
   decimal(one, places).trim_prefix("~") == decimal(other, places).trim_prefix("~")
 }
 
-// Their ratio has at least this many zeros after the point, before any other digit.
-fn leading_zeros(numerator: Integer, denominator: Integer) -> Int {
-  denominator.decimal().size - numerator.abs().decimal().size - 1
+// Two figures can round apart at fewer places than their gap has leading zeros, if they straddle a
+// half. So 0.1234549999 and 0.1234550001, on either side of 0.123455, are 0.12345 and 0.12346 at
+// five places. This returns the only such number of places that's worth trying:
+// 1. If the gap has z leading zeros, it's less than a unit of place z.
+// 2. If the two round apart at p places, where p < z, a half lies between them. It has p + 1
+//    places, and the last is a 5.
+// 3. The larger figure is past that half by less than the gap. So cutting it off at z places leaves
+//    just the half, and zeros.
+// 4. So p is one less than the places that are left without those zeros.
+fn places_that_may_straddle(larger: Fraction, gap: Fraction) -> Int {
+  half = larger.fixed(leading_zeros(gap), :down).without_trailing_zeros()
+  (half.cut('.').1 else "").size - 1
+}
+
+// Adds a place at a time until there are enough to show a gap. It starts past the gap's leading
+// zeros, since there can be thousands.
+fn fewest_places(gap: Fraction, usual: Size, is_enough: fn(Size) -> Bool) -> Size {
+  claim is_enough(result)
+
+  var places: Size = max(usual, leading_zeros(gap))
+  while not is_enough(places) { places += 1 }
+
+  places
+}
+
+// It has at least this many zeros after the point, before any other digit.
+fn leading_zeros(gap: Fraction) -> Size {
+  max(gap.denominator.decimal().size - gap.numerator.abs().decimal().size - 1, 0)
 }

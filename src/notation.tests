@@ -24,3 +24,10 @@ test "a figure that would pass for a whole number gets more places" {
   expect decimal(ratio(5_000_005, 1_000_000)) == "~5.00001"
   expect decimal(ratio(4_999_995, 1_000_000)) == "4.999995"
 }
+
+test "two figures that straddle a half are told apart long before their gap shows" {
+  sign = each(1, -1)
+  (below, above) = (ratio(sign * 1234549999, 10.pow(10)), ratio(sign * 1234550001, 10.pow(10)))
+  expect places_to_tell_apart(below, above) == 5 and places_to_tell_apart(above, below) == 5
+  expect decimal(below, 6) == decimal(above, 6)
+}
