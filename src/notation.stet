@@ -27,6 +27,8 @@ fn places_to_show(figure: Fraction, usual: Size, rounding: Round) -> Size {
   }
 
   whole = mistaken_for(figure, usual, rounding) else return usual
+
+  // No place among the gap's leading zeros would show it.
   gap = Fraction { ..figure, numerator: figure.numerator.sub(whole.mul(figure.denominator)) }
   fewest_places(gap, usual, places => mistaken_for(figure, places, rounding) is none)
 }
