@@ -17,7 +17,7 @@ fn expect_same_as_whole(
   })
 
   book = handbook.parse(sample.text())
-  policy = Policy(book.readings.map(reading => reading.rule))
+  policy = Policy(book.rules())
   var checkpoint = Checkpoint(policy, book.careers[0], sample.last_day(), arithmetic)
   for stop in stops.sorted() {
     date = min(sample.date_at(stop), sample.last_day())

@@ -129,7 +129,7 @@ test "taking the listed leave on its last days leaves nothing to lose" (
 ) {
   set_time_limit(120s)
   book = handbook.parse(sample.text())
-  policy = Policy(book.readings.map(reading => reading.rule))
+  policy = Policy(book.rules())
   var advised = copy book.careers[0]
   for loss in sample.account(arithmetic).losses {
     advised.absences.push(Absence {

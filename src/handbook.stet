@@ -1,9 +1,15 @@
 // Reads the officer's file, which has the rules and then the careers.
+import ./ambiguity
 import ./career { Career, DatedLine }
-import ./rule { Reading }
+import ./rule { Reading, Rule }
 import ./wording { Mistake }
 
 pub data Handbook { readings: List<Reading>, careers: List<Career> }
+
+// Returns the rules of all its readings, with the one that's assumed first on each topic.
+pub fn Handbook.rules(self) -> List<Rule> {
+  ambiguity.by_precedence(@readings).map(reading => reading.rule)
+}
 
 data Section { line: Int, events: List<DatedLine> = [] }
 

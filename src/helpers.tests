@@ -5,7 +5,6 @@ import ./career { Career }
 import ./fraction { Fraction }
 import ./handbook
 import ./policy { Policy }
-import ./rule
 
 pub fn day(text: Str) -> Date { Date.parse(text) else panic("a test has a bad date") }
 
@@ -23,10 +22,9 @@ pub const basic_rules = """
   payroll rounds down to 0.01 hours
   """
 
-// These rules come before the basic ones, and so override them.
+// These rules come before the basic ones, and so override them if they're fully worded.
 pub fn policy_with(rules: Str) -> Policy {
-  lines = rules.lines() + basic_rules.lines()
-  Policy(lines.flat_map(line => rule.readings(1, line)).map(reading => reading.rule))
+  Policy(handbook.parse("{rules}\n{basic_rules}").rules())
 }
 
 pub fn career_of(events: Str) -> Career { handbook.parse("career Ann\n{events}").careers[0] }

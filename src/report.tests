@@ -121,7 +121,7 @@ fn advice_in(report: Str, arithmetic: Arithmetic) -> List<Advised> {
 fn falls_short(sample: Sample, arithmetic: Arithmetic, taken: [Advised], date: Date) -> Bool {
   absences = taken.map(each => "{each.date} takes {written(each.units, most_places)} days")
   book = handbook.parse("{sample.text()}\n{absences.join("\n")}")
-  policy = Policy(book.readings.map(reading => reading.rule))
+  policy = Policy(book.rules())
   through = book.careers[0].leaving else shifted(sample.last_day(), 7)
   Account(policy, book.careers[0], through, arithmetic).losses
     .any(loss => loss.last_day_to_take() <= date)
@@ -689,7 +689,7 @@ fn year_starts_after(date: Date, year_start: YearDay) -> List<Date> {
 fn expect_first_loss_to_be_told(sample: Sample, threat: Threat) {
   book = under_threat(sample, threat)
   career = book.careers[0]
-  policy = Policy(book.readings.map(reading => reading.rule))
+  policy = Policy(book.rules())
   starts = year_starts_after(career.last_mentioned, sample.terms.year_start)
   (usual_end, limit) = (starts[1], starts[51])
   lost = Arithmetic.all

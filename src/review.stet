@@ -32,7 +32,7 @@ pub fn Review.new(book: Handbook, through: Date?) -> Review {
     }
   }
 
-  rules = ambiguity.by_precedence(book.readings).map(reading => reading.rule)
+  rules = book.rules()
   assumed = Policy(rules)
   var outcomes = List<Outcome>(), all_advice = List<Advice>()
   for career in book.careers {

@@ -164,8 +164,7 @@ pub fn Sample.text(self) -> Text {
 
 pub fn Sample.account(self, arithmetic: Arithmetic) -> Account {
   book = handbook.parse(@text())
-  rules = book.readings.map(reading => reading.rule)
-  Account(Policy(rules), book.careers[0], @last_day(), arithmetic)
+  Account(Policy(book.rules()), book.careers[0], @last_day(), arithmetic)
 }
 
 // A career in which every kind of step happens, for tests that try each kind of rule in turn.
