@@ -1,16 +1,15 @@
 // Tries the whole calculation, from a handbook's words to its figures, on generated careers.
 import time { Date }
 import ./account { Account, Refusal }
-import ./career { Absence }
 import ./fraction { Fraction }
-import ./handbook
+import ./helpers { number }
 import ./ledger { Cause }
 import ./model { modeled, ticks }
+import ./officer { Booking, lost_after }
 import ./samples {
   Borrowing, Bunched, Deadline, Grain, Mode, Offset, Pay, Quarters, Sample, Step, Terms, Week,
   borrower, busy,
 }
-import ./wording { Amount }
 
 fn in_hours(count: Int) -> Fraction { Fraction.whole(count).over(Fraction.whole(ticks)) }
 
@@ -128,16 +127,12 @@ test "taking the listed leave on its last days leaves nothing to lose" (
   arithmetic: Arithmetic,
 ) {
   set_time_limit(120s)
-  book = handbook.parse(sample.text())
-  policy = Policy(book.rules())
-  var advised = copy book.careers[0]
-  for loss in sample.account(arithmetic).losses {
-    advised.absences.push(Absence {
-      date: loss.last_day_to_take(),
-      amount: Amount { size: loss.hours, unit: :hours },
-    })
-  }
+  day_length = number(sample.terms.week.day)
+  bookings = sample.account(arithmetic).losses.map(loss => {
+    Booking { take_by: loss.last_day_to_take(), days: loss.hours.over(day_length) }
+  })
 
-  advised.absences.sort_by(absence => absence.date)
-  expect Account(policy, advised, sample.last_day(), arithmetic).losses.is_empty()
+  // The account doesn't have the next morning's losses, so those weren't booked.
+  last_day = sample.last_day()
+  expect lost_after(sample, bookings, arithmetic, last_day).all(loss => loss.date > last_day)
 }

@@ -5,9 +5,11 @@ import ./career { Measure }
 import ./effect { Difference }
 import ./engine { Arithmetic }
 import ./handbook { Handbook }
-import ./helpers { basic_rules, day, full_timer, number }
+import ./helpers { basic_rules, day, full_timer, number, ratio }
 import ./model { Day, modeled, ticks, ticks_a_day }
-import ./officer { Booking, Column, after_booking, overdraws_own_absence, reviewed, table_rows }
+import ./officer {
+  Booking, Column, booked, excuses_larger_figures, following, lost_after, reviewed, table_rows,
+}
 import ./policy { Policy }
 import ./samples {
   Borrowing, Bunched, Deadline, Grain, Lifetime, Mode, Offset, Pay, Sample, Step, Terms, Week,
@@ -16,35 +18,26 @@ import ./samples {
 import ./wording { Unit }
 
 // Books each listed figure, up to `early` days ahead of its date, but not before it's granted.
-fn bookings_for(idle: Review, rows: [List<Text>], column: Column, early: Int) -> List<Booking> {
+fn bookings_for(sample: Sample, column: Column, early: Int = 0) -> List<Booking> {
+  idle = reviewed(sample)
   granted = Arithmetic.all.flat_map(
     arithmetic => idle.outcomes[0].account(arithmetic).history.ledger.grants.map(each => each.date)
   )
-  rows.map(words => {
+  table_rows(write(idle, false), "Take by").map(words => {
     listed = Booking(words, column)
     latest_grant =
-      granted.filter(date => date <= listed.date).max() else panic("what's lost was granted")
-    Booking { ..listed, date: max(shifted(listed.date, -early), latest_grant) }
+      granted.filter(date => date <= listed.take_by).max() else panic("what's lost was granted")
+    Booking { ..listed, days_early: min(early, time.days_between(latest_grant, listed.take_by)) }
   })
 }
 
 fn expect_to_lose_none(sample: Sample, column: Column, early: Int = 0) {
-  idle = reviewed(sample)
-  rows = table_rows(write(idle, false), "Take by")
-  bookings = bookings_for(idle, rows, column, early)
-  advised = after_booking(sample, bookings)
-  match column {
-    :rules => expect advised.outcomes[0].exact.on(sample.last_day()).expired == number("0")
-    :payroll => expect advised.outcomes[0].payroll.on(sample.last_day()).expired == number("0")
-    :larger => {
-      // Borrowing the difference can use up the room that a later absence needs, as README.md
-      // warns.
-      is_crowded_out = sample.terms.advance is some(:a_year(_))
-        and rows.first() is some(first)
-        and overdraws_own_absence(advised.outcomes[0], bookings, day(first[0]))
-      if is_crowded_out { return }
-      expect write(advised, false).contains("No leave is lost by {sample.last_day()}.")
-    }
+  bookings = bookings_for(sample, column, early)
+  became = following(sample, bookings, column)
+  expect became is not :lost
+  if column is :larger and became is :kept {
+    again = write(Review(booked(sample, bookings), sample.last_day()), false)
+    expect again.contains("No leave is lost by {sample.last_day()}.")
   }
 }
 
@@ -84,11 +77,10 @@ test "under a yearly limit, only a later absence that's overdrawn excuses the la
   (step, is_excused) = each(cases)
   terms = Terms { pay: :monthly, mode: :up, grain: :half_day, cap: 0, advance: Borrowing.a_year(2) }
   sample = Sample { terms, steps: [step] }
-  bookings =
-    table_rows(write(reviewed(sample), false), "Take by").map(words => Booking(words, :larger))
-  advised = after_booking(sample, bookings)
-  expect bookings[0].date == sample.date_at(11) and advised.outcomes[0].is_overdrawn()
-  expect overdraws_own_absence(advised.outcomes[0], bookings, bookings[0].date) == is_excused
+  bookings = bookings_for(sample, :larger)
+  expect bookings[0].take_by == sample.date_at(11)
+  expect Review(booked(sample, bookings), sample.last_day()).outcomes[0].is_overdrawn()
+  expect excuses_larger_figures(sample, bookings) == is_excused
   expect_to_lose_none(sample, :larger)
 }
 
@@ -102,40 +94,26 @@ test "the larger figures are otherwise enough, however soon they use up a year's
   expect_to_lose_none(Sample { ..sample, terms }, :larger, early)
 }
 
-// No sample's figure needs more places than these.
-const most_places = 15
-
-// A "Take by" row, with its figure in units of that last place.
-data Advised { date: Date, units: Int }
-
-fn advice_in(report: Str, arithmetic: Arithmetic) -> List<Advised> {
-  table_rows(report, "Take by").map(words => {
-    figure = number(words.last_items(2)[Int(arithmetic)].trim_prefix("~"))
-    units =
-      figure.fixed(most_places).replace(".", "").to_int() else panic("a sample's figures are small")
-    Advised { date: day(words[0]), units }
-  })
+table own_column(arithmetic: Arithmetic) -> Column {
+  :exact   => :rules
+  :payroll => :payroll
 }
 
-// Says whether someone who takes this leave should have taken more by the date.
-fn falls_short(sample: Sample, arithmetic: Arithmetic, taken: [Advised], date: Date) -> Bool {
-  absences = taken.map(each => "{each.date} takes {written(each.units, most_places)} days")
-  book = handbook.parse("{sample.text()}\n{absences.join("\n")}")
-  policy = Policy(book.rules())
-  through = book.careers[0].leaving else shifted(sample.last_day(), 7)
-  Account(policy, book.careers[0], through, arithmetic).losses
-    .any(loss => loss.last_day_to_take() <= date)
-}
+fn expect_just_enough(sample: Sample, arithmetic: Arithmetic, rows: [Booking], date: Date) {
+  earlier = rows.filter(each => each.take_by < date)
+  var listed = number("0")
+  for each in rows {
+    if each.take_by == date { listed = listed.plus(each.days) }
+  }
 
-fn expect_just_enough(sample: Sample, arithmetic: Arithmetic, rows: [Advised], date: Date) {
-  earlier = rows.filter(each => each.date < date)
-  listed = rows.filter(each => each.date == date).sum(each => each.units)
-  expect not falls_short(sample, arithmetic, earlier + [Advised { date, units: listed }], date)
+  enough = earlier + [Booking { take_by: date, days: listed }]
+  expect lost_after(sample, enough, arithmetic, date).is_empty()
 
   // Each row so far was rounded up by less than 0.0001.
-  less = listed - rows.count(each => each.date <= date) * 10.pow(most_places - 4)
-  if less >= 0 {
-    expect falls_short(sample, arithmetic, earlier + [Advised { date, units: less }], date)
+  less = listed.minus(ratio(rows.count(each => each.take_by <= date), 10_000))
+  if less.sign() >= 0 {
+    too_little = earlier + [Booking { take_by: date, days: less }]
+    expect not lost_after(sample, too_little, arithmetic, date).is_empty()
   }
 }
 
@@ -145,9 +123,9 @@ test "after the earlier rows, a date's figures are enough, and any less is too l
   pick: u8,
 ) {
   set_time_limit(120s)
-  rows = advice_in(write(reviewed(sample), false), arithmetic)
+  rows = bookings_for(sample, own_column(arithmetic))
   if rows.is_empty() { return }
-  expect_just_enough(sample, arithmetic, rows, rows[Int(pick) % rows.size].date)
+  expect_just_enough(sample, arithmetic, rows, rows[Int(pick) % rows.size].take_by)
 }
 
 test "that holds on each date, under either kind of cap with either kind of expiry" {
@@ -158,16 +136,16 @@ test "that holds on each date, under either kind of cap with either kind of expi
   )
   sample = busy(Terms { ..expiring, cap: 70, cap_takes_newest: each(false, true) })
   arithmetic = each(Arithmetic.all)
-  rows = advice_in(write(reviewed(sample), false), arithmetic)
+  rows = bookings_for(sample, own_column(arithmetic))
   expect not rows.is_empty()
-  for listed in rows { expect_just_enough(sample, arithmetic, rows, listed.date) }
+  for listed in rows { expect_just_enough(sample, arithmetic, rows, listed.take_by) }
 }
 
 fn expect_sound_advice(sample: Sample, arithmetic: Arithmetic, early: Int) {
-  expect_to_lose_none(sample, if arithmetic is :exact { :rules } else { :payroll }, early)
-  rows = advice_in(write(reviewed(sample), false), arithmetic)
+  expect_to_lose_none(sample, own_column(arithmetic), early)
+  rows = bookings_for(sample, own_column(arithmetic))
   if rows.is_empty() { return }
-  expect_just_enough(sample, arithmetic, rows, rows[rows.size / 2].date)
+  expect_just_enough(sample, arithmetic, rows, rows[rows.size / 2].take_by)
 }
 
 // Each row asks for all the leave that's held, so rounding it up borrows a sliver.

@@ -1,8 +1,8 @@
 // Compares the reports of an office that's closed at weekends with those of one that's open.
 import ./handbook
-import ./helpers { career_of, day, full_timer, number, policy_with }
+import ./helpers { career_of, day, full_timer, policy_with }
 import ./horizon
-import ./officer { Booking, Column, after_booking, overdraws_own_absence, reviewed, table_rows }
+import ./officer { Booking, Column, Result, following, reviewed, table_rows }
 import ./report
 import ./review { Review }
 import ./samples { Borrowing, Deed, Offset, Pay, Sample, Step, Terms, shifted }
@@ -187,24 +187,8 @@ fn unmarked(row: [Text]) -> List<Text> {
   [row[0]] + copy row[1 + marks.size..]
 }
 
-// Leave is crowded out if it's lost in the one way that the larger figures are allowed to lose it.
-type Result = kept | crowded_out | lost
-
-fn following(sample: Sample, rows: [List<Text>], column: Column, through: Date? = none) -> Result {
-  bookings = rows.map(words => Booking(words, column))
-  if bookings.any(each => each.date < sample.date_at(0)) { return :lost }
-  advised = after_booking(sample, bookings, through)
-  is_lost = advised.advice[0].rows.any(row => match column {
-    :rules => row.exact.sign() > 0
-    :payroll => row.payroll.sign() > 0
-    :larger => true
-  })
-
-  if not is_lost { return :kept }
-  is_excused = column is :larger
-    and sample.terms.advance is some(:a_year(_))
-    and overdraws_own_absence(advised.outcomes[0], bookings, bookings[0].date)
-  if is_excused { :crowded_out } else { :lost }
+fn taking(sample: Sample, rows: [List<Text>], column: Column, through: Date? = none) -> Result {
+  following(sample, rows.map(words => Booking(words, column)), column, through)
 }
 
 // `moved` has the rows of `due`, in the same order, with some on their Fridays.
@@ -238,7 +222,7 @@ fn loses_leave(sample: Sample, due: [List<Text>], moved: List<List<Text>>) -> Bo
 }
 
 fn is_lost_by(sample: Sample, rows: [List<Text>], through: Date) -> Bool {
-  Column.all.any(column => following(sample, rows, column, through) is not :kept)
+  Column.all.any(column => taking(sample, rows, column, through) is not :kept)
 }
 
 fn expect_sound_fridays(sample: Sample) {
@@ -253,7 +237,7 @@ fn expect_sound_fridays(sample: Sample) {
   expect given.all(row => row == on_weekday(row) or due.has(row))
   expect given.map(row => day(row[0])).is_sorted()
 
-  for column in Column.all { expect following(sample, given, column) is not :lost }
+  for column in Column.all { expect taking(sample, given, column) is not :lost }
   if given == fridays { return }
   expect loses_leave(sample, due, fridays)
 
