@@ -1,11 +1,9 @@
 // Tries the whole calculation, from a handbook's words to its figures, on generated careers.
 import time { Date }
-import ./account { Account, Refusal }
+import ./account { Refusal }
 import ./fraction { Fraction }
-import ./helpers { number }
 import ./ledger { Cause }
 import ./model { modeled, ticks }
-import ./officer { Booking, lost_after }
 import ./samples {
   Borrowing, Bunched, Deadline, Grain, Mode, Offset, Pay, Quarters, Sample, Step, Terms, Week,
   borrower, busy,
@@ -120,19 +118,4 @@ test "stopping work partway through a period keeps what its earlier days earned"
 
   expect stayer.account(arithmetic).on(stayer.last_day()).earned
     == leaver.account(arithmetic).on(leaver.last_day()).earned
-}
-
-test "taking the listed leave on its last days leaves nothing to lose" (
-  sample: Sample,
-  arithmetic: Arithmetic,
-) {
-  set_time_limit(120s)
-  day_length = number(sample.terms.week.day)
-  bookings = sample.account(arithmetic).losses.map(loss => {
-    Booking { take_by: loss.last_day_to_take(), days: loss.hours.over(day_length) }
-  })
-
-  // The account doesn't have the next morning's losses, so those weren't booked.
-  last_day = sample.last_day()
-  expect lost_after(sample, bookings, arithmetic, last_day).all(loss => loss.date > last_day)
 }

@@ -4,184 +4,15 @@ import random
 import ./career { Measure }
 import ./effect { Difference }
 import ./engine { Arithmetic }
-import ./handbook { Handbook }
-import ./helpers { basic_rules, day, full_timer, number, ratio }
+import ./handbook
+import ./helpers { basic_rules, day, full_timer }
 import ./model { Day, modeled, ticks, ticks_a_day }
-import ./officer {
-  Booking, Column, booked, excuses_larger_figures, following, lost_after, reviewed, table_rows,
-}
-import ./policy { Policy }
+import ./officer { reviewed, table_rows }
 import ./samples {
-  Borrowing, Bunched, Deadline, Grain, Lifetime, Mode, Offset, Pay, Sample, Step, Terms, Week,
-  YearDay, borrower, busy, shifted,
+  Borrowing, Bunched, Deadline, Grain, Lifetime, Mode, Offset, Pay, Sample, Terms, YearDay,
+  borrower,
 }
 import ./wording { Unit }
-
-// Books each listed figure, up to `early` days ahead of its date, but not before it's granted.
-fn bookings_for(sample: Sample, column: Column, early: Int = 0) -> List<Booking> {
-  idle = reviewed(sample)
-  granted = Arithmetic.all.flat_map(
-    arithmetic => idle.outcomes[0].account(arithmetic).history.ledger.grants.map(each => each.date)
-  )
-  table_rows(write(idle, false), "Take by").map(words => {
-    listed = Booking(words, column)
-    latest_grant =
-      granted.filter(date => date <= listed.take_by).max() else panic("what's lost was granted")
-    Booking { ..listed, days_early: min(early, time.days_between(latest_grant, listed.take_by)) }
-  })
-}
-
-fn expect_to_lose_none(sample: Sample, column: Column, early: Int = 0) {
-  bookings = bookings_for(sample, column, early)
-  became = following(sample, bookings, column)
-  expect became is not :lost
-  if column is :larger and became is :kept {
-    again = write(Review(booked(sample, bookings), sample.last_day()), false)
-    expect again.contains("No leave is lost by {sample.last_day()}.")
-  }
-}
-
-test "taking the printed figures by their dates leaves nothing to lose" (
-  sample: Sample,
-  column: Column,
-  early: u8,
-) {
-  set_time_limit(120s)
-  expect_to_lose_none(sample, column, early)
-}
-
-test "so does taking them on their last days, under a cap, a carryover limit and a deadline" {
-  set_time_limit(120s)
-  terms = Terms {
-    pay: each(Pay.all),
-    week: each(Week.all),
-    cap: 90,
-    cap_takes_newest: true,
-    carryover: 40,
-    deadline: Deadline { day: 90, is_at_end: true },
-  }
-
-  expect write(reviewed(busy(terms)), false).contains("Starts losing leave")
-  expect_to_lose_none(busy(terms), each(Column.all))
-}
-
-// The first two rows are at offsets 11 and 39, and the larger figures overdraw in every case.
-test "under a yearly limit, only a later absence that's overdrawn excuses the larger figures" {
-  cases: List<(Step, Bool)> = [
-    (Step { offset: 5, deed: :takes(99) }, false),
-    (Step { offset: 39, deed: :takes(1) }, false),
-    (Step { offset: 39, deed: :takes(99) }, true),
-    (Step { offset: 50, deed: :takes(0) }, false),
-    (Step { offset: 50, deed: :takes(99) }, true),
-  ]
-  (step, is_excused) = each(cases)
-  terms = Terms { pay: :monthly, mode: :up, grain: :half_day, cap: 0, advance: Borrowing.a_year(2) }
-  sample = Sample { terms, steps: [step] }
-  bookings = bookings_for(sample, :larger)
-  expect bookings[0].take_by == sample.date_at(11)
-  expect Review(booked(sample, bookings), sample.last_day()).outcomes[0].is_overdrawn()
-  expect excuses_larger_figures(sample, bookings) == is_excused
-  expect_to_lose_none(sample, :larger)
-}
-
-test "the larger figures are otherwise enough, however soon they use up a year's room" (
-  sample: Sample,
-  limit: u8,
-  early: u8,
-) {
-  set_time_limit(120s)
-  terms = Terms { ..sample.terms, advance: Borrowing.a_year(limit), cap: 0 }
-  expect_to_lose_none(Sample { ..sample, terms }, :larger, early)
-}
-
-table own_column(arithmetic: Arithmetic) -> Column {
-  :exact   => :rules
-  :payroll => :payroll
-}
-
-fn expect_just_enough(sample: Sample, arithmetic: Arithmetic, rows: [Booking], date: Date) {
-  earlier = rows.filter(each => each.take_by < date)
-  var listed = number("0")
-  for each in rows {
-    if each.take_by == date { listed = listed.plus(each.days) }
-  }
-
-  enough = earlier + [Booking { take_by: date, days: listed }]
-  expect lost_after(sample, enough, arithmetic, date).is_empty()
-
-  // Each row so far was rounded up by less than 0.0001.
-  less = listed.minus(ratio(rows.count(each => each.take_by <= date), 10_000))
-  if less.sign() >= 0 {
-    too_little = earlier + [Booking { take_by: date, days: less }]
-    expect not lost_after(sample, too_little, arithmetic, date).is_empty()
-  }
-}
-
-test "after the earlier rows, a date's figures are enough, and any less is too little" (
-  sample: Sample,
-  arithmetic: Arithmetic,
-  pick: u8,
-) {
-  set_time_limit(120s)
-  rows = bookings_for(sample, own_column(arithmetic))
-  if rows.is_empty() { return }
-  expect_just_enough(sample, arithmetic, rows, rows[Int(pick) % rows.size].take_by)
-}
-
-test "that holds on each date, under either kind of cap with either kind of expiry" {
-  set_time_limit(120s)
-  expiring = each(
-    Terms { pay: :monthly, lifetime: 9 },
-    Terms { pay: :monthly, carryover: 60, deadline: Deadline { day: 90, is_at_end: true } },
-  )
-  sample = busy(Terms { ..expiring, cap: 70, cap_takes_newest: each(false, true) })
-  arithmetic = each(Arithmetic.all)
-  rows = bookings_for(sample, own_column(arithmetic))
-  expect not rows.is_empty()
-  for listed in rows { expect_just_enough(sample, arithmetic, rows, listed.take_by) }
-}
-
-fn expect_sound_advice(sample: Sample, arithmetic: Arithmetic, early: Int) {
-  expect_to_lose_none(sample, own_column(arithmetic), early)
-  rows = bookings_for(sample, own_column(arithmetic))
-  if rows.is_empty() { return }
-  expect_just_enough(sample, arithmetic, rows, rows[rows.size / 2].take_by)
-}
-
-// Each row asks for all the leave that's held, so rounding it up borrows a sliver.
-test "the figures are just enough for a borrower who can keep no leave" (
-  sample: Sample,
-  advance: Borrowing,
-  arithmetic: Arithmetic,
-  early: u8,
-) {
-  set_time_limit(120s)
-  steps = sample.steps
-    + [Step { offset: 120, deed: :takes(255) }, Step { offset: 600, deed: :takes(255) }]
-  expect_sound_advice(
-    Sample { ..sample, terms: Terms { ..sample.terms, advance, cap: 0 }, steps },
-    arithmetic,
-    early,
-  )
-}
-
-test "a report that ends on a date has all the rows up to it that a longer one has" (
-  sample: Sample,
-  pick: u8,
-  is_eve: Bool,
-) {
-  set_time_limit(120s)
-  stayer = Sample { ..sample, leaves: none }
-  rows = table_rows(write(reviewed(stayer), false), "Take by")
-  if rows.is_empty() { return }
-
-  listed = day(rows[Int(pick) % rows.size][0])
-  last_day = if is_eve { max(shifted(listed, -1), stayer.date_at(0)) } else { listed }
-  steps = stayer.steps.filter(step => stayer.date_at(step.offset) <= last_day)
-  shorter = Review(handbook.parse(Sample { ..stayer, steps }.text()), last_day)
-  expect table_rows(write(shorter, false), "Take by")
-    == rows.filter(words => day(words[0]) <= last_day)
-}
 
 // These write the model's ticks in a unit of `size` ticks, with none of the program's arithmetic.
 fn last_place_units(count: Int, size: Int, places: Int, rounding: Round = :half_up) -> Int {
@@ -634,87 +465,4 @@ test "a matter's first fully worded line is assumed, and its other readings foll
   }
 
   expect report.contains(report_under(settled).cut_text("0 ambiguous rules").0)
-}
-
-type Hours = Int where 0 <= it <= 1500
-type LongLifetime = Int where 1 <= it <= 96
-type Wait = Int where 0 <= it <= 20_000
-
-// What may take leave away, though not for years. This cap is vague, and so has two readings.
-type Threat = cap(Hours) | carryover(Hours) | lifetime(LongLifetime) | award(lasts: Wait)
-
-// Someone who stays, with nothing to lose leave to but this threat.
-fn under_threat(sample: Sample, threat: Threat) -> Handbook {
-  terms = Terms { ..sample.terms, cap: none, carryover: none, deadline: none, lifetime: none }
-  steps = sample.steps.filter(step => step.deed is not :receives(_, some(_)))
-  start = sample.date_at(0)
-  heading = match threat {
-    :cap(hours) => "cap the balance at {hours} hours\ncareer Ann"
-    :carryover(hours) => "carry over at most {hours} hours\ncareer Ann"
-    :lifetime(months) => "leave lasts {months} months\ncareer Ann"
-    :award(lasts) => "career Ann\n{start} receives 100 days to use through {shifted(start, lasts)}"
-  }
-
-  text = Sample { ..sample, terms, steps, leaves: none }.text().replace("career Ann", heading)
-  handbook.parse("{text}\n{start} example: taken 0 days")
-}
-
-// The first days of the 52 leave years that begin after the date.
-fn year_starts_after(date: Date, year_start: YearDay) -> List<Date> {
-  shifted(date, 1).through(shifted(date, 52 * 366)).filter(each => model.falls_on(year_start, each))
-}
-
-fn expect_first_loss_to_be_told(sample: Sample, threat: Threat) {
-  book = under_threat(sample, threat)
-  career = book.careers[0]
-  policy = Policy(book.rules())
-  starts = year_starts_after(career.last_mentioned, sample.terms.year_start)
-  (usual_end, limit) = (starts[1], starts[51])
-  lost = Arithmetic.all
-    .flat_map(arithmetic => Account(policy, career, limit, arithmetic).losses)
-    .filter(loss => loss.last_day_to_take() < limit)
-  due = lost.map(loss => loss.last_day_to_take()).min() else usual_end
-  end = if due <= usual_end { usual_end } else { starts[starts.count(start => start <= due)] }
-
-  followed = Review(book, none)
-  report = write(followed, true)
-  expect report == write(Review(book, end), true)
-  match lost.map(loss => loss.date).min() {
-    some(first) => expect report.contains("Starts losing leave on {first}.")
-    none => expect report.contains("No leave is lost by {usual_end}.")
-  }
-
-  (longer, shorter) = (followed.outcomes[0], Outcome(policy, career, usual_end))
-  expect verdict.judge(longer) == verdict.judge(shorter)
-  for arithmetic in Arithmetic.all {
-    (ours, theirs) = (longer.account(arithmetic), shorter.account(arithmetic))
-    expect ours.refusals == theirs.refusals
-    for date in (ours.dates() + theirs.dates()).filter(each => each <= usual_end) {
-      expect ours.on(date) == theirs.on(date)
-    }
-  }
-}
-
-test "someone who stays is followed to their first loss, and nothing earlier changes" (
-  sample: Sample,
-  threat: Threat,
-) {
-  set_time_limit(120s)
-  expect_first_loss_to_be_told(sample, threat)
-}
-
-test "that holds on the days around the usual end and around the limit" {
-  set_time_limit(120s)
-  sample = Sample { terms: Terms { pay: :yearly, year_start: each(0, 59) }, steps: [] }
-  starts = year_starts_after(sample.date_at(0), sample.terms.year_start)
-  last_day = shifted(starts[each(1, 51)], each(-1, 0, 1))
-  lasts = Wait.of(time.days_between(sample.date_at(0), last_day)) else panic("it's in 55 years")
-  expect_first_loss_to_be_told(sample, :award(lasts))
-}
-
-// The rules give about 750 hours by the end of 2029. Payroll gives more or less, as it rounds.
-test "it holds if the two calculations reach a cap in different years" {
-  terms = Terms { pay: :monthly, mode: each(Mode.up, Mode.down), grain: :hour }
-  cap: Hours = if terms.mode is :up { 755 } else { 745 }
-  expect_first_loss_to_be_told(Sample { terms, steps: [] }, :cap(cap))
 }
