@@ -1,5 +1,7 @@
-// A plain model of NOTES.md, which goes a day at a time and shares no code with the program.
+// A plain model of the rules in README.md and NOTES.md, which goes a day at a time and shares no
+// code with the program.
 import time { Date }
+import ./career { Measure }
 import ./engine { Arithmetic }
 import ./helpers { day }
 import ./ledger { Cause }
@@ -266,4 +268,15 @@ pub fn modeled(sample: Sample, arithmetic: Arithmetic) -> List<Day> {
   }
 
   days
+}
+
+// Offsets before the career have nothing, and those after it have its closing totals.
+pub fn total_at(days: [Day], offset: Int, measure: Measure) -> Int {
+  if offset < 0 { return 0 }
+  closing = days[min(offset, days.size - 1)]
+  match measure {
+    :owed => closing.owed
+    :available => closing.available
+    else => closing.totals[Int(measure)]
+  }
 }

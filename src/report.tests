@@ -1,137 +1,17 @@
 // Reads generated careers' reports back, as the officer would.
-import big { Integer }
 import random
 import ./career { Measure }
-import ./effect { Difference }
+import ./digits { Places, contrasted, is_exact, last_place_units, shown, written }
 import ./engine { Arithmetic }
 import ./handbook
 import ./helpers { basic_rules, day, full_timer }
-import ./model { Day, modeled, ticks, ticks_a_day }
+import ./model { Day, modeled, ticks, ticks_a_day, total_at }
 import ./officer { reviewed, table_rows }
 import ./samples {
   Borrowing, Bunched, Deadline, Grain, Lifetime, Mode, Offset, Pay, Sample, Terms, YearDay,
   borrower,
 }
 import ./wording { Unit }
-
-// These write the model's ticks in a unit of `size` ticks, with none of the program's arithmetic.
-fn last_place_units(count: Int, size: Int, places: Int, rounding: Round = :half_up) -> Int {
-  count.mul_div(10.pow(places), size, rounding) else panic("a sample's figures are small")
-}
-
-fn is_exact(count: Int, size: Int, places: Int) -> Bool { i128(count) * 10.pow(places) % size == 0 }
-
-fn written(units: Int, places: Int) -> Text {
-  scale = 10.pow(places)
-  if places == 0 { "{units}" } else { "{units / scale}.{(units % scale).zero_pad(places)}" }
-}
-
-fn shown(count: Int, size: Int, places: Int = 4, rounding: Round = :half_up) -> Text {
-  units = last_place_units(count, size, places, rounding)
-  if count % size != 0 and units % 10.pow(places) == 0 {
-    return shown(count, size, places + 1, rounding)
-  }
-
-  mark = if is_exact(count, size, places) { "" } else { "~" }
-  sign = if count < 0 { "-" } else { "" }
-  "{mark}{sign}{written(units.abs(), places).without_trailing_zeros()}"
-}
-
-fn contrasted(other: Int, assumed: Int, size: Int, places: Int = 4) -> Text {
-  (ours, theirs) = (shown(other, size, places), shown(assumed, size, places))
-  if ours.trim_prefix("~") == theirs.trim_prefix("~") {
-    return contrasted(other, assumed, size, places + 1)
-  }
-
-  "{ours} hours instead of {theirs}"
-}
-
-type Zeros = Int where 0 <= it <= 10
-type Divisor = Int where 1 <= it <= 99
-
-test "a figure near a whole number gets just the places that tell it apart" (
-  whole: i8,
-  gap: (i8, Divisor, Zeros),
-  places: Places,
-  rounds_up: Bool,
-) {
-  size = gap.1 * 10.pow(gap.2)
-  count = Int(whole) * size + gap.0
-  rounding: Round = if rounds_up { :ceiling } else { :half_up }
-  figure = Fraction(Integer.from_int(count), Integer.from_int(size))
-  expect decimal(figure, places, rounding) == shown(count, size, places, rounding)
-}
-
-fn expect_told_apart(other: Int, assumed: Int, size: Int) {
-  difference = Difference {
-    career: "Ann",
-    date: day("2026-01-01"),
-    arithmetic: :exact,
-    measure: :earned,
-    assumed: Fraction.whole(assumed).over(Fraction.whole(size)),
-    other: Fraction.whole(other).over(Fraction.whole(size)),
-  }
-
-  expect consequences(Effect { differences: [difference] })
-    == ["Ann first differs on 2026-01-01: earned {contrasted(other, assumed, size)}."]
-}
-
-// Both are close to one decimal, which can be a whole number, or a half of some place.
-test "a reading's figures never have the same digits, nor more places than that takes" (
-  decimal: (u16, Places),
-  gaps: (i8, i8, Divisor, Places),
-) {
-  scale = gaps.2 * 10.pow(gaps.3)
-  center = Int(decimal.0) * scale
-  (other, assumed) = ((center + gaps.0).abs(), (center + gaps.1).abs())
-  if other != assumed { expect_told_apart(other, assumed, scale * 10.pow(decimal.1)) }
-}
-
-test "that holds on and around a whole number, and a half or a whole of any place" {
-  size = 3 * 10.pow(12)
-  center = each(0, 2) * size + each(0, 1, 5, 95) * size / 10.pow(each(1..=10))
-  near =
-    [-3000, -15, -1, 0, 1, 3, 14, 15, 3000].map(gap => center + gap).filter(count => count >= 0)
-  for other in near {
-    for assumed in near {
-      if other != assumed { expect_told_apart(other, assumed, size) }
-    }
-  }
-}
-
-// Each kind of figure that the report has comes within a sliver of a whole number here.
-test "no part of a report rounds a figure to a whole number" (zeros: Zeros, digits: Divisor) {
-  sliver = "{"0".repeat(4 + zeros)}{digits}"
-  nearly = "{"9".repeat(4 + zeros)}{digits}"
-  book = handbook.parse("""
-    promise 20 days a year
-    a day is 8 hours
-    full time is 40 hours a week
-    accrue monthly
-    payroll rounds to 0.{sliver} hours
-    carry over at most 5 days
-    carry over at most 5.{sliver} days
-    career Ann
-    2026-01-01 works 40 hours a week
-    2026-01-01 takes 0.{sliver} days
-    2026-04-01 receives 1.{nearly} days to use through 2026-04-30
-    2026-03-31 example: earned 5 days
-    2026-04-01 example: remaining 7 days
-    """)
-  words = write(Review(book, none), true).words().map(word => "{word.trim_suffix(".")}")
-  expect words.filter(word => word.starts_with("~") and not word.contains(".")) == []
-}
-
-// Offsets before the career have nothing, and those after it have its closing totals.
-fn total_at(days: [Day], offset: Int, measure: Measure) -> Int {
-  if offset < 0 { return 0 }
-  closing = days[min(offset, days.size - 1)]
-  match measure {
-    :owed => closing.owed
-    :available => closing.available
-    else => closing.totals[Int(measure)]
-  }
-}
 
 test "the printed totals are the model's" (sample: Sample) {
   set_time_limit(120s)
@@ -144,7 +24,7 @@ test "the printed totals are the model's" (sample: Sample) {
   }
 }
 
-test "so is each leave year's shortfall" (sample: Sample) {
+test "each leave year's printed shortfall is the model's" (sample: Sample) {
   set_time_limit(120s)
   (exact, payroll) = (modeled(sample, :exact), modeled(sample, :payroll))
   starts = sample.date_at(-366)
@@ -168,7 +48,6 @@ test "so is each leave year's shortfall" (sample: Sample) {
   expect table_rows(write(reviewed(sample), false), "Leave year from") == expected
 }
 
-type Places = Int where 0 <= it <= 6
 type Slip = Int where -1 <= it <= 1
 
 // An example that prints the rules' figure or payroll's, and is off by `slip` in its last place.
@@ -325,7 +204,7 @@ test "the printed advances, repayments and closing debts are the model's" (sampl
   expect_modeled_advances(sample)
 }
 
-test "so are a borrower's, who stays or leaves" {
+test "a borrower's printed advances and debts are the model's, whether they stay or leave" {
   set_time_limit(120s)
   advance: Borrowing = :at_a_time(40)
   terms = Terms { pay: each(Pay.yearly, Pay.monthly), grain: :half_day, advance }
