@@ -8,7 +8,7 @@ import ./model { modeled, ticks, total_at }
 import ./officer { reviewed }
 import ./report { write }
 import ./review { Review }
-import ./samples { Borrowing, Deadline, Grain, Lifetime, Mode, Pay, Sample, Terms, YearDay }
+import ./samples { Borrowing, Deadline, Grain, Lifetime, Mode, Pay, Sample, Terms, YearDay, busy }
 
 fn others(lines: [Str]) -> List<Text> {
   find(lines.flat_map(line => rule.readings(1, line))).map(found => found.other.wording)
@@ -166,17 +166,15 @@ fn modeled_consequence(assumed: Sample, other: Sample) -> Text {
   "No sample career's totals would change."
 }
 
-test "a conflicting line is reported with its first effect, and changes nothing else" (
-  sample: Sample,
-  conflict: Conflict,
-) {
-  set_time_limit(120s)
+// Adds the conflict's second line to a handbook that has its first, and checks the report. Says
+// whether that has a finding.
+fn checked_conflict(sample: Sample, conflict: Conflict) -> Bool {
   assumed = Sample { ..sample, terms: conflict.settled(sample.terms, 0) }
   other = Sample { ..sample, terms: conflict.settled(sample.terms, 1) }
   (text, other_text) = (assumed.text(), other.text())
   lines = text.lines()
   added = other_text.lines().filter(line => not lines.has(line)).join("\n")
-  if added.is_empty() { return }
+  if added.is_empty() { return false }
 
   book = handbook.parse(text.replace("career Ann", "{added}\ncareer Ann"))
   report = write(Review(book, assumed.last_day()), true)
@@ -189,6 +187,22 @@ test "a conflicting line is reported with its first effect, and changes nothing 
   }
 
   expect report.contains(write(reviewed(assumed), true).cut_text("0 ambiguous rules").0)
+  report.starts_with("AMBIGUOUS")
+}
+
+test "a conflicting line is reported with its first effect, and changes nothing else" (
+  sample: Sample,
+  conflict: Conflict,
+) {
+  set_time_limit(120s)
+  _ = checked_conflict(sample, conflict)
+}
+
+// Day 90 is March 31, and day 91 is April 1.
+test "the end of March 31 conflicts with the start of April 1 only if the leave year starts then" {
+  deadlines = [Deadline { day: 90, is_at_end: true }, Deadline { day: 91, is_at_end: false }]
+  terms = Terms { pay: :monthly, year_start: each(0, 91) }
+  expect checked_conflict(busy(terms), :deadline(deadlines)) == (terms.year_start == 91)
 }
 
 // Each matter that can be left vague. An @ stands for a figure, and a * for one of the choices.
