@@ -21,12 +21,12 @@ test "vague and conflicting lines are ambiguous" {
   expect others(["promise 1 day a year", "promise 2 days a year after 0 years"]).size == 1
 }
 
-test "a repeated rule and a promise for longer service aren't" {
+test "a repeated rule and a promise for longer service aren't ambiguous" {
   expect others(["a day is 8 hours", "A day is 8.0 hours"]).is_empty()
   expect others(["promise 20 days a year", "promise 25 days a year after 5 years"]).is_empty()
 }
 
-test "lines that come to the same thing aren't" {
+test "lines that come to the same thing aren't ambiguous" {
   (one, another) = each(
     ("carry over at most 5 days", "carry over at most 40 hours"),
     ("advance up to 5 days at a time", "advance up to 40 hours at a time"),
@@ -44,7 +44,7 @@ test "lines that come to the same thing aren't" {
   expect others(["a day is 8 hours", one, another]).is_empty()
 }
 
-test "but they are if another rule, or its other reading, sets them apart" {
+test "lines that could agree are ambiguous if another rule, or its other reading, sets them apart" {
   hours = "carry over at most 40 hours"
   expect others(["a day is 7.5 hours", "carry over at most 5 days", hours]) == [hours]
   expect others(["a day is 8 hours", "a day is 7 hours", "carry over at most 5 days", hours])
@@ -103,7 +103,7 @@ test "two amounts are reported just if they change a career's figures" {
   )
 }
 
-test "so are two schedules" {
+test "two schedules are reported just if they change a career's figures" {
   var lines: List<Text> = ["accrue yearly", "accrue monthly", "accrue twice a month"]
   for payday in ["2026-01-01", "2025-12-25", "2026-01-15", "2028-01-01"] {
     lines.push("accrue weekly from {payday}, on every payday")
@@ -114,7 +114,7 @@ test "so are two schedules" {
   expect_report_just_if_figures_differ("a day is 8 hours", lines)
 }
 
-test "so are two deadlines" {
+test "two deadlines are reported just if they change a career's figures" {
   set_time_limit(120s)
   days = ["February 27", "February 28", "February 29", "March 1", "December 31", "January 1"]
   lines = days.flat_map(date => {

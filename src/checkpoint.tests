@@ -41,7 +41,7 @@ test "a career that's followed in stretches has the same losses, balances and ro
   expect_same_as_whole(sample, added, stops, arithmetic)
 }
 
-test "so has a borrower's, even if more is owed than the limit allows" {
+test "a borrower can be followed in stretches, even if more is owed than the limit allows" {
   advance = each(Borrowing.at_a_time(40), Borrowing.a_year(40), Borrowing.rest_of_year)
   terms = Terms { pay: each(Pay.yearly, Pay.monthly), advance, cap: 10, lifetime: 2 }
   stops: List<Offset> = [5, 29, 30, 70, 250, 260, 300, 345, 346, 350, 700, 829]

@@ -37,7 +37,7 @@ test "every day's figures match a plain model" (sample: Sample, arithmetic: Arit
   expect_to_match_model(sample, arithmetic)
 }
 
-test "so do those of a career whose awards share their dates" (
+test "a career whose awards share their dates matches the model" (
   bunched: Bunched,
   arithmetic: Arithmetic,
 ) {

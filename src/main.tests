@@ -83,7 +83,8 @@ test "a career that has no row yet is followed to its first loss" with scenarios
   })
 }
 
-test "so is one that starts to earn too late for a deadline to reach it" with scenarios {
+test "a career that starts to earn late is followed until a deadline reaches its leave"
+    with scenarios {
   rules = """
     {basic_rules.replace("20 days a year", "0 days a year")}
     promise 20 days a year after 10 years
@@ -367,7 +368,7 @@ test "a figure that's just short of a whole number gets more places" with scenar
   })
 }
 
-test "one that's exact at those places has no mark" with scenarios {
+test "a figure that's exact at its extra places has no mark" with scenarios {
   expected = """
     Ann, 2026-01-01 to 2026-12-31, in days
 
@@ -1167,7 +1168,7 @@ test "a career ends by the date before it's moved to an earlier leave year" with
   })
 }
 
-test "a row that's due after a leaver's last day isn't listed, and the line can be given twice"
+test "a row that's due after a leaver's last day isn't listed, and the weekend rule can repeat"
     with scenarios {
   input = """
     {basic_rules}

@@ -15,13 +15,13 @@ fn checked(example: Str) -> (Bool, Bool) {
   (verdicts[0].is_correct(), verdicts[0].payroll_agrees())
 }
 
-test "a whole number has to be exact" {
+test "an example's whole number has to be exact" {
   expect checked("2026-12-31 example: earned 20 days") == (true, false)
   expect checked("2026-01-31 example: earned 2 days") == (false, false)
   expect checked("2026-10-05 example: taken 96 hours") == (true, true)
 }
 
-test "a decimal is compared at the places that it prints" {
+test "an example's decimal is compared at the places that it prints" {
   expect checked("2026-01-31 example: earned 1.67 days") == (true, true)
   expect checked("2026-01-31 example: earned 1.66 days") == (false, false)
   expect checked("2026-01-31 example: earned 1.670 days") == (false, false)

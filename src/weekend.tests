@@ -68,7 +68,7 @@ test "a Friday isn't given if it would cost an award, even after the report's en
   expect dates_given(cap, "{events}\n2026-06-08 takes 2 days", through) == ["2026-06-05"]
 }
 
-test "nor if it would take a later absence's room, and so leave more to lose years later" {
+test "a Friday isn't given if it would take an absence's room, and so cost leave years later" {
   rules = "advance up to 5 days a year\ncap the balance at 150 days, losing the newest leave"
   events = "{full_timer}\n2026-01-03 receives 153 days\n2026-01-05 takes"
   through = each("2026-01-05", "2041-01-01")
@@ -89,7 +89,7 @@ test "a Saturday's row doesn't count on the Sunday's being taken early" {
 }
 
 // The first Friday spends the later award, and only the second Friday would use up the earlier one.
-test "nor does a row count on the Friday of one that a shorter report doesn't list" {
+test "a row doesn't count on the Friday of one that a shorter report doesn't list" {
   events = """
     2026-06-01 works 0 hours a week
     2026-06-01 receives 2 days to use through 2026-06-14
@@ -100,7 +100,7 @@ test "nor does a row count on the Friday of one that a shorter report doesn't li
     == ["2026-06-06", "2026-06-12"]
 }
 
-test "the same goes for an installment that expires the day before an older award" {
+test "an installment that expires the day before an older award keeps its Sunday in any report" {
   rules = "accrue yearly\nleave lasts 6 months\ncap the balance at 20 days"
   events = "2028-01-01 works 40 hours a week\n2028-01-01 receives 20 days to use through 2029-07-01"
   expect dates_given(rules, events, each("2029-06-30", "2029-07-01"))[0] == "2028-12-31"
@@ -128,7 +128,7 @@ test "a row doesn't get back a Friday whose room a longer report gives to later 
     == ["2026-01-23", "2026-01-25", "2026-02-08"]
 }
 
-test "nor does a Saturday's row get the leave that a longer report gives to the Sunday's" {
+test "a Saturday's row doesn't get the leave that a longer report gives to the Sunday's" {
   rules = "carry over at most 0 days\ncap the balance at 3 days"
   events = """
     2028-12-01 works 0 hours a week
@@ -258,7 +258,7 @@ test "only weekend dates change, each to its Friday unless that loses leave" (sa
   expect_sound_fridays(sample)
 }
 
-test "that holds for an award on a report's last Saturday, which is lost after it or on it" {
+test "Fridays are sound for an award on a report's last Saturday, lost after it or on it" {
   idle = Step { offset: 700, deed: :works(0) }
   sample = each(
     Sample {
@@ -279,7 +279,7 @@ test "that holds for an award on a report's last Saturday, which is lost after i
 }
 
 // In the first case it loses leave only in a shorter report, and in the second in a longer one.
-test "it holds for a Friday that's safe in the report itself" {
+test "a row keeps its weekend date if its Friday loses leave only in another report" {
   set_time_limit(120s)
   idle = Step { offset: 0, deed: :works(0) }
   (terms, first, second) = each(
@@ -340,7 +340,7 @@ fn Crowded.sample(self) -> Sample {
   Sample { terms, start_shift: 3, leaves: 100, steps: absences + awards }
 }
 
-test "that holds when grants, absences and a new year crowd around the weekends" (
+test "Fridays are sound when grants, absences and a new year crowd around the weekends" (
   crowded: Crowded,
 ) {
   set_time_limit(120s)
@@ -348,7 +348,7 @@ test "that holds when grants, absences and a new year crowd around the weekends"
 }
 
 // The leave year ends on a Sunday, and each award is made on a Saturday and lasts a few days.
-test "that holds when one Friday's loss could be blamed on another" (
+test "Fridays are sound when one's loss could be blamed on another" (
   crowded: Crowded,
   carryover: FewHours,
   awards: [(Weeks, FewHours, PastFriday); 3],
@@ -372,7 +372,7 @@ test "following a career further changes none of its dates" (crowded: Crowded, o
 }
 
 // The first award fills the cap on a Friday, and the second comes on the Saturday or the Sunday.
-test "that holds if a weekend's award expires a day or two before an older one" (
+test "a longer report has the same dates if a weekend's award expires just before an older one" (
   pay: Pay,
   cap: FewHours,
   hours: FewHours,
