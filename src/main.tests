@@ -1,15 +1,13 @@
 // These tests run the real main on a simulated machine.
-import server/scenarios { CommandResult, run_command }
+import server/scenarios { CommandResult }
+import ./cases/command { check, run_leave }
 import ./helpers { basic_rules, full_timer }
 
-fn with_tool(scene: fn()) { scenarios.run(main, autostart: false, scene) }
+with scenarios
 
-// The extra rules begin on line 6.
-fn check(rules: Str, events: Str, options: Str = "") -> CommandResult {
-  run_command("- {options}", input: "{basic_rules}\n{rules}\ncareer Ann\n{full_timer}\n{events}")
-}
-
-test "a report gives the shortfalls, the totals and the last dates" with scenarios {
+test "a report gives the shortfalls, the totals and the last dates" {
+  rules = "carry over at most 5 days\ncarried leave expires at the end of March 31"
+  ended = check(rules, "2026-10-05 takes 12 days")
   expected = """
     Ann, 2026-01-01 to 2028-01-01, in days
 
@@ -29,25 +27,22 @@ test "a report gives the shortfalls, the totals and the last dates" with scenari
 
     0 ambiguous rules, 0 incorrect examples, 0 overdrawn careers.
     """
-  rules = "carry over at most 5 days\ncarried leave expires at the end of March 31"
-  with_tool(() => {
-    expect check(rules, "2026-10-05 takes 12 days") == CommandResult { stdout: "{expected}\n" }
-  })
+  expect ended == CommandResult { stdout: "{expected}\n" }
 }
 
-test "a career is followed as far as asked, but to its last line at least" with scenarios {
+test "a career is followed as far as asked, but to its last line at least" {
   cap = "cap the balance at 100 days, losing the newest leave"
-  with_tool(() => {
-    expect check(cap, "", "--through 2028-01-01").stdout.contains("No leave is lost by 2028-01-01.")
-    expect check(cap, "", "--through 2032-01-01").stdout
-      .contains("Starts losing leave on 2031-01-31.")
-    expect check(cap, "") == check(cap, "", "--through 2032-01-01")
-    expect check(cap, "", "--through 2020-01-01").stdout.contains("2026-01-01 to 2026-01-01")
-    expect check(cap, "", "--through 9999-01-01").exit_code == 2
-  })
+  expect check(cap, options: "--through 2028-01-01").stdout
+    .contains("No leave is lost by 2028-01-01.")
+  expect check(cap, options: "--through 2032-01-01").stdout
+    .contains("Starts losing leave on 2031-01-31.")
+  expect check(cap) == check(cap, options: "--through 2032-01-01")
+  expect check(cap, options: "--through 2020-01-01").stdout.contains("2026-01-01 to 2026-01-01")
+  expect check(cap, options: "--through 9999-01-01").exit_code == 2
 }
 
-test "a career that has no row yet is followed to its first loss" with scenarios {
+test "a career that has no row yet is followed to its first loss" {
+  ended = check("leave lasts 36 months")
   expected = """
     Ann, 2026-01-01 to 2030-01-01, in days
 
@@ -78,26 +73,18 @@ test "a career that has no row yet is followed to its first loss" with scenarios
 
     0 ambiguous rules, 0 incorrect examples, 0 overdrawn careers.
     """
-  with_tool(() => {
-    expect check("leave lasts 36 months", "") == CommandResult { stdout: "{expected}\n" }
-  })
+  expect ended == CommandResult { stdout: "{expected}\n" }
 }
 
-test "a career that starts to earn late is followed until a deadline reaches its leave"
-    with scenarios {
-  rules = """
-    {basic_rules.replace("20 days a year", "0 days a year")}
-    promise 20 days a year after 10 years
-    carried leave expires at the end of March 31
-    """
-  with_tool(() => {
-    output = run_command("-", input: "{rules}\ncareer Ann\n{full_timer}").stdout
-    expect output.starts_with("Ann, 2026-01-01 to 2038-01-01,")
-    expect output.contains("Starts losing leave on 2037-04-01.")
-  })
+test "a career that starts to earn late is followed until a deadline reaches its leave" {
+  rules = "promise 20 days a year after 10 years\ncarried leave expires at the end of March 31"
+  output = check(rules, changed: "promise 0 days a year").stdout
+  expect output.starts_with("Ann, 2026-01-01 to 2038-01-01,")
+  expect output.contains("Starts losing leave on 2037-04-01.")
 }
 
-test "with --through, a career isn't followed to its first loss" with scenarios {
+test "with --through, a career isn't followed to its first loss" {
+  ended = check("leave lasts 36 months", options: "--through 2027-06-30")
   expected = """
     Ann, 2026-01-01 to 2027-06-30, in days
 
@@ -113,13 +100,21 @@ test "with --through, a career isn't followed to its first loss" with scenarios 
 
     0 ambiguous rules, 0 incorrect examples, 0 overdrawn careers.
     """
-  with_tool(() => {
-    expect check("leave lasts 36 months", "", "--through 2027-06-30")
-      == CommandResult { stdout: "{expected}\n" }
-  })
+  expect ended == CommandResult { stdout: "{expected}\n" }
 }
 
-test "each career's end is settled separately" with scenarios {
+test "each career's end is settled separately" {
+  others = """
+    career Bo
+    2026-01-01 works 0 hours a week
+    career Cy
+    {full_timer}
+    2026-06-30 leaves
+    career Di
+    {full_timer}
+    2026-01-01 receives 23 days
+    """
+  ended = check("cap the balance at 58 days, losing the newest leave", others)
   expected = """
     Ann, 2026-01-01 to 2029-01-01, in days
 
@@ -178,23 +173,17 @@ test "each career's end is settled separately" with scenarios {
 
     0 ambiguous rules, 0 incorrect examples, 0 overdrawn careers.
     """
-  others = """
-    career Bo
-    2026-01-01 works 0 hours a week
-    career Cy
-    {full_timer}
-    2026-06-30 leaves
-    career Di
-    {full_timer}
-    2026-01-01 receives 23 days
-    """
-  with_tool(() => {
-    expect check("cap the balance at 58 days, losing the newest leave", others)
-      == CommandResult { stdout: "{expected}\n" }
-  })
+  expect ended == CommandResult { stdout: "{expected}\n" }
 }
 
-test "an award is followed to its own date, unless that's over 50 leave years on" with scenarios {
+test "an award is followed to its own date, unless that's over 50 leave years on" {
+  events = """
+    2026-09-14 receives 2 days to use through 2030-12-31
+    career Bo
+    {full_timer}
+    2026-09-14 receives 2 days to use through 2078-01-01
+    """
+  ended = check(events: events)
   expected = """
     Ann, 2026-01-01 to 2031-01-01, in days
 
@@ -227,45 +216,33 @@ test "an award is followed to its own date, unless that's over 50 leave years on
 
     0 ambiguous rules, 0 incorrect examples, 0 overdrawn careers.
     """
-  events = """
-    2026-09-14 receives 2 days to use through 2030-12-31
-    career Bo
-    {full_timer}
-    2026-09-14 receives 2 days to use through 2078-01-01
-    """
-  with_tool(() => {
-    expect check("", events) == CommandResult { stdout: "{expected}\n" }
-  })
+  expect ended == CommandResult { stdout: "{expected}\n" }
 }
 
-test "leave that has to be taken by the --through date is listed" with scenarios {
-  with_tool(() => {
-    output = check("carry over at most 5 days", "", "--through 2026-12-31").stdout
-    expect output.contains("2026-12-31  the carryover limit            15      14.995\n")
-    expect output.contains("Starts losing leave on 2027-01-01.")
-    expect output.contains("By the rules       20      0        0         20\n")
-  })
+test "leave that has to be taken by the --through date is listed" {
+  output = check("carry over at most 5 days", options: "--through 2026-12-31").stdout
+  expect output.contains("2026-12-31  the carryover limit            15      14.995\n")
+  expect output.contains("Starts losing leave on 2027-01-01.")
+  expect output.contains("By the rules       20      0        0         20\n")
 }
 
-test "leave to take is rounded up, so that no sliver of it is lost" with scenarios {
+test "leave to take is rounded up, so that no sliver of it is lost" {
   cap = "cap the balance at 22 days, losing the newest leave"
   through = "--through 2027-03-01"
-  with_tool(() => {
-    expect check(cap, "", through).stdout
-      .contains("2027-02-28  the cap             ~1.3334      1.3275\n")
-    expect check(cap, "2027-02-28 takes 1.3334 days", through).stdout.contains("No leave is lost")
-    expect check(cap, "2027-02-28 takes 1.3333 days", through).stdout
-      .contains("2027-02-28  the cap             ~0.0001           0\n")
-  })
+  expect check(cap, options: through).stdout
+    .contains("2027-02-28  the cap             ~1.3334      1.3275\n")
+  expect check(cap, "2027-02-28 takes 1.3334 days", through).stdout.contains("No leave is lost")
+  expect check(cap, "2027-02-28 takes 1.3333 days", through).stdout
+    .contains("2027-02-28  the cap             ~0.0001           0\n")
 }
 
 // The 10 days that the cap's rows ask for come out of 2026's 24, so only 14 are left to expire.
-test "a row leaves out the leave that the rows above it spend" with scenarios {
+test "a row leaves out the leave that the rows above it spend" {
   rules = """
-    {basic_rules.replace("20 days", "24 days")}
     cap the balance at 20 days, losing the newest leave
     carried leave expires at the end of March 31
     """
+  ended = check(rules, options: "--through 2027-04-01", changed: "promise 24 days a year")
   expected = """
     Take by     Or lose it to    By the rules  By payroll
       2026-11-30  the cap                     2           2
@@ -275,74 +252,58 @@ test "a row leaves out the leave that the rows above it spend" with scenarios {
       2027-03-31  the cap                     2           2
       2027-03-31  its expiry date            14          14
     """
-  with_tool(() => {
-    ended = run_command("- --through 2027-04-01", input: "{rules}\ncareer Ann\n{full_timer}")
-    expect ended.stdout.contains("{expected}\n\n")
-  })
+  expect ended.stdout.contains("{expected}\n\n")
 }
 
-test "each career is reported as it would be alone" with scenarios {
-  rules = "{basic_rules}\ncarry over at most 5 days"
-  (ann, bo) = ("career Ann\n{full_timer}", "career Bo\n2027-03-01 works 30 hours a week")
-  with_tool(() => {
-    both = run_command("-", input: "{rules}\n{ann}\n{bo}").stdout
-    first = run_command("-", input: "{rules}\n{ann}").stdout
-    second = run_command("-", input: "{rules}\n{bo}").stdout
-    expect second.contains("Starts losing leave on 2028-01-01.")
-    expect both == "{first.cut_text("0 ambiguous rules").0}{second}"
-  })
+test "each career is reported as it would be alone" {
+  (rules, bo) = ("carry over at most 5 days", "career Bo\n2027-03-01 works 30 hours a week")
+  (both, first) = (check(rules, bo).stdout, check(rules).stdout)
+  second = run_leave("-", "{basic_rules}\n{rules}\n{bo}").stdout
+  expect second.contains("Starts losing leave on 2028-01-01.")
+  expect both == "{first.cut_text("0 ambiguous rules").0}{second}"
 }
 
-test "a leaver keeps the balance of their last day" with scenarios {
-  with_tool(() => {
-    output = check("carry over at most 0 days", "2026-12-31 leaves", "--through 2030-01-01").stdout
-    expect output.contains("No leave is lost by 2026-12-31.")
-  })
+test "a leaver keeps the balance of their last day" {
+  output = check("carry over at most 0 days", "2026-12-31 leaves", "--through 2030-01-01").stdout
+  expect output.contains("No leave is lost by 2026-12-31.")
 }
 
-test "a leaver's last installment is dated by their last day, even in a new leave year"
-    with scenarios {
-  with_tool(() => {
-    output = check("leave lasts 1 month", "2027-01-01 leaves", "--grants").stdout
-    expect output.contains("2027-01-01            ~0.0538     ~0.0538")
-    expect output.contains("2027-01-01  2027-02-01")
-  })
+test "a leaver's last installment is dated by their last day, even in a new leave year" {
+  output = check("leave lasts 1 month", "2027-01-01 leaves", "--grants").stdout
+  expect output.contains("2027-01-01            ~0.0538     ~0.0538")
+  expect output.contains("2027-01-01  2027-02-01")
 }
 
-test "taking the promised leave overdraws payroll's balance" with scenarios {
-  with_tool(() => {
-    ended = check("", "2026-12-31 takes 20 days")
-    expect ended.exit_code == 1
-      and ended.stdout.contains("2026-12-31                 0       0.005")
-  })
+test "taking the promised leave overdraws payroll's balance" {
+  ended = check(events: "2026-12-31 takes 20 days")
+  expect ended.exit_code == 1 and ended.stdout.contains("2026-12-31                 0       0.005")
 }
 
-test "leave that only payroll's rounding covers is overdrawn too" with scenarios {
-  rules = basic_rules.replace("rounds down", "rounds up")
-  with_tool(() => {
-    ended =
-      run_command("-", input: "{rules}\ncareer Ann\n{full_timer}\n2026-12-31 takes 20.01 days")
-    expect ended.exit_code == 1
-      and ended.stdout.contains("2026-12-31              0.01           0\n")
-  })
+test "leave that only payroll's rounding covers is overdrawn too" {
+  ended = check(events: "2026-12-31 takes 20.01 days", changed: "payroll rounds up to 0.01 hours")
+  expect ended.exit_code == 1
+    and ended.stdout.contains("2026-12-31              0.01           0\n")
 }
 
-test "an example is a fault only if the rules don't give its figure" with scenarios {
+test "an example is a fault only if the rules don't give its figure" {
   (days, exit_code, status, detail) = each(
     ("20", 0, "Correct", "But payroll gives 19.995."),
     ("19.995", 1, "INCORRECT", "That's payroll's figure. The rules give 20."),
     ("21", 1, "INCORRECT", "The rules give 20, and payroll gives 19.995."),
   )
-  with_tool(() => {
-    ended = check("", "2026-12-31 example: earned {days} days")
-    expect ended.exit_code == exit_code
-    expect ended.stdout.contains(
-      "{status}: line 9, earned {days} days, as of 2026-12-31.\n    {detail}\n"
-    )
-  })
+  ended = check(events: "2026-12-31 example: earned {days} days")
+  expect ended.exit_code == exit_code
+  expect ended.stdout.contains(
+    "{status}: line 8, earned {days} days, as of 2026-12-31.\n    {detail}\n"
+  )
 }
 
-test "a figure that's just short of a whole number gets more places" with scenarios {
+test "a figure that's just short of a whole number gets more places" {
+  ended = check(
+    events: "2026-03-31 example: earned 5 days",
+    options: "--through 2026-03-31",
+    changed: "payroll rounds half up to 0.0001 hours",
+  )
   expected = """
     Ann, 2026-01-01 to 2026-03-31, in days
 
@@ -360,15 +321,19 @@ test "a figure that's just short of a whole number gets more places" with scenar
 
     0 ambiguous rules, 0 incorrect examples, 0 overdrawn careers.
     """
-  rules = basic_rules.replace("down to 0.01", "half up to 0.0001")
-  input = "{rules}\ncareer Ann\n{full_timer}\n2026-03-31 example: earned 5 days"
-  with_tool(() => {
-    expect run_command("- --through 2026-03-31", input: input)
-      == CommandResult { stdout: "{expected}\n" }
-  })
+  expect ended == CommandResult { stdout: "{expected}\n" }
 }
 
-test "a figure that's exact at its extra places has no mark" with scenarios {
+test "a figure that's exact at its extra places has no mark" {
+  changed = """
+    accrue twice a month
+    payroll rounds half up to 0.00001 hours
+    """
+  ended = check(
+    events: "2026-12-31 example: earned 20 days",
+    options: "--through 2026-12-31",
+    changed: changed,
+  )
   expected = """
     Ann, 2026-01-01 to 2026-12-31, in days
 
@@ -386,18 +351,18 @@ test "a figure that's exact at its extra places has no mark" with scenarios {
 
     0 ambiguous rules, 0 incorrect examples, 0 overdrawn careers.
     """
-  rules =
-    basic_rules.replace("down to 0.01", "half up to 0.00001").replace("monthly", "twice a month")
-  input = "{rules}\ncareer Ann\n{full_timer}\n2026-12-31 example: earned 20 days"
-  with_tool(() => {
-    expect run_command("- --through 2026-12-31", input: input)
-      == CommandResult { stdout: "{expected}\n" }
-  })
+  expect ended == CommandResult { stdout: "{expected}\n" }
 }
 
-test "a sliver beyond the balance is overdrawn, and its size is shown" with scenarios {
+test "a sliver beyond the balance is overdrawn, and its size is shown" {
+  ended = check(
+    "carry over at most 0 days",
+    "2026-12-31 takes 16.6667 days",
+    "--through 2026-12-31",
+    starts: "2026-03-01 works 40 hours a week",
+  )
   expected = """
-    Bo, 2026-03-01 to 2026-12-31, in days
+    Ann, 2026-03-01 to 2026-12-31, in days
 
       Leave year from  By the rules  By payroll  Shortfall  Accumulated
       2026-01-01           ~16.6667     16.6625    ~0.0042      ~0.0042
@@ -414,20 +379,10 @@ test "a sliver beyond the balance is overdrawn, and its size is shown" with scen
 
     0 ambiguous rules, 0 incorrect examples, 1 overdrawn career.
     """
-  input = """
-    {basic_rules}
-    carry over at most 0 days
-    career Bo
-    2026-03-01 works 40 hours a week
-    2026-12-31 takes 16.6667 days
-    """
-  with_tool(() => {
-    expect run_command("- --through 2026-12-31", input: input)
-      == CommandResult { exit_code: 1, stdout: "{expected}\n" }
-  })
+  expect ended == CommandResult { exit_code: 1, stdout: "{expected}\n" }
 }
 
-test "an example is quoted with its trailing zeros" with scenarios {
+test "an example is quoted with its trailing zeros" {
   (days, status) = each(
     ("1.67", "Correct"),
     ("1.670", "INCORRECT"),
@@ -435,13 +390,12 @@ test "an example is quoted with its trailing zeros" with scenarios {
     ("2.0", "INCORRECT"),
     ("10", "INCORRECT"),
   )
-  with_tool(() => {
-    ended = check("", "2026-01-31 example: earned {days} days")
-    expect ended.stdout.contains("{status}: line 9, earned {days} days, as of 2026-01-31.\n")
-  })
+  ended = check(events: "2026-01-31 example: earned {days} days")
+  expect ended.stdout.contains("{status}: line 8, earned {days} days, as of 2026-01-31.\n")
 }
 
-test "a vague deadline is reported with what turns on it" with scenarios {
+test "a vague deadline is reported with what turns on it" {
+  ended = check("carried leave expires on March 31", "2027-03-31 example: expired 20 days")
   expected = """
     AMBIGUOUS: line 6. Write just one of these.
       carried leave expires at the end of March 31
@@ -450,14 +404,12 @@ test "a vague deadline is reported with what turns on it" with scenarios {
         Ann first differs on 2027-03-31: expired 160 hours instead of 0.
         The example on line 9 would be correct.
     """
-  with_tool(() => {
-    ended = check("carried leave expires on March 31", "2027-03-31 example: expired 20 days")
-    expect ended.stdout.starts_with("{expected}\n\n")
-    expect ended.stdout.ends_with("1 ambiguous rule, 1 incorrect example, 0 overdrawn careers.\n")
-  })
+  expect ended.stdout.starts_with("{expected}\n\n")
+  expect ended.stdout.ends_with("1 ambiguous rule, 1 incorrect example, 0 overdrawn careers.\n")
 }
 
-test "a reading gives its month a capital" with scenarios {
+test "a reading gives its month a capital" {
+  ended = check("carried leave expires on March 31")
   expected = """
     AMBIGUOUS: line 6. Write just one of these.
       carried leave expires at the end of March 31
@@ -481,56 +433,46 @@ test "a reading gives its month a capital" with scenarios {
 
     1 ambiguous rule, 0 incorrect examples, 0 overdrawn careers.
     """
-  with_tool(() => {
-    expect check("carried leave expires on March 31", "")
-      == CommandResult { exit_code: 1, stdout: "{expected}\n" }
-  })
+  expect ended == CommandResult { exit_code: 1, stdout: "{expected}\n" }
 }
 
-test "conflicting lines are a fault, and both are named" with scenarios {
-  with_tool(() => {
-    ended = check("payroll rounds up to 0.01 hours", "")
-    expect ended.exit_code == 1 and ended.stdout.starts_with("AMBIGUOUS: line 5.")
-    expect ended.stdout.contains("payroll rounds up to 0.01 hours  # from line 6\n")
-    expect ended.stdout.contains("2026-01-31 by payroll: earned 13.34 hours instead of 13.33.")
-  })
+test "conflicting lines are a fault, and both are named" {
+  ended = check("payroll rounds up to 0.01 hours")
+  expect ended.exit_code == 1 and ended.stdout.starts_with("AMBIGUOUS: line 5.")
+  expect ended.stdout.contains("payroll rounds up to 0.01 hours  # from line 6\n")
+  expect ended.stdout.contains("2026-01-31 by payroll: earned 13.34 hours instead of 13.33.")
 }
 
-test "lines that agree aren't a fault" with scenarios {
-  with_tool(() => {
-    expect check("carry over at most 5 days\ncarry over at most 40 hours", "")
-      == check("carry over at most 5 days", "")
-  })
+test "lines that agree aren't a fault" {
+  expect check("carry over at most 5 days\ncarry over at most 40 hours")
+    == check("carry over at most 5 days")
 }
 
-test "every reading of every ambiguous rule is listed" with scenarios {
+test "every reading of every ambiguous rule is listed" {
   rules = "payroll rounds to 0.01 hours\ncap the balance at 30 days\naccrue yearly"
-  with_tool(() => {
-    lines = check(rules, "").stdout.cut_text("\n\nAnn, ").0.lines().map(line => "{line}")
-    expect lines.filter(line => not line.is_empty() and not line.starts_with("    ")) == [
-      "AMBIGUOUS: line 5. Write just one of these.",
-      "  payroll rounds down to 0.01 hours",
-      "  payroll rounds half up to 0.01 hours  # from line 6",
-      "  payroll rounds half even to 0.01 hours  # from line 6",
-      "  payroll rounds up to 0.01 hours  # from line 6",
-      "AMBIGUOUS: line 7. Write just one of these.",
-      "  cap the balance at 30 days, losing the newest leave",
-      "  cap the balance at 30 days, losing the leave that expires soonest",
-      "AMBIGUOUS: line 4. Write just one of these.",
-      "  accrue monthly",
-      "  accrue yearly  # from line 8",
-    ]
-  })
+  lines = check(rules).stdout.cut_text("\n\nAnn, ").0.lines().map(line => "{line}")
+  expect lines.filter(line => not line.is_empty() and not line.starts_with("    ")) == [
+    "AMBIGUOUS: line 5. Write just one of these.",
+    "  payroll rounds down to 0.01 hours",
+    "  payroll rounds half up to 0.01 hours  # from line 6",
+    "  payroll rounds half even to 0.01 hours  # from line 6",
+    "  payroll rounds up to 0.01 hours  # from line 6",
+    "AMBIGUOUS: line 7. Write just one of these.",
+    "  cap the balance at 30 days, losing the newest leave",
+    "  cap the balance at 30 days, losing the leave that expires soonest",
+    "AMBIGUOUS: line 4. Write just one of these.",
+    "  accrue monthly",
+    "  accrue yearly  # from line 8",
+  ]
 }
 
-test "a vague rule is a fault even if no career shows a difference" with scenarios {
-  with_tool(() => {
-    ended = run_command("-", input: "{basic_rules}\ncap the balance at 30 days")
-    expect ended.exit_code == 1 and ended.stdout.contains("No sample career's totals would change.")
-  })
+test "a vague rule is a fault even if no career shows a difference" {
+  ended = run_leave("-", "{basic_rules}\ncap the balance at 30 days")
+  expect ended.exit_code == 1 and ended.stdout.contains("No sample career's totals would change.")
 }
 
-test "--grants shows what became of each grant" with scenarios {
+test "--grants shows what became of each grant" {
+  ended = check("leave lasts 1 month", "2026-02-28 takes 1 day", "--grants --through 2026-03-01")
   expected = """
     Each grant, by the rules:
       Granted     Last day     Earned  Taken  Expired  Remaining
@@ -539,70 +481,58 @@ test "--grants shows what became of each grant" with scenarios {
 
       Each grant, by payroll:
     """
-  with_tool(() => {
-    ended = check("leave lasts 1 month", "2026-02-28 takes 1 day", "--grants --through 2026-03-01")
-    expect ended.stdout.contains(expected)
-  })
+  expect ended.stdout.contains(expected)
 }
 
-test "a comment doesn't hide the line after a pasted line break" with scenarios {
-  with_tool(() => {
-    ended = check(
-      "# Section 7\rcarry over at most 5 days",
-      "2026-08-03 takes 1 day  # In summer\u{2028}2026-12-31 example: earned 99 days",
-    )
-    expect ended.stdout.contains("Starts losing leave on 2027-01-01.")
-    expect ended.exit_code == 1 and ended.stdout.contains("INCORRECT: line 11,")
-  })
+test "a comment doesn't hide the line after a pasted line break" {
+  ended = check(
+    "# Section 7\rcarry over at most 5 days",
+    "2026-08-03 takes 1 day  # In summer\u{2028}2026-12-31 example: earned 99 days",
+  )
+  expect ended.stdout.contains("Starts losing leave on 2027-01-01.")
+  expect ended.exit_code == 1 and ended.stdout.contains("INCORRECT: line 11,")
 }
 
-test "input that can't be used ends with 2" with scenarios {
-  with_tool(() => {
-    expect check("leave lasts forever", "") == CommandResult {
-      exit_code: 2,
-      stderr: "leave: line 6: expected a rule such as 'leave lasts 18 months'\n",
-    }
+test "input that can't be used ends with 2" {
+  expect check("leave lasts forever") == CommandResult {
+    exit_code: 2,
+    stderr: "leave: line 6: expected a rule such as 'leave lasts 18 months'\n",
+  }
 
-    expect run_command("-") == CommandResult {
-      exit_code: 2,
-      stderr: "leave: the handbook needs a rule such as 'promise 20 days a year'\n",
-    }
+  expect run_leave("-") == CommandResult {
+    exit_code: 2,
+    stderr: "leave: the handbook needs a rule such as 'promise 20 days a year'\n",
+  }
 
-    expect run_command("x")
-      == CommandResult { exit_code: 2, stderr: "leave: x: no such file or folder\n" }
-    expect run_command("-", input: [0xff]).stderr.contains("UTF-8")
-  })
+  expect run_leave("x")
+    == CommandResult { exit_code: 2, stderr: "leave: x: no such file or folder\n" }
+  expect run_leave("-", [0xff]).stderr.contains("UTF-8")
 }
 
-test "a leaver who owes leave only by payroll has a line and a last row for it" with scenarios {
+test "a leaver who owes leave only by payroll has a line and a last row for it" {
+  ended = check(
+    "advance up to 5 days at a time",
+    "2026-03-31 takes 5 days\n2026-03-31 leaves",
+    "--grants",
+  )
   advances = """
     Advanced on  By the rules  Repaid on  By payroll  Repaid on
       2026-03-31              0          -     ~0.0013     unpaid
       Leaves owing 0 by the rules and ~0.0013 by payroll.
     """
-  with_tool(() => {
-    ended = check(
-      "advance up to 5 days at a time",
-      "2026-03-31 takes 5 days\n2026-03-31 leaves",
-      "--grants",
-    )
-    expect ended.exit_code == 0 and ended.stdout.contains("\n\n  {advances}\n\n")
-    expect ended.stdout.count("  owed  ") == 1
-    expect ended.stdout.contains(
-      "  owed        none            0  ~0.0013        0   ~-0.0013\n\n0 ambiguous"
-    )
-  })
+  expect ended.exit_code == 0 and ended.stdout.contains("\n\n  {advances}\n\n")
+  expect ended.stdout.count("  owed  ") == 1
+  expect ended.stdout.contains(
+    "  owed        none            0  ~0.0013        0   ~-0.0013\n\n0 ambiguous"
+  )
 }
 
-test "a leaver who borrowed the rest of the year is left owing it" with scenarios {
-  input = """
-    {basic_rules}
-    advance the rest of the leave year
-    career Ann
-    2026-01-01 works 40 hours a week
+test "a leaver who borrowed the rest of the year is left owing it" {
+  events = """
     2026-02-02 takes 15 days
     2026-04-15 leaves
     """
+  ended = check("advance the rest of the leave year", events, "--grants")
   expected = """
     Ann, 2026-01-01 to 2026-04-15, in days
 
@@ -637,28 +567,22 @@ test "a leaver who borrowed the rest of the year is left owing it" with scenario
 
     0 ambiguous rules, 0 incorrect examples, 0 overdrawn careers.
     """
-  with_tool(() => {
-    expect run_command("- --grants", input: input) == CommandResult { stdout: "{expected}\n" }
-  })
+  expect ended == CommandResult { stdout: "{expected}\n" }
 }
 
-test "a year's leave can be available from its first day" with scenarios {
-  input = """
-    promise 20 days a year
-    a day is 8 hours
-    full time is 40 hours a week
-    accrue yearly
-    payroll rounds down to 0.01 hours
+test "a year's leave can be available from its first day" {
+  rules = """
     advance the rest of the leave year
     carry over at most 5 days
-    career Ann
-    2026-01-01 works 40 hours a week
+    """
+  events = """
     2026-01-01 example: available 20 days
     2026-08-24 takes 10 days
     2026-08-24 example: owed 10 days
     2026-08-24 example: available 10 days
     2026-12-31 example: remaining 10 days
     """
+  ended = check(rules, events, changed: "accrue yearly")
   expected = """
     Ann, 2026-01-01 to 2028-01-01, in days
 
@@ -685,17 +609,11 @@ test "a year's leave can be available from its first day" with scenarios {
 
     0 ambiguous rules, 0 incorrect examples, 0 overdrawn careers.
     """
-  with_tool(() => {
-    expect run_command("-", input: input) == CommandResult { stdout: "{expected}\n" }
-  })
+  expect ended == CommandResult { stdout: "{expected}\n" }
 }
 
-test "only what's beyond the room is overdrawn" with scenarios {
-  input = """
-    {basic_rules}
-    advance up to 5 days at a time
-    career Ann
-    2026-01-01 works 40 hours a week
+test "only what's beyond the room is overdrawn" {
+  events = """
     2026-02-16 takes 5 days
     2026-03-09 takes 4 days
     2026-03-09 example: remaining 0 days
@@ -704,6 +622,7 @@ test "only what's beyond the room is overdrawn" with scenarios {
     2026-03-31 takes 5 days
     2026-03-31 example: owed 0 days
     """
+  ended = check("advance up to 5 days at a time", events, "--through 2026-12-31")
   expected = """
     Ann, 2026-01-01 to 2026-12-31, in days
 
@@ -746,19 +665,15 @@ test "only what's beyond the room is overdrawn" with scenarios {
 
     0 ambiguous rules, 1 incorrect example, 1 overdrawn career.
     """
-  with_tool(() => {
-    expect run_command("- --through 2026-12-31", input: input)
-      == CommandResult { exit_code: 1, stdout: "{expected}\n" }
-  })
+  expect ended == CommandResult { exit_code: 1, stdout: "{expected}\n" }
 }
 
-test "an advance stands when the room shrinks, and is owed into the next year" with scenarios {
-  input = """
-    {basic_rules}
+test "an advance stands when the room shrinks, and is owed into the next year" {
+  rules = """
     advance the rest of the leave year
     carry over at most 0 days
-    career Ann
-    2026-01-01 works 40 hours a week
+    """
+  events = """
     2026-03-02 takes 18 days
     2026-07-01 works 20 hours a week
     2026-06-30 example: available 2 days
@@ -767,6 +682,7 @@ test "an advance stands when the room shrinks, and is owed into the next year" w
     2027-01-01 example: owed 3 days
     2027-01-01 example: available 7 days
     """
+  ended = check(rules, events)
   expected = """
     Ann, 2026-01-01 to 2029-01-01, in days
 
@@ -801,22 +717,15 @@ test "an advance stands when the room shrinks, and is owed into the next year" w
 
     0 ambiguous rules, 0 incorrect examples, 1 overdrawn career.
     """
-  with_tool(() => {
-    expect run_command("-", input: input) == CommandResult { exit_code: 1, stdout: "{expected}\n" }
-  })
+  expect ended == CommandResult { exit_code: 1, stdout: "{expected}\n" }
 }
 
-test "a service step is foreseen, and a leaver's last day has no room" with scenarios {
-  input = """
-    promise 20 days a year
-    a day is 8 hours
-    full time is 40 hours a week
-    accrue fortnightly from 2026-01-01, 26 times a year
-    payroll rounds down to 0.01 hours
+test "a service step is foreseen, and a leaver's last day has no room" {
+  rules = """
     promise 26 days a year after 1 year
     advance the rest of the leave year
-    career Ann
-    2025-07-01 works 40 hours a week
+    """
+  events = """
     2026-01-02 takes 40 days
     2026-01-01 example: available 33.2 days
     career Bo
@@ -824,6 +733,13 @@ test "a service step is foreseen, and a leaver's last day has no room" with scen
     2026-12-21 takes 2 days
     2026-12-21 leaves
     """
+  ended = check(
+    rules,
+    events,
+    "--through 2026-12-31",
+    changed: "accrue fortnightly from 2026-01-01, 26 times a year",
+    starts: "2025-07-01 works 40 hours a week",
+  )
   expected = """
     Ann, 2025-07-01 to 2026-12-31, in days
 
@@ -864,35 +780,35 @@ test "a service step is foreseen, and a leaver's last day has no room" with scen
 
     0 ambiguous rules, 1 incorrect example, 2 overdrawn careers.
     """
-  with_tool(() => {
-    expect run_command("- --through 2026-12-31", input: input)
-      == CommandResult { exit_code: 1, stdout: "{expected}\n" }
-  })
+  expect ended == CommandResult { exit_code: 1, stdout: "{expected}\n" }
 }
 
-test "available leave isn't counted since a date" with scenarios {
+test "available leave isn't counted since a date" {
   example = "2026-06-30 example: available 20 days since 2026-01-01"
-  with_tool(() => {
-    expect check("advance the rest of the leave year", example) == CommandResult {
-      exit_code: 2,
-      stderr: "leave: line 9: available leave isn't counted since a date\n",
-    }
-  })
+  expect check("advance the rest of the leave year", example) == CommandResult {
+    exit_code: 2,
+    stderr: "leave: line 9: available leave isn't counted since a date\n",
+  }
 }
 
-test "a yearly limit counts what was repaid, and starts again with the leave year" with scenarios {
-  input = """
-    {basic_rules}
+test "a yearly limit counts what was repaid, and starts again with the leave year" {
+  rules = """
     advance up to 40 hours a year
     cap the balance at 2 days, losing the newest leave
     leave lasts 12 months
-    career Ann
-    2026-10-01 works 40 hours a week
+    """
+  events = """
     2026-10-05 takes 3 days
     2026-10-31 receives 2 days to use through 2026-11-15
     2026-12-14 takes 5 days
     2027-01-04 takes 2 days
     """
+  ended = check(
+    rules,
+    events,
+    "--through 2027-03-31 --grants",
+    starts: "2026-10-01 works 40 hours a week",
+  )
   expected = """
     Ann, 2026-10-01 to 2027-03-31, in days
 
@@ -940,22 +856,16 @@ test "a yearly limit counts what was repaid, and starts again with the leave yea
 
     0 ambiguous rules, 0 incorrect examples, 1 overdrawn career.
     """
-  with_tool(() => {
-    expect run_command("- --through 2027-03-31 --grants", input: input)
-      == CommandResult { exit_code: 1, stdout: "{expected}\n" }
-  })
+  expect ended == CommandResult { exit_code: 1, stdout: "{expected}\n" }
 }
 
-test "a limit on advances that doesn't say what it counts is ambiguous" with scenarios {
-  input = """
-    {basic_rules}
-    advance up to 5 days
-    career Ann
-    2026-01-01 works 40 hours a week
+test "a limit on advances that doesn't say what it counts is ambiguous" {
+  events = """
     2026-01-12 takes 3 days
     2026-03-02 takes 5 days
     2026-03-02 example: owed 4.67 days
     """
+  ended = check("advance up to 5 days", events, "--through 2026-12-31")
   expected = """
     AMBIGUOUS: line 6. Write just one of these.
       advance up to 5 days at a time
@@ -983,17 +893,14 @@ test "a limit on advances that doesn't say what it counts is ambiguous" with sce
 
     1 ambiguous rule, 0 incorrect examples, 0 overdrawn careers.
     """
-  with_tool(() => {
-    expect run_command("- --through 2026-12-31", input: input)
-      == CommandResult { exit_code: 1, stdout: "{expected}\n" }
-  })
+  expect ended == CommandResult { exit_code: 1, stdout: "{expected}\n" }
 }
 
 // The first three rows borrow 0.0002 days in all, so April can't borrow the whole 5, and June's
 // installment has that much less to repay.
-test "a row covers what's lost because the rounded-up rows above it used the year's room"
-    with scenarios {
+test "a row covers what's lost because the rounded-up rows above it used the year's room" {
   rules = "advance up to 5 days a year\ncap the balance at 0 days, losing the newest leave"
+  ended = check(rules, "2026-04-06 takes 5 days", "--through 2026-07-31")
   expected = """
     Take by     Or lose it to  By the rules  By payroll
       2026-01-31  the cap             ~1.6667     ~1.6663
@@ -1002,23 +909,19 @@ test "a row covers what's lost because the rounded-up rows above it used the yea
       2026-06-30  the cap              0.0001           0
       2026-07-31  the cap             ~1.6667     ~1.6652
     """
-  with_tool(() => {
-    expect check(rules, "2026-04-06 takes 5 days", "--through 2026-07-31").stdout
-      .contains("{expected}\n\n")
-  })
+  expect ended.stdout.contains("{expected}\n\n")
 }
 
-test "leave that's due on a Sunday is given the Friday, if the office is closed at weekends"
-    with scenarios {
-  input = """
-    {basic_rules}
+test "leave that's due on a Sunday is given the Friday, if the office is closed at weekends" {
+  rules = """
     the office is closed at weekends
     carry over at most 5 days
-    career Ann
-    2027-01-01 works 40 hours a week
+    """
+  events = """
     2027-08-23 takes 10 days
     2028-08-21 takes 5 days
     """
+  ended = check(rules, events, starts: "2027-01-01 works 40 hours a week")
   expected = """
     Ann, 2027-01-01 to 2030-01-01, in days
 
@@ -1039,21 +942,17 @@ test "leave that's due on a Sunday is given the Friday, if the office is closed 
 
     0 ambiguous rules, 0 incorrect examples, 0 overdrawn careers.
     """
-  with_tool(() => {
-    expect run_command("-", input: input) == CommandResult { stdout: "{expected}\n" }
-    expect run_command("-", input: input.replace("the office is closed at weekends\n", ""))
-      == CommandResult { stdout: "{expected.replace("2028-12-29", "2028-12-31")}\n" }
-  })
+  expect ended == CommandResult { stdout: "{expected}\n" }
+  expect check("carry over at most 5 days", events, starts: "2027-01-01 works 40 hours a week")
+    == CommandResult { stdout: "{expected.replace("2028-12-29", "2028-12-31")}\n" }
 }
 
-test "the first loss is still given on its own day, at a weekend" with scenarios {
-  input = """
-    {basic_rules}
+test "the first loss is still given on its own day, at a weekend" {
+  rules = """
     the office is closed at weekends
     cap the balance at 15 days, losing the newest leave
-    career Ann
-    2026-01-01 works 40 hours a week
     """
+  ended = check(rules, options: "--through 2027-02-28")
   expected = """
     Ann, 2026-01-01 to 2027-02-28, in days
 
@@ -1075,23 +974,17 @@ test "the first loss is still given on its own day, at a weekend" with scenarios
 
     0 ambiguous rules, 0 incorrect examples, 0 overdrawn careers.
     """
-  with_tool(() => {
-    expect run_command("- --through 2027-02-28", input: input)
-      == CommandResult { stdout: "{expected}\n" }
-  })
+  expect ended == CommandResult { stdout: "{expected}\n" }
 }
 
-test "rows that share a Friday aren't merged, and grants keep their last days" with scenarios {
-  input = """
-    {basic_rules}
-    the office is closed at weekends
-    career Ann
-    2026-01-01 works 40 hours a week
+test "rows that share a Friday aren't merged, and grants keep their last days" {
+  events = """
     2026-01-05 receives 1 day to use through 2026-02-27
     2026-01-05 receives 3 days to use through 2026-02-28
     2026-01-05 receives 2 days to use through 2026-03-01
     2026-03-01 example: expired 4 days
     """
+  ended = check("the office is closed at weekends", events, "--through 2026-03-31 --grants")
   expected = """
     Ann, 2026-01-01 to 2026-03-31, in days
 
@@ -1130,20 +1023,15 @@ test "rows that share a Friday aren't merged, and grants keep their last days" w
 
     0 ambiguous rules, 0 incorrect examples, 0 overdrawn careers.
     """
-  with_tool(() => {
-    expect run_command("- --through 2026-03-31 --grants", input: input)
-      == CommandResult { stdout: "{expected}\n" }
-  })
+  expect ended == CommandResult { stdout: "{expected}\n" }
 }
 
-test "a career ends by the date before it's moved to an earlier leave year" with scenarios {
-  input = """
-    {basic_rules}
-    the office is closed at weekends
-    career Ann
-    2025-01-01 works 40 hours a week
-    2025-06-02 receives 2 days to use through 2028-01-02
-    """
+test "a career ends by the date before it's moved to an earlier leave year" {
+  ended = check(
+    "the office is closed at weekends",
+    "2025-06-02 receives 2 days to use through 2028-01-02",
+    starts: "2025-01-01 works 40 hours a week",
+  )
   expected = """
     Ann, 2025-01-01 to 2029-01-01, in days
 
@@ -1163,23 +1051,20 @@ test "a career ends by the date before it's moved to an earlier leave year" with
 
     0 ambiguous rules, 0 incorrect examples, 0 overdrawn careers.
     """
-  with_tool(() => {
-    expect run_command("-", input: input) == CommandResult { stdout: "{expected}\n" }
-  })
+  expect ended == CommandResult { stdout: "{expected}\n" }
 }
 
-test "a row that's due after a leaver's last day isn't listed, and the weekend rule can repeat"
-    with scenarios {
-  input = """
-    {basic_rules}
+test "a row that's due after a leaver's last day isn't listed, and the weekend rule can repeat" {
+  rules = """
     the office is closed at weekends
     leave lasts 7 months
     The office is closed at weekends
-    career Ann
-    2026-01-01 works 40 hours a week
+    """
+  events = """
     2026-05-02 takes 1 day
     2026-11-14 leaves
     """
+  ended = check(rules, events)
   expected = """
     Ann, 2026-01-01 to 2026-11-14, in days
 
@@ -1198,30 +1083,21 @@ test "a row that's due after a leaver's last day isn't listed, and the weekend r
 
     0 ambiguous rules, 0 incorrect examples, 0 overdrawn careers.
     """
-  with_tool(() => {
-    expect run_command("-", input: input) == CommandResult { stdout: "{expected}\n" }
-  })
+  expect ended == CommandResult { stdout: "{expected}\n" }
 }
 
-test "the office can't be closed on other days" with scenarios {
-  with_tool(() => {
-    expect check("the office is closed on Mondays", "") == CommandResult {
-      exit_code: 2,
-      stderr: "leave: line 6: expected a rule such as 'the office is closed at weekends'\n",
-    }
-  })
+test "the office can't be closed on other days" {
+  expect check("the office is closed on Mondays") == CommandResult {
+    exit_code: 2,
+    stderr: "leave: line 6: expected a rule such as 'the office is closed at weekends'\n",
+  }
 }
 
-test "a page break ends a comment, and counts in line numbers" with scenarios {
-  input = """
-    promise 20 days a year
-    a day is 8 hours
-    full time is 40 hours a week
-    accrue monthly  # section 7\u{c}carry over at most 5 days
-    payroll rounds down to 0.01 hours
-    career Ann
-    2028-01-01 works 40 hours a week  # page 2\u{c}2029-01-01 example: remaining 20 days
-    """
+test "a page break ends a comment, and counts in line numbers" {
+  ended = check(
+    changed: "accrue monthly  # section 7\u{c}carry over at most 5 days",
+    starts: "2028-01-01 works 40 hours a week  # page 2\u{c}2029-01-01 example: remaining 20 days",
+  )
   expected = """
     Ann, 2028-01-01 to 2031-01-01, in days
 
@@ -1245,21 +1121,11 @@ test "a page break ends a comment, and counts in line numbers" with scenarios {
 
     0 ambiguous rules, 1 incorrect example, 0 overdrawn careers.
     """
-  with_tool(() => {
-    expect run_command("-", input: input) == CommandResult { exit_code: 1, stdout: "{expected}\n" }
-  })
+  expect ended == CommandResult { exit_code: 1, stdout: "{expected}\n" }
 }
 
-test "a cap takes the award that expires soonest, whichever line is first" with scenarios {
-  input = """
-    promise 20 days a year
-    a day is 8 hours
-    full time is 40 hours a week
-    accrue twice a month
-    payroll rounds down to 0.01 hours
-    cap the balance at 30 days, losing the newest leave
-    career Ann
-    2027-01-01 works 40 hours a week
+test "a cap takes the award that expires soonest, whichever line is first" {
+  events = """
     2027-01-01 receives 5 days to use through 2027-03-31
     2027-01-01 receives 28 days
     2027-04-01 example: remaining 28 days
@@ -1269,6 +1135,13 @@ test "a cap takes the award that expires soonest, whichever line is first" with 
     2027-01-01 receives 5 days to use through 2027-03-31
     2027-04-01 example: remaining 28 days
     """
+  ended = check(
+    "cap the balance at 30 days, losing the newest leave",
+    events,
+    "--through 2027-04-01",
+    changed: "accrue twice a month",
+    starts: "2027-01-01 works 40 hours a week",
+  )
   expected = """
     Ann, 2027-01-01 to 2027-04-01, in days
 
@@ -1314,19 +1187,11 @@ test "a cap takes the award that expires soonest, whichever line is first" with 
 
     0 ambiguous rules, 0 incorrect examples, 0 overdrawn careers.
     """
-  with_tool(() => {
-    expect run_command("- --through 2027-04-01", input: input)
-      == CommandResult { stdout: "{expected}\n" }
-  })
+  expect ended == CommandResult { stdout: "{expected}\n" }
 }
 
-test "awards are newer than their day's installment, and --grants keeps their order"
-    with scenarios {
-  input = """
-    {basic_rules}
-    cap the balance at 30 days, losing the newest leave
-    career Ann
-    2027-01-01 works 40 hours a week
+test "awards are newer than their day's installment, and --grants keeps their order" {
+  events = """
     2027-01-31 receives 2 days to use through 2027-02-10
     2027-01-31 receives 27 days
     2027-01-31 receives 4 days to use through 2027-02-20
@@ -1334,6 +1199,12 @@ test "awards are newer than their day's installment, and --grants keeps their or
     2027-01-01 works 40 hours a week
     2027-01-31 receives 30 days
     """
+  ended = check(
+    "cap the balance at 30 days, losing the newest leave",
+    events,
+    "--through 2027-02-21 --grants",
+    starts: "2027-01-01 works 40 hours a week",
+  )
   expected = """
     Ann, 2027-01-01 to 2027-02-21, in days
 
@@ -1388,23 +1259,20 @@ test "awards are newer than their day's installment, and --grants keeps their or
 
     0 ambiguous rules, 0 incorrect examples, 0 overdrawn careers.
     """
-  with_tool(() => {
-    expect run_command("- --through 2027-02-21 --grants", input: input)
-      == CommandResult { stdout: "{expected}\n" }
-  })
+  expect ended == CommandResult { stdout: "{expected}\n" }
 }
 
-test "a fully worded line is assumed ahead of a vague one above it" with scenarios {
-  input = """
-    promise 20 days a year
-    a day is 8 hours
-    full time is 40 hours a week
+test "a fully worded line is assumed ahead of a vague one above it" {
+  changed = """
     accrue twice a month
     payroll rounds to 0.01 hours
-    payroll rounds down to 0.01 hours
-    career Ann
-    2027-01-01 works 40 hours a week
     """
+  ended = check(
+    "payroll rounds down to 0.01 hours",
+    options: "--through 2027-12-31",
+    changed: changed,
+    starts: "2027-01-01 works 40 hours a week",
+  )
   expected = """
     AMBIGUOUS: line 6. Write just one of these.
       payroll rounds down to 0.01 hours
@@ -1429,21 +1297,20 @@ test "a fully worded line is assumed ahead of a vague one above it" with scenari
 
     1 ambiguous rule, 0 incorrect examples, 0 overdrawn careers.
     """
-  with_tool(() => {
-    expect run_command("- --through 2027-12-31", input: input)
-      == CommandResult { exit_code: 1, stdout: "{expected}\n" }
-  })
+  expect ended == CommandResult { exit_code: 1, stdout: "{expected}\n" }
 }
 
-test "an example is judged by the fully worded line" with scenarios {
-  input = """
-    {basic_rules}
+test "an example is judged by the fully worded line" {
+  rules = """
     carried leave expires on March 31
     carried leave expires at the start of March 31
-    career Ann
-    2027-01-01 works 40 hours a week
-    2028-03-31 example: remaining 5 days
     """
+  ended = check(
+    rules,
+    "2028-03-31 example: remaining 5 days",
+    "--through 2028-03-31",
+    starts: "2027-01-01 works 40 hours a week",
+  )
   expected = """
     AMBIGUOUS: line 7. Write just one of these.
       carried leave expires at the start of March 31
@@ -1471,22 +1338,19 @@ test "an example is judged by the fully worded line" with scenarios {
 
     1 ambiguous rule, 0 incorrect examples, 0 overdrawn careers.
     """
-  with_tool(() => {
-    expect run_command("- --through 2028-03-31", input: input)
-      == CommandResult { exit_code: 1, stdout: "{expected}\n" }
-  })
+  expect ended == CommandResult { exit_code: 1, stdout: "{expected}\n" }
 }
 
-test "a reading's two figures get the places that tell them apart" with scenarios {
-  input = """
-    promise 20 days a year
-    a day is 8 hours
-    full time is 40 hours a week
+test "a reading's two figures get the places that tell them apart" {
+  changed = """
     accrue twice a month
     payroll rounds to 0.00001 hours
-    career Ann
-    2027-01-01 works 40 hours a week
     """
+  ended = check(
+    options: "--through 2027-12-31",
+    changed: changed,
+    starts: "2027-01-01 works 40 hours a week",
+  )
   expected = """
     AMBIGUOUS: line 5. Write just one of these.
       payroll rounds half up to 0.00001 hours
@@ -1511,23 +1375,20 @@ test "a reading's two figures get the places that tell them apart" with scenario
 
     1 ambiguous rule, 0 incorrect examples, 0 overdrawn careers.
     """
-  with_tool(() => {
-    expect run_command("- --through 2027-12-31", input: input)
-      == CommandResult { exit_code: 1, stdout: "{expected}\n" }
-  })
+  expect ended == CommandResult { exit_code: 1, stdout: "{expected}\n" }
 }
 
-test "a row gets its Friday if another, which keeps its Sunday, spends its leave" with scenarios {
-  input = """
-    {basic_rules}
+test "a row gets its Friday if another, which keeps its Sunday, spends its leave" {
+  rules = """
     carry over at most 0 days
     the office is closed at weekends
-    career Ann
-    2028-01-01 works 40 hours a week
+    """
+  events = """
     2028-12-30 receives 1 day to use through 2028-12-31
     career Bo
     2033-01-01 works 40 hours a week
     """
+  ended = check(rules, events, starts: "2028-01-01 works 40 hours a week")
   expected = """
     Ann, 2028-01-01 to 2030-01-01, in days
 
@@ -1562,26 +1423,20 @@ test "a row gets its Friday if another, which keeps its Sunday, spends its leave
 
     0 ambiguous rules, 0 incorrect examples, 0 overdrawn careers.
     """
-  with_tool(() => {
-    expect run_command("-", input: input) == CommandResult { stdout: "{expected}\n" }
-  })
+  expect ended == CommandResult { stdout: "{expected}\n" }
 }
 
-test "a row that keeps its weekend date doesn't cost a later year's row its Friday" with scenarios {
-  input = """
-    promise 20 days a year
-    a day is 8 hours
-    full time is 40 hours a week
-    accrue yearly
-    payroll rounds down to 0.01 hours
+test "a row that keeps its weekend date doesn't cost a later year's row its Friday" {
+  rules = """
     carry over at most 10 days
     advance up to 10 days a year
     the office is closed at weekends
-    career Ann
-    2027-10-01 works 40 hours a week
+    """
+  events = """
     2027-10-09 receives 1 day to use through 2027-10-10
     2027-11-01 takes 10 days
     """
+  ended = check(rules, events, changed: "accrue yearly", starts: "2027-10-01 works 40 hours a week")
   expected = """
     Ann, 2027-10-01 to 2029-01-01, in days
 
@@ -1603,7 +1458,5 @@ test "a row that keeps its weekend date doesn't cost a later year's row its Frid
 
     0 ambiguous rules, 0 incorrect examples, 0 overdrawn careers.
     """
-  with_tool(() => {
-    expect run_command("-", input: input) == CommandResult { stdout: "{expected}\n" }
-  })
+  expect ended == CommandResult { stdout: "{expected}\n" }
 }
