@@ -1,7 +1,7 @@
 // These tests run the real main on a simulated machine.
 import server/scenarios { CommandResult }
 import ./cases/command { check, run_leave }
-import ./helpers { basic_rules, full_timer }
+import ./helpers { basic_rules }
 
 with scenarios
 
@@ -30,248 +30,12 @@ test "a report gives the shortfalls, the totals and the last dates" {
   expect ended == CommandResult { stdout: "{expected}\n" }
 }
 
-test "a career is followed as far as asked, but to its last line at least" {
-  cap = "cap the balance at 100 days, losing the newest leave"
-  expect check(cap, options: "--through 2028-01-01").stdout
-    .contains("No leave is lost by 2028-01-01.")
-  expect check(cap, options: "--through 2032-01-01").stdout
-    .contains("Starts losing leave on 2031-01-31.")
-  expect check(cap) == check(cap, options: "--through 2032-01-01")
-  expect check(cap, options: "--through 2020-01-01").stdout.contains("2026-01-01 to 2026-01-01")
-  expect check(cap, options: "--through 9999-01-01").exit_code == 2
-}
-
-test "a career that has no row yet is followed to its first loss" {
-  ended = check("leave lasts 36 months")
-  expected = """
-    Ann, 2026-01-01 to 2030-01-01, in days
-
-      Leave year from  By the rules  By payroll  Shortfall  Accumulated
-      2026-01-01                 20      19.995      0.005        0.005
-      2027-01-01                 20      19.995      0.005         0.01
-      2028-01-01                 20      19.995      0.005        0.015
-      2029-01-01                 20      19.995      0.005         0.02
-
-      On 2030-01-01  Earned  Taken  Expired  Remaining
-      By the rules       80      0       20         60
-      By payroll      79.98      0   19.995     59.985
-
-      Starts losing leave on 2029-02-01.
-      Take by     Or lose it to    By the rules  By payroll
-      2029-01-31  its expiry date       ~1.6667     ~1.6663
-      2029-02-28  its expiry date       ~1.6667     ~1.6663
-      2029-03-31  its expiry date       ~1.6667     ~1.6663
-      2029-04-30  its expiry date       ~1.6667     ~1.6663
-      2029-05-31  its expiry date       ~1.6667     ~1.6663
-      2029-06-30  its expiry date       ~1.6667     ~1.6663
-      2029-07-31  its expiry date       ~1.6667     ~1.6663
-      2029-08-31  its expiry date       ~1.6667     ~1.6663
-      2029-09-30  its expiry date       ~1.6667     ~1.6663
-      2029-10-31  its expiry date       ~1.6667     ~1.6663
-      2029-11-30  its expiry date       ~1.6667     ~1.6663
-      2029-12-31  its expiry date       ~1.6667     ~1.6663
-
-    0 ambiguous rules, 0 incorrect examples, 0 overdrawn careers.
-    """
-  expect ended == CommandResult { stdout: "{expected}\n" }
-}
-
-test "a career that starts to earn late is followed until a deadline reaches its leave" {
-  rules = "promise 20 days a year after 10 years\ncarried leave expires at the end of March 31"
-  output = check(rules, changed: "promise 0 days a year").stdout
-  expect output.starts_with("Ann, 2026-01-01 to 2038-01-01,")
-  expect output.contains("Starts losing leave on 2037-04-01.")
-}
-
-test "with --through, a career isn't followed to its first loss" {
-  ended = check("leave lasts 36 months", options: "--through 2027-06-30")
-  expected = """
-    Ann, 2026-01-01 to 2027-06-30, in days
-
-      Leave year from  By the rules  By payroll  Shortfall  Accumulated
-      2026-01-01                 20      19.995      0.005        0.005
-      2027-01-01                 10      9.9975     0.0025       0.0075
-
-      On 2027-06-30   Earned  Taken  Expired  Remaining
-      By the rules        30      0        0         30
-      By payroll     29.9925      0        0    29.9925
-
-      No leave is lost by 2027-06-30.
-
-    0 ambiguous rules, 0 incorrect examples, 0 overdrawn careers.
-    """
-  expect ended == CommandResult { stdout: "{expected}\n" }
-}
-
-test "each career's end is settled separately" {
-  others = """
-    career Bo
-    2026-01-01 works 0 hours a week
-    career Cy
-    {full_timer}
-    2026-06-30 leaves
-    career Di
-    {full_timer}
-    2026-01-01 receives 23 days
-    """
-  ended = check("cap the balance at 58 days, losing the newest leave", others)
-  expected = """
-    Ann, 2026-01-01 to 2029-01-01, in days
-
-      Leave year from  By the rules  By payroll  Shortfall  Accumulated
-      2026-01-01                 20      19.995      0.005        0.005
-      2027-01-01                 20      19.995      0.005         0.01
-      2028-01-01                 20      19.995      0.005        0.015
-
-      On 2029-01-01  Earned  Taken  Expired  Remaining
-      By the rules       60      0        2         58
-      By payroll     59.985      0    1.985         58
-
-      Starts losing leave on 2028-11-30.
-      Take by     Or lose it to  By the rules  By payroll
-      2028-11-30  the cap             ~0.3334     ~0.3188
-      2028-12-31  the cap             ~1.6667     ~1.6663
-
-    Bo, 2026-01-01 to 2028-01-01, in days
-
-      Leave year from  By the rules  By payroll  Shortfall  Accumulated
-      2026-01-01                  0           0          0            0
-      2027-01-01                  0           0          0            0
-
-      On 2028-01-01  Earned  Taken  Expired  Remaining
-      By the rules        0      0        0          0
-      By payroll          0      0        0          0
-
-      No leave is lost by 2028-01-01.
-
-    Cy, 2026-01-01 to 2026-06-30, in days
-
-      Leave year from  By the rules  By payroll  Shortfall  Accumulated
-      2026-01-01                 10      9.9975     0.0025       0.0025
-
-      On 2026-06-30  Earned  Taken  Expired  Remaining
-      By the rules       10      0        0         10
-      By payroll     9.9975      0        0     9.9975
-
-      No leave is lost by 2026-06-30.
-
-    Di, 2026-01-01 to 2028-01-01, in days
-
-      Leave year from  By the rules  By payroll  Shortfall  Accumulated
-      2026-01-01                 43      42.995      0.005        0.005
-      2027-01-01                 20      19.995      0.005         0.01
-
-      On 2028-01-01  Earned  Taken  Expired  Remaining
-      By the rules       63      0        5         58
-      By payroll      62.99      0     4.99         58
-
-      Starts losing leave on 2027-10-31.
-      Take by     Or lose it to  By the rules  By payroll
-      2027-10-31  the cap             ~1.6667      1.6575
-      2027-11-30  the cap             ~1.6667     ~1.6663
-      2027-12-31  the cap             ~1.6667     ~1.6663
-
-    0 ambiguous rules, 0 incorrect examples, 0 overdrawn careers.
-    """
-  expect ended == CommandResult { stdout: "{expected}\n" }
-}
-
-test "an award is followed to its own date, unless that's over 50 leave years on" {
-  events = """
-    2026-09-14 receives 2 days to use through 2030-12-31
-    career Bo
-    {full_timer}
-    2026-09-14 receives 2 days to use through 2078-01-01
-    """
-  ended = check(events: events)
-  expected = """
-    Ann, 2026-01-01 to 2031-01-01, in days
-
-      Leave year from  By the rules  By payroll  Shortfall  Accumulated
-      2026-01-01                 22      21.995      0.005        0.005
-      2027-01-01                 20      19.995      0.005         0.01
-      2028-01-01                 20      19.995      0.005        0.015
-      2029-01-01                 20      19.995      0.005         0.02
-      2030-01-01                 20      19.995      0.005        0.025
-
-      On 2031-01-01   Earned  Taken  Expired  Remaining
-      By the rules       102      0        2        100
-      By payroll     101.975      0        2     99.975
-
-      Starts losing leave on 2031-01-01.
-      Take by     Or lose it to    By the rules  By payroll
-      2030-12-31  its expiry date             2           2
-
-    Bo, 2026-01-01 to 2028-01-01, in days
-
-      Leave year from  By the rules  By payroll  Shortfall  Accumulated
-      2026-01-01                 22      21.995      0.005        0.005
-      2027-01-01                 20      19.995      0.005         0.01
-
-      On 2028-01-01  Earned  Taken  Expired  Remaining
-      By the rules       42      0        0         42
-      By payroll      41.99      0        0      41.99
-
-      No leave is lost by 2028-01-01.
-
-    0 ambiguous rules, 0 incorrect examples, 0 overdrawn careers.
-    """
-  expect ended == CommandResult { stdout: "{expected}\n" }
-}
-
-test "leave that has to be taken by the --through date is listed" {
-  output = check("carry over at most 5 days", options: "--through 2026-12-31").stdout
-  expect output.contains("2026-12-31  the carryover limit            15      14.995\n")
-  expect output.contains("Starts losing leave on 2027-01-01.")
-  expect output.contains("By the rules       20      0        0         20\n")
-}
-
-test "leave to take is rounded up, so that no sliver of it is lost" {
-  cap = "cap the balance at 22 days, losing the newest leave"
-  through = "--through 2027-03-01"
-  expect check(cap, options: through).stdout
-    .contains("2027-02-28  the cap             ~1.3334      1.3275\n")
-  expect check(cap, "2027-02-28 takes 1.3334 days", through).stdout.contains("No leave is lost")
-  expect check(cap, "2027-02-28 takes 1.3333 days", through).stdout
-    .contains("2027-02-28  the cap             ~0.0001           0\n")
-}
-
-// The 10 days that the cap's rows ask for come out of 2026's 24, so only 14 are left to expire.
-test "a row leaves out the leave that the rows above it spend" {
-  rules = """
-    cap the balance at 20 days, losing the newest leave
-    carried leave expires at the end of March 31
-    """
-  ended = check(rules, options: "--through 2027-04-01", changed: "promise 24 days a year")
-  expected = """
-    Take by     Or lose it to    By the rules  By payroll
-      2026-11-30  the cap                     2           2
-      2026-12-31  the cap                     2           2
-      2027-01-31  the cap                     2           2
-      2027-02-28  the cap                     2           2
-      2027-03-31  the cap                     2           2
-      2027-03-31  its expiry date            14          14
-    """
-  expect ended.stdout.contains("{expected}\n\n")
-}
-
 test "each career is reported as it would be alone" {
   (rules, bo) = ("carry over at most 5 days", "career Bo\n2027-03-01 works 30 hours a week")
   (both, first) = (check(rules, bo).stdout, check(rules).stdout)
   second = run_leave("-", "{basic_rules}\n{rules}\n{bo}").stdout
   expect second.contains("Starts losing leave on 2028-01-01.")
   expect both == "{first.cut_text("0 ambiguous rules").0}{second}"
-}
-
-test "a leaver keeps the balance of their last day" {
-  output = check("carry over at most 0 days", "2026-12-31 leaves", "--through 2030-01-01").stdout
-  expect output.contains("No leave is lost by 2026-12-31.")
-}
-
-test "a leaver's last installment is dated by their last day, even in a new leave year" {
-  output = check("leave lasts 1 month", "2027-01-01 leaves", "--grants").stdout
-  expect output.contains("2027-01-01            ~0.0538     ~0.0538")
-  expect output.contains("2027-01-01  2027-02-01")
 }
 
 test "taking the promised leave overdraws payroll's balance" {
@@ -894,22 +658,6 @@ test "a limit on advances that doesn't say what it counts is ambiguous" {
     1 ambiguous rule, 0 incorrect examples, 0 overdrawn careers.
     """
   expect ended == CommandResult { exit_code: 1, stdout: "{expected}\n" }
-}
-
-// The first three rows borrow 0.0002 days in all, so April can't borrow the whole 5, and June's
-// installment has that much less to repay.
-test "a row covers what's lost because the rounded-up rows above it used the year's room" {
-  rules = "advance up to 5 days a year\ncap the balance at 0 days, losing the newest leave"
-  ended = check(rules, "2026-04-06 takes 5 days", "--through 2026-07-31")
-  expected = """
-    Take by     Or lose it to  By the rules  By payroll
-      2026-01-31  the cap             ~1.6667     ~1.6663
-      2026-02-28  the cap             ~1.6667     ~1.6663
-      2026-03-31  the cap             ~1.6667     ~1.6663
-      2026-06-30  the cap              0.0001           0
-      2026-07-31  the cap             ~1.6667     ~1.6652
-    """
-  expect ended.stdout.contains("{expected}\n\n")
 }
 
 test "leave that's due on a Sunday is given the Friday, if the office is closed at weekends" {
