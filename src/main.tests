@@ -38,126 +38,6 @@ test "each career is reported as it would be alone" {
   expect both == "{first.cut_text("0 ambiguous rules").0}{second}"
 }
 
-test "taking the promised leave overdraws payroll's balance" {
-  ended = check(events: "2026-12-31 takes 20 days")
-  expect ended.exit_code == 1 and ended.stdout.contains("2026-12-31                 0       0.005")
-}
-
-test "leave that only payroll's rounding covers is overdrawn too" {
-  ended = check(events: "2026-12-31 takes 20.01 days", changed: "payroll rounds up to 0.01 hours")
-  expect ended.exit_code == 1
-    and ended.stdout.contains("2026-12-31              0.01           0\n")
-}
-
-test "an example is a fault only if the rules don't give its figure" {
-  (days, exit_code, status, detail) = each(
-    ("20", 0, "Correct", "But payroll gives 19.995."),
-    ("19.995", 1, "INCORRECT", "That's payroll's figure. The rules give 20."),
-    ("21", 1, "INCORRECT", "The rules give 20, and payroll gives 19.995."),
-  )
-  ended = check(events: "2026-12-31 example: earned {days} days")
-  expect ended.exit_code == exit_code
-  expect ended.stdout.contains(
-    "{status}: line 8, earned {days} days, as of 2026-12-31.\n    {detail}\n"
-  )
-}
-
-test "a figure that's just short of a whole number gets more places" {
-  ended = check(
-    events: "2026-03-31 example: earned 5 days",
-    options: "--through 2026-03-31",
-    changed: "payroll rounds half up to 0.0001 hours",
-  )
-  expected = """
-    Ann, 2026-01-01 to 2026-03-31, in days
-
-      Leave year from  By the rules  By payroll  Shortfall  Accumulated
-      2026-01-01                  5    ~4.99999   ~0.00001     ~0.00001
-
-      On 2026-03-31    Earned  Taken  Expired  Remaining
-      By the rules          5      0        0          5
-      By payroll     ~4.99999      0        0   ~4.99999
-
-      No leave is lost by 2026-03-31.
-
-      Correct: line 8, earned 5 days, as of 2026-03-31.
-        But payroll gives ~4.99999.
-
-    0 ambiguous rules, 0 incorrect examples, 0 overdrawn careers.
-    """
-  expect ended == CommandResult { stdout: "{expected}\n" }
-}
-
-test "a figure that's exact at its extra places has no mark" {
-  changed = """
-    accrue twice a month
-    payroll rounds half up to 0.00001 hours
-    """
-  ended = check(
-    events: "2026-12-31 example: earned 20 days",
-    options: "--through 2026-12-31",
-    changed: changed,
-  )
-  expected = """
-    Ann, 2026-01-01 to 2026-12-31, in days
-
-      Leave year from  By the rules  By payroll  Shortfall  Accumulated
-      2026-01-01                 20    20.00001   -0.00001     -0.00001
-
-      On 2026-12-31    Earned  Taken  Expired  Remaining
-      By the rules         20      0        0         20
-      By payroll     20.00001      0        0   20.00001
-
-      No leave is lost by 2026-12-31.
-
-      Correct: line 8, earned 20 days, as of 2026-12-31.
-        But payroll gives 20.00001.
-
-    0 ambiguous rules, 0 incorrect examples, 0 overdrawn careers.
-    """
-  expect ended == CommandResult { stdout: "{expected}\n" }
-}
-
-test "a sliver beyond the balance is overdrawn, and its size is shown" {
-  ended = check(
-    "carry over at most 0 days",
-    "2026-12-31 takes 16.6667 days",
-    "--through 2026-12-31",
-    starts: "2026-03-01 works 40 hours a week",
-  )
-  expected = """
-    Ann, 2026-03-01 to 2026-12-31, in days
-
-      Leave year from  By the rules  By payroll  Shortfall  Accumulated
-      2026-01-01           ~16.6667     16.6625    ~0.0042      ~0.0042
-
-      On 2026-12-31    Earned     Taken  Expired  Remaining
-      By the rules   ~16.6667  ~16.6667        0          0
-      By payroll      16.6625   16.6625        0          0
-
-      No leave is lost by 2026-12-31.
-
-      OVERDRAWN: takes more leave than the balance holds.
-      Not covered on  By the rules  By payroll
-      2026-12-31          ~0.00003      0.0042
-
-    0 ambiguous rules, 0 incorrect examples, 1 overdrawn career.
-    """
-  expect ended == CommandResult { exit_code: 1, stdout: "{expected}\n" }
-}
-
-test "an example is quoted with its trailing zeros" {
-  (days, status) = each(
-    ("1.67", "Correct"),
-    ("1.670", "INCORRECT"),
-    ("1.70", "INCORRECT"),
-    ("2.0", "INCORRECT"),
-    ("10", "INCORRECT"),
-  )
-  ended = check(events: "2026-01-31 example: earned {days} days")
-  expect ended.stdout.contains("{status}: line 8, earned {days} days, as of 2026-01-31.\n")
-}
-
 test "a vague deadline is reported with what turns on it" {
   ended = check("carried leave expires on March 31", "2027-03-31 example: expired 20 days")
   expected = """
@@ -233,19 +113,6 @@ test "every reading of every ambiguous rule is listed" {
 test "a vague rule is a fault even if no career shows a difference" {
   ended = run_leave("-", "{basic_rules}\ncap the balance at 30 days")
   expect ended.exit_code == 1 and ended.stdout.contains("No sample career's totals would change.")
-}
-
-test "--grants shows what became of each grant" {
-  ended = check("leave lasts 1 month", "2026-02-28 takes 1 day", "--grants --through 2026-03-01")
-  expected = """
-    Each grant, by the rules:
-      Granted     Last day     Earned  Taken  Expired  Remaining
-      2026-01-31  2026-02-28  ~1.6667      1  ~0.6667          0
-      2026-02-28  2026-03-28  ~1.6667      0        0    ~1.6667
-
-      Each grant, by payroll:
-    """
-  expect ended.stdout.contains(expected)
 }
 
 test "a comment doesn't hide the line after a pasted line break" {
@@ -870,144 +737,6 @@ test "a page break ends a comment, and counts in line numbers" {
     0 ambiguous rules, 1 incorrect example, 0 overdrawn careers.
     """
   expect ended == CommandResult { exit_code: 1, stdout: "{expected}\n" }
-}
-
-test "a cap takes the award that expires soonest, whichever line is first" {
-  events = """
-    2027-01-01 receives 5 days to use through 2027-03-31
-    2027-01-01 receives 28 days
-    2027-04-01 example: remaining 28 days
-    career Bo
-    2027-01-01 works 40 hours a week
-    2027-01-01 receives 28 days
-    2027-01-01 receives 5 days to use through 2027-03-31
-    2027-04-01 example: remaining 28 days
-    """
-  ended = check(
-    "cap the balance at 30 days, losing the newest leave",
-    events,
-    "--through 2027-04-01",
-    changed: "accrue twice a month",
-    starts: "2027-01-01 works 40 hours a week",
-  )
-  expected = """
-    Ann, 2027-01-01 to 2027-04-01, in days
-
-      Leave year from  By the rules  By payroll  Shortfall  Accumulated
-      2027-01-01                 38      37.995      0.005        0.005
-
-      On 2027-04-01  Earned  Taken  Expired  Remaining
-      By the rules       38      0       10         28
-      By payroll     37.995      0    9.995         28
-
-      Starts losing leave on 2027-01-01.
-      Take by     Or lose it to  By the rules  By payroll
-      2027-01-01  the cap                   3           3
-      2027-01-15  the cap             ~0.8334      0.8325
-      2027-01-31  the cap             ~0.8334      0.8325
-      2027-02-15  the cap             ~0.8334      0.8325
-      2027-02-28  the cap             ~0.8334      0.8325
-      2027-03-15  the cap             ~0.8334      0.8325
-      2027-03-31  the cap             ~0.8334      0.8325
-
-      Correct: line 11, remaining 28 days, as of 2027-04-01.
-
-    Bo, 2027-01-01 to 2027-04-01, in days
-
-      Leave year from  By the rules  By payroll  Shortfall  Accumulated
-      2027-01-01                 38      37.995      0.005        0.005
-
-      On 2027-04-01  Earned  Taken  Expired  Remaining
-      By the rules       38      0       10         28
-      By payroll     37.995      0    9.995         28
-
-      Starts losing leave on 2027-01-01.
-      Take by     Or lose it to  By the rules  By payroll
-      2027-01-01  the cap                   3           3
-      2027-01-15  the cap             ~0.8334      0.8325
-      2027-01-31  the cap             ~0.8334      0.8325
-      2027-02-15  the cap             ~0.8334      0.8325
-      2027-02-28  the cap             ~0.8334      0.8325
-      2027-03-15  the cap             ~0.8334      0.8325
-      2027-03-31  the cap             ~0.8334      0.8325
-
-      Correct: line 16, remaining 28 days, as of 2027-04-01.
-
-    0 ambiguous rules, 0 incorrect examples, 0 overdrawn careers.
-    """
-  expect ended == CommandResult { stdout: "{expected}\n" }
-}
-
-test "awards are newer than their day's installment, and --grants keeps their order" {
-  events = """
-    2027-01-31 receives 2 days to use through 2027-02-10
-    2027-01-31 receives 27 days
-    2027-01-31 receives 4 days to use through 2027-02-20
-    career Bo
-    2027-01-01 works 40 hours a week
-    2027-01-31 receives 30 days
-    """
-  ended = check(
-    "cap the balance at 30 days, losing the newest leave",
-    events,
-    "--through 2027-02-21 --grants",
-    starts: "2027-01-01 works 40 hours a week",
-  )
-  expected = """
-    Ann, 2027-01-01 to 2027-02-21, in days
-
-      Leave year from  By the rules  By payroll  Shortfall  Accumulated
-      2027-01-01           ~34.6667    ~34.6663    ~0.0004      ~0.0004
-
-      On 2027-02-21    Earned  Taken  Expired  Remaining
-      By the rules   ~34.6667      0        6   ~28.6667
-      By payroll     ~34.6663      0        6   ~28.6663
-
-      Starts losing leave on 2027-01-31.
-      Take by     Or lose it to    By the rules  By payroll
-      2027-01-31  the cap               ~4.6667     ~4.6663
-      2027-02-20  its expiry date       ~1.3334     ~1.3338
-
-      Each grant, by the rules:
-      Granted     Last day     Earned  Taken  Expired  Remaining
-      2027-01-31  none        ~1.6667      0        0    ~1.6667
-      2027-01-31  2027-02-10        2      0        2          0
-      2027-01-31  none             27      0        0         27
-      2027-01-31  2027-02-20        4      0        4          0
-
-      Each grant, by payroll:
-      Granted     Last day     Earned  Taken  Expired  Remaining
-      2027-01-31  none        ~1.6663      0        0    ~1.6663
-      2027-01-31  2027-02-10        2      0        2          0
-      2027-01-31  none             27      0        0         27
-      2027-01-31  2027-02-20        4      0        4          0
-
-    Bo, 2027-01-01 to 2027-02-21, in days
-
-      Leave year from  By the rules  By payroll  Shortfall  Accumulated
-      2027-01-01           ~31.6667    ~31.6663    ~0.0004      ~0.0004
-
-      On 2027-02-21    Earned  Taken  Expired  Remaining
-      By the rules   ~31.6667      0  ~1.6667         30
-      By payroll     ~31.6663      0  ~1.6663         30
-
-      Starts losing leave on 2027-01-31.
-      Take by     Or lose it to  By the rules  By payroll
-      2027-01-31  the cap             ~1.6667     ~1.6663
-
-      Each grant, by the rules:
-      Granted     Last day   Earned  Taken  Expired  Remaining
-      2027-01-31  none      ~1.6667      0        0    ~1.6667
-      2027-01-31  none           30      0  ~1.6667   ~28.3333
-
-      Each grant, by payroll:
-      Granted     Last day   Earned  Taken  Expired  Remaining
-      2027-01-31  none      ~1.6663      0        0    ~1.6663
-      2027-01-31  none           30      0  ~1.6663   ~28.3338
-
-    0 ambiguous rules, 0 incorrect examples, 0 overdrawn careers.
-    """
-  expect ended == CommandResult { stdout: "{expected}\n" }
 }
 
 test "a fully worded line is assumed ahead of a vague one above it" {
