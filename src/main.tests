@@ -109,3 +109,13 @@ test "available leave isn't counted since a date" {
     stderr: "leave: line 9: available leave isn't counted since a date\n",
   }
 }
+
+test "an event after a leaver's last day is refused by its own line" {
+  events = """
+    2027-07-01 takes 1 day
+    2027-06-30 leaves
+    """
+  ended = check(events: events, starts: "2027-01-01 works 40 hours a week")
+  expect ended
+    == CommandResult { exit_code: 2, stderr: "leave: line 8: this career ended on 2027-06-30\n" }
+}

@@ -234,3 +234,87 @@ test "a reading's two figures get the places that tell them apart" {
     """
   expect ended == CommandResult { exit_code: 1, stdout: "{expected}\n" }
 }
+
+test "a limit and a deadline that are each worded in two ways give one report" {
+  rules = """
+    carry over at most 5 days
+    carry over at most 40 hours
+    carried leave expires at the end of March 31
+    carried leave expires at the start of April 1
+    """
+  ended = check(
+    rules,
+    "2028-04-01 example: expired 5 days since 2028-01-02",
+    "--through 2028-04-01",
+    changed: "payroll rounds up to 0.5 days",
+    starts: "2027-01-01 works 40 hours a week",
+  )
+  expected = """
+    Ann, 2027-01-01 to 2028-04-01, in days
+
+      Leave year from  By the rules  By payroll  Shortfall  Accumulated
+      2027-01-01                 20          24         -4           -4
+      2028-01-01                  5           6         -1           -5
+
+      On 2028-04-01  Earned  Taken  Expired  Remaining
+      By the rules       25      0       20          5
+      By payroll         30      0       24          6
+
+      Starts losing leave on 2028-01-01.
+      Take by     Or lose it to        By the rules  By payroll
+      2027-12-31  the carryover limit            15          19
+      2028-03-31  its expiry date                 5           5
+
+      Correct: line 12, expired 5 days since 2028-01-02, as of 2028-04-01.
+
+    0 ambiguous rules, 0 incorrect examples, 0 overdrawn careers.
+    """
+  expect ended == CommandResult { stdout: "{expected}\n" }
+}
+
+test "two limits conflict if they differ under another line's length of day" {
+  rules = """
+    a day is 7.5 hours
+    carry over at most 5 days
+    carry over at most 40 hours
+    """
+  ended = check(
+    rules,
+    "2027-12-31 example: earned 160 hours",
+    "--through 2028-01-01",
+    starts: "2027-01-01 works 40 hours a week",
+  )
+  expected = """
+    AMBIGUOUS: line 2. Write just one of these.
+      a day is 8 hours
+        This report assumes this reading.
+      a day is 7.5 hours  # from line 6
+        Ann first differs on 2027-01-31: earned 12.5 hours instead of ~13.3333.
+        The example on line 11 would be incorrect.
+
+    AMBIGUOUS: line 7. Write just one of these.
+      carry over at most 5 days
+        This report assumes this reading.
+      carry over at most 40 hours  # from line 8
+        No sample career's totals would change.
+
+    Ann, 2027-01-01 to 2028-01-01, in days
+
+      Leave year from  By the rules  By payroll  Shortfall  Accumulated
+      2027-01-01                 20      19.995      0.005        0.005
+
+      On 2028-01-01  Earned  Taken  Expired  Remaining
+      By the rules       20      0       15          5
+      By payroll     19.995      0   14.995          5
+
+      Starts losing leave on 2028-01-01.
+      Take by     Or lose it to        By the rules  By payroll
+      2027-12-31  the carryover limit            15      14.995
+
+      Correct: line 11, earned 160 hours, as of 2027-12-31.
+        But payroll gives 159.96.
+
+    2 ambiguous rules, 0 incorrect examples, 0 overdrawn careers.
+    """
+  expect ended == CommandResult { exit_code: 1, stdout: "{expected}\n" }
+}

@@ -84,3 +84,61 @@ test "a figure that's exact at its extra places has no mark" {
     """
   expect ended == CommandResult { stdout: "{expected}\n" }
 }
+
+test "an example is judged in its own unit, in a report that's in hours and has weekly pay" {
+  changed = """
+    promise 187.5 hours a year
+    a day is 7.5 hours
+    full time is 37.5 hours a week
+    accrue weekly from 2027-04-06, on every payday
+    payroll rounds half even to 0.25 hours
+    """
+  rules = """
+    promise 210 hours a year after 2 years
+    the leave year starts on April 6
+    carry over at most 5 days
+    """
+  events = """
+    2026-08-03 takes 15 days
+    2027-01-04 works 22.5 hours a week
+    2027-04-05 example: earned 22.6 days since 2026-04-06
+    2028-04-05 example: earned 112.5 hours since 2027-04-06
+    """
+  ended = check(
+    rules,
+    events,
+    "--through 2028-04-06",
+    changed: changed,
+    starts: "2025-10-06 works 37.5 hours a week",
+  )
+  expected = """
+    Ann, 2025-10-06 to 2028-04-06, in hours
+
+      Leave year from  By the rules  By payroll  Shortfall  Accumulated
+      2025-04-06           ~91.1745        88.5    ~2.6745      ~2.6745
+      2026-04-06          ~169.7802      166.75    ~3.0302      ~5.7047
+      2027-04-06          ~121.4135      125.75   ~-4.3365      ~1.3681
+
+      On 2028-04-06     Earned     Taken    Expired  Remaining
+      By the rules   ~382.3681  ~98.7981  ~246.0701       37.5
+      By payroll           381        97      246.5       37.5
+
+      Starts losing leave on 2026-04-06.
+      Take by     Or lose it to        By the rules  By payroll
+      2026-04-05  the carryover limit      ~53.6745          51
+      2027-04-05  the carryover limit      ~70.9822       69.75
+      2028-04-05  the carryover limit     ~121.4135      125.75
+
+      OVERDRAWN: takes more leave than the balance holds.
+      Not covered on  By the rules  By payroll
+      2026-08-03          ~13.7019        15.5
+
+      Correct: line 13, earned 22.6 days since 2026-04-06, as of 2027-04-05.
+        But payroll gives ~22.2333.
+      INCORRECT: line 14, earned 112.5 hours since 2027-04-06, as of 2028-04-05.
+        The rules give ~121.4135, and payroll gives 125.75.
+
+    0 ambiguous rules, 1 incorrect example, 1 overdrawn career.
+    """
+  expect ended == CommandResult { exit_code: 1, stdout: "{expected}\n" }
+}

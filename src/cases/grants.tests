@@ -154,3 +154,56 @@ test "a cap takes the award that expires soonest, whichever line is first" {
     """
   expect ended == CommandResult { stdout: "{expected}\n" }
 }
+
+test "a grant's last day is the earlier of its lifetime's and the carryover deadline's" {
+  rules = """
+    cap the balance at 4 days, losing the leave that expires soonest
+    leave lasts 4 months
+    carried leave expires at the start of February 29
+    """
+  ended = check(
+    rules,
+    "2027-12-06 takes 1 day",
+    "--through 2028-03-01 --grants",
+    starts: "2027-09-01 works 40 hours a week",
+  )
+  expected = """
+    Ann, 2027-09-01 to 2028-03-01, in days
+
+      Leave year from  By the rules  By payroll  Shortfall  Accumulated
+      2027-01-01            ~6.6667       6.665    ~0.0017      ~0.0017
+      2028-01-01            ~3.3333      3.3325    ~0.0008       0.0025
+
+      On 2028-03-01  Earned  Taken  Expired  Remaining
+      By the rules       10      1  ~5.6667    ~3.3333
+      By payroll     9.9975      1    5.665     3.3325
+
+      Starts losing leave on 2027-11-30.
+      Take by     Or lose it to    By the rules  By payroll
+      2027-11-30  the cap                     1     ~0.9988
+      2027-12-31  the cap               ~0.6667     ~0.6663
+      2028-01-31  the cap               ~1.6667     ~1.6663
+      2028-02-28  its expiry date       ~2.3334     ~2.3338
+
+      Each grant, by the rules:
+      Granted     Last day     Earned    Taken  Expired  Remaining
+      2027-09-30  2028-01-30  ~1.6667  ~0.6667        1          0
+      2027-10-31  2028-02-28  ~1.6667  ~0.3333  ~1.3333          0
+      2027-11-30  2028-02-28  ~1.6667        0  ~1.6667          0
+      2027-12-31  2028-02-28  ~1.6667        0  ~1.6667          0
+      2028-01-31  2028-05-31  ~1.6667        0        0    ~1.6667
+      2028-02-29  2028-06-29  ~1.6667        0        0    ~1.6667
+
+      Each grant, by payroll:
+      Granted     Last day     Earned   Taken  Expired  Remaining
+      2027-09-30  2028-01-30  ~1.6663  0.6675  ~0.9988          0
+      2027-10-31  2028-02-28  ~1.6663  0.3325  ~1.3338          0
+      2027-11-30  2028-02-28  ~1.6663       0  ~1.6663          0
+      2027-12-31  2028-02-28  ~1.6663       0  ~1.6663          0
+      2028-01-31  2028-05-31  ~1.6663       0        0    ~1.6663
+      2028-02-29  2028-06-29  ~1.6663       0        0    ~1.6663
+
+    0 ambiguous rules, 0 incorrect examples, 0 overdrawn careers.
+    """
+  expect ended == CommandResult { stdout: "{expected}\n" }
+}

@@ -1,5 +1,5 @@
 // The "Take by" rows, in an office that's open every day.
-import server/scenarios
+import server/scenarios { CommandResult }
 import ./command { check }
 
 with scenarios
@@ -54,4 +54,50 @@ test "a row covers what's lost because the rounded-up rows above it used the yea
       2026-07-31  the cap             ~1.6667     ~1.6652
     """
   expect ended.stdout.contains("{expected}\n\n")
+}
+
+test "a holiday is charged whole on its date, so one that passes a deadline takes two lines" {
+  events = """
+    2027-12-30 takes 15 days
+    career Bo
+    2027-01-01 works 40 hours a week
+    2027-12-30 takes 2 days
+    2028-01-03 takes 3 days
+    """
+  ended = check(
+    "carry over at most 5 days",
+    events,
+    "--through 2028-01-31",
+    starts: "2027-01-01 works 40 hours a week",
+  )
+  expected = """
+    Ann, 2027-01-01 to 2028-01-31, in days
+
+      Leave year from  By the rules  By payroll  Shortfall  Accumulated
+      2027-01-01                 20      19.995      0.005        0.005
+      2028-01-01            ~1.6667     ~1.6663    ~0.0004      ~0.0054
+
+      On 2028-01-31    Earned  Taken  Expired  Remaining
+      By the rules   ~21.6667     15        0    ~6.6667
+      By payroll     ~21.6613     15        0    ~6.6613
+
+      No leave is lost by 2028-01-31.
+
+    Bo, 2027-01-01 to 2028-01-31, in days
+
+      Leave year from  By the rules  By payroll  Shortfall  Accumulated
+      2027-01-01                 20      19.995      0.005        0.005
+      2028-01-01            ~1.6667     ~1.6663    ~0.0004      ~0.0054
+
+      On 2028-01-31    Earned  Taken  Expired  Remaining
+      By the rules   ~21.6667      5       13    ~3.6667
+      By payroll     ~21.6613      5   12.995    ~3.6663
+
+      Starts losing leave on 2028-01-01.
+      Take by     Or lose it to        By the rules  By payroll
+      2027-12-31  the carryover limit            13      12.995
+
+    0 ambiguous rules, 0 incorrect examples, 0 overdrawn careers.
+    """
+  expect ended == CommandResult { stdout: "{expected}\n" }
 }

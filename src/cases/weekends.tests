@@ -260,3 +260,105 @@ test "a row that keeps its weekend date doesn't cost a later year's row its Frid
     """
   expect ended == CommandResult { stdout: "{expected}\n" }
 }
+
+test "a row keeps its weekend date if the year's room is too small, or the career starts then" {
+  rules = """
+    advance up to 5 days a year
+    the office is closed at weekends
+    """
+  events = """
+    2027-06-05 receives 9 days to use through 2027-06-06
+    2027-06-12 receives 1 day to use through 2027-06-13
+    career Bo
+    2027-06-05 works 40 hours a week
+    2027-06-05 receives 1 day to use through 2027-06-05
+    """
+  ended = check(rules, events, "--through 2027-06-30", starts: "2027-01-01 works 0 hours a week")
+  expected = """
+    Ann, 2027-01-01 to 2027-06-30, in days
+
+      Leave year from  By the rules  By payroll  Shortfall  Accumulated
+      2027-01-01                 10          10          0            0
+
+      On 2027-06-30  Earned  Taken  Expired  Remaining
+      By the rules       10      0       10          0
+      By payroll         10      0       10          0
+
+      Starts losing leave on 2027-06-07.
+      Take by              Or lose it to    By the rules  By payroll
+      2027-06-06 (Sunday)  its expiry date             9           9
+      2027-06-11           its expiry date             1           1
+
+    Bo, 2027-06-05 to 2027-06-30, in days
+
+      Leave year from  By the rules  By payroll  Shortfall  Accumulated
+      2027-01-01            ~2.4444     ~2.4438    ~0.0007      ~0.0007
+
+      On 2027-06-30   Earned  Taken  Expired  Remaining
+      By the rules   ~2.4444      0        1    ~1.4444
+      By payroll     ~2.4438      0        1    ~1.4438
+
+      Starts losing leave on 2027-06-06.
+      Take by                Or lose it to    By the rules  By payroll
+      2027-06-05 (Saturday)  its expiry date             1           1
+
+    0 ambiguous rules, 0 incorrect examples, 0 overdrawn careers.
+    """
+  expect ended == CommandResult { stdout: "{expected}\n" }
+}
+
+test "a yearly grant's row gets its Friday only if what's owed leaves room to advance it" {
+  rules = """
+    advance up to 12 days at a time
+    carry over at most 0 days
+    the office is closed at weekends
+    """
+  events = """
+    2028-08-07 takes 10 days
+    2028-12-29 example: available 2 days
+    career Bo
+    2028-07-01 works 40 hours a week
+    """
+  ended = check(
+    rules,
+    events,
+    "--through 2029-01-01",
+    changed: "accrue yearly",
+    starts: "2028-01-01 works 40 hours a week",
+  )
+  expected = """
+    Ann, 2028-01-01 to 2029-01-01, in days
+
+      Leave year from  By the rules  By payroll  Shortfall  Accumulated
+      2028-01-01                 20          20          0            0
+
+      On 2029-01-01  Earned  Taken  Expired  Remaining
+      By the rules       20     10       10          0
+      By payroll         20     10       10          0
+
+      Starts losing leave on 2029-01-01.
+      Take by              Or lose it to        By the rules  By payroll
+      2028-12-31 (Sunday)  the carryover limit            10          10
+
+      Advanced on  By the rules   Repaid on  By payroll   Repaid on
+      2028-08-07             10  2028-12-31          10  2028-12-31
+
+      Correct: line 12, available 2 days, as of 2028-12-29.
+
+    Bo, 2028-07-01 to 2029-01-01, in days
+
+      Leave year from  By the rules  By payroll  Shortfall  Accumulated
+      2028-01-01           ~10.0546    ~10.0538    ~0.0009      ~0.0009
+
+      On 2029-01-01    Earned  Taken   Expired  Remaining
+      By the rules   ~10.0546      0  ~10.0546          0
+      By payroll     ~10.0538      0  ~10.0538          0
+
+      Starts losing leave on 2029-01-01.
+      Take by     Or lose it to        By the rules  By payroll
+      2028-12-29  the carryover limit      ~10.0547    ~10.0538
+
+    0 ambiguous rules, 0 incorrect examples, 0 overdrawn careers.
+    """
+  expect ended == CommandResult { stdout: "{expected}\n" }
+}
