@@ -1,14 +1,7 @@
 #!/bin/sh
 # Runs the built program on long careers that borrow leave, and on the largest debt.
 set -eu
-
-rules() {
-  echo "promise $1 days a year"
-  echo 'a day is 8 hours'
-  echo 'full time is 40 hours a week'
-  echo 'payroll rounds down to 0.01 hours'
-  echo "accrue $2"
-}
+. "$(dirname "$0")/rules.sh"
 
 # Someone borrows the whole year each January, right up to the last date that a handbook can give.
 {

@@ -2,14 +2,7 @@
 # Runs the built program on the longest career, on many busy ones, on the longest numbers and on
 # the latest dates.
 set -eu
-
-rules() {
-  echo "promise $1 days a year"
-  echo 'a day is 8 hours'
-  echo 'full time is 40 hours a week'
-  echo 'payroll rounds down to 0.01 hours'
-  echo "accrue $2"
-}
+. "$(dirname "$0")/rules.sh"
 
 {
   rules 20 monthly

@@ -1,6 +1,7 @@
 #!/bin/sh
 # Tests the output and exit codes of the built program, $PROGRAM. It runs in an empty folder.
 set -eu
+. "$(dirname "$0")/rules.sh"
 
 # Runs a command, saves what it prints in the files out and err, and checks its exit code.
 expect_exit() {
@@ -19,11 +20,7 @@ expect_text() {
 }
 
 cat > handbook <<END
-promise 20 days a year
-a day is 8 hours
-full time is 40 hours a week
-accrue monthly
-payroll rounds down to 0.01 hours
+$(rules 20 monthly)
 career Ann
 2026-01-01 works 40 hours a week
 END

@@ -2,13 +2,10 @@
 # Runs the built program on the longest career, in an office that's closed at weekends. Each year's
 # leave is granted on the day that it's due, and only a part-timer's fits in what was carried over.
 set -eu
+. "$(dirname "$0")/rules.sh"
 
 cat > handbook <<END
-promise 20 days a year
-a day is 8 hours
-full time is 40 hours a week
-payroll rounds down to 0.01 hours
-accrue yearly
+$(rules 20 yearly)
 carry over at most 10 days
 the office is closed at weekends
 career Methuselah
