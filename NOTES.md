@@ -27,18 +27,15 @@
 
 ### Taking and losing leave
 - A day goes in this order: expiry, the carryover limit, the installment, awards, repayment, leave taken, the cap. An example is about the end of its date, so leave still counts on its last day.
-- Leave is charged whole on the date given.
 - Among grants that expire together, the oldest goes first.
 - Leave over the cap counts as earned and then expired.
-- A carryover deadline falls in the leave year after the grant's. `leave lasts` runs through the same day of the month, or the month's last if it's shorter. With both, the earlier applies, and with neither, leave has no expiry date.
+- A carryover deadline falls in the leave year after the grant's. `leave lasts` runs through the same day of the month, or the month's last if it's shorter. With neither, leave has no expiry date.
 - Of an absence that's overdrawn, only the covered part counts as taken.
 - An advance stands even if the room later shrinks.
 - An installment that's still to come includes the days of its period that were already worked, at the hours of those days. One that's paid today is no longer to come.
 
 ### The report
-- The report is in the unit of the basic promise. A negative shortfall means that payroll gives too much.
 - A leaver's balance is shown as remaining.
-- An example that the rules bear out is correct even if payroll differs, and payroll's figure is shown.
 - "Take by" rows are in order of the dates that they give, and their leave can be taken ahead of those dates. Leave that's taken before the listed leave is granted comes out of other leave, or is advanced.
 - Where not every weekend row can have its Friday, the nearest row that could have caused a loss goes back to its weekend, and then the next, until none is lost. Then each of those, earliest first, gets its Friday again if moving it alone loses nothing, until no more can. A loss counts in either calculation, and up to 50 years after the report's end, but an overdrawn absence isn't a loss. `--through` mustn't change a row's date, so a row doesn't get a Friday whose leave or room a longer report gives to a later row, nor one that's safe only with the Friday of a row that a shorter report lacks. The shorter reports that count are one that ends between a Saturday's rows and the Sunday's, and the shortest that lists a row whose Friday could spend leave that lasts longer.
 
